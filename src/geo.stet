@@ -1,0 +1,48 @@
+// Places on the earth. Coordinates are whole millionths of a degree (11 cm at most), so that
+// whether a square touches protected ground never depends on rounding.
+
+pub const degree = 1_000_000
+const earth_radius_km = 6371.0088
+
+pub type Latitude = Int where -90 * degree <= it <= 90 * degree
+pub type Longitude = Int where -180 * degree <= it <= 180 * degree
+pub data Point { lat: Latitude, lon: Longitude }
+
+// Where a collar was, and when.
+pub data Fix { time: Moment, point: Point }
+
+pub fn to_degrees(angle: Int) -> F64 { F64(angle) / F64(degree) }
+
+fn to_radians(angle: Int) -> F64 { to_degrees(angle).to_radians() }
+
+fn from_degrees(degrees: F64) -> Int? { (degrees * F64(degree)).round().to_int() }
+
+// Returns none if there's no such place.
+pub fn Point.from_degrees(lat: F64, lon: F64) -> Point? {
+  Point {
+    lat: try Latitude.of(try from_degrees(lat)),
+    lon: try Longitude.of(try from_degrees(lon)),
+  }
+}
+
+// The great-circle distance, by the haversine formula.
+pub fn Point.km_to(self, other: Point) -> F64 {
+  north = (to_radians(other.lat - @lat) / 2.0).sin()
+  east = (to_radians(other.lon - @lon) / 2.0).sin()
+  haversine = north * north + to_radians(@lat).cos() * to_radians(other.lat).cos() * east * east
+
+  // Rounding can take it just past 1 for opposite sides of the earth.
+  2.0 * earth_radius_km * haversine.clamp(0.0, 1.0).sqrt().asin()
+}
+
+// Averages directions from the earth's center, since averaging degrees goes wrong near the pole and
+// across the 180th meridian.
+pub fn center(points: [Point]) -> Point {
+  require not points.is_empty()
+
+  x = points.sum(point => to_radians(point.lat).cos() * to_radians(point.lon).cos())
+  y = points.sum(point => to_radians(point.lat).cos() * to_radians(point.lon).sin())
+  z = points.sum(point => to_radians(point.lat).sin())
+  Point.from_degrees(z.atan2(x.hypot(y)).to_degrees(), y.atan2(x).to_degrees())
+    else panic("atan2 returns angles that are in range")
+}
