@@ -1,6 +1,7 @@
-// Builds the times, places and fixes that tests use.
+// Builds the values that several tests use.
 import time
 import ./geo { Fix, Point }
+import ./register { Fitting }
 
 pub fn date(text: Str) -> time.Date { time.Date.parse(text) else panic("that's a date") }
 
@@ -14,4 +15,9 @@ pub fn point(lat: F64, lon: F64) -> Point {
 // A fix that's `km` north of 64°N 96.1°W.
 pub fn fix(hours: Int, km: F64) -> Fix {
   Fix { time: hour(hours), point: point(64.0 + km / 111.195, -96.1) }
+}
+
+pub fn fitting(collar: Str, animal: Str, from_hour: Int, to_hour: Int? = none) -> Fitting {
+  removed = to_hour.map(hours => hour(hours))
+  Fitting { collar, animal, herd: "Beverly", fitted: hour(from_hour), removed }
 }

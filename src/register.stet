@@ -1,0 +1,67 @@
+// The board's register of which animal wore which collar, and when.
+
+pub data Fitting {
+  collar: Text,
+  animal: Text,
+  herd: Text,
+  fitted: Moment,
+  removed: Moment?,  // none while the collar is still on
+}
+
+// A collar can be fitted at the very moment that it was removed, and is then the new animal's.
+fn Fitting.covers(self, time: Moment) -> Bool {
+  if @removed is some(removed) { @fitted <= time < removed } else { @fitted <= time }
+}
+
+// Two entries can't both be right if they put a collar on two animals at once, or two collars on an
+// animal. Usually a removal wasn't recorded, and then nobody knows when it happened.
+fn contradict(a: Fitting, b: Fitting) -> Bool {
+  (a.collar == b.collar or a.animal == b.animal)
+    and a != b
+    and (a.covers(b.fitted) or b.covers(a.fitted))
+}
+
+pub type Wearer = known(Fitting) | nobody | disputed
+
+// One collar's entries, which are checked against the register once and not for each position.
+pub type History { trusted: List<Fitting>, disputed: List<Fitting> }
+
+pub fn history(register: [Fitting], collar: Str) -> History {
+  own = register.filter(fitting => fitting.collar == collar)
+  History {
+    trusted: own.filter(fitting => not is_disputed(register, fitting)),
+    disputed: own.filter(fitting => is_disputed(register, fitting)),
+  }
+}
+
+pub fn is_disputed(register: [Fitting], fitting: Fitting) -> Bool {
+  register.any(other => contradict(fitting, other))
+}
+
+pub fn History.wearer(self, time: Moment) -> Wearer {
+  if @trusted.first_where(fitting => fitting.covers(time)) is some(found) { return :known(found) }
+  if @disputed.any(fitting => fitting.covers(time)) { :disputed } else { :nobody }
+}
+
+pub spec fn says_worn(fitting: Fitting, collar: Str, time: Moment) -> Bool {
+  fitting.collar == collar
+    and fitting.fitted <= time
+    and not (fitting.removed is some(removed) and removed <= time)
+}
+
+// A position goes to an animal only if the register says that it wore the collar then, and never if
+// it also says that another did.
+pub proof fn only_the_wearer(register: [Fitting], collar: Str, time: Moment) {
+  claim if history(register, collar).wearer(time) is :known(fitting) {
+    register.has(fitting) and says_worn(fitting, collar, time) and every other in register {
+      if says_worn(other, collar, time) { other.animal == fitting.animal }
+    }
+  }
+}
+
+// An entry that nothing contradicts does get its positions.
+pub proof fn the_wearer_is_found(register: [Fitting], fitting: Fitting, time: Moment) {
+  require register.has(fitting) and not is_disputed(register, fitting)
+  require says_worn(fitting, fitting.collar, time)
+  claim history(register, fitting.collar).wearer(time) is :known(_)
+}
