@@ -2,6 +2,7 @@
 import time
 import ./geo { Fix, Point }
 import ./register { Fitting }
+import ./season { Season }
 
 pub fn date(text: Str) -> time.Date { time.Date.parse(text) else panic("that's a date") }
 
@@ -20,4 +21,8 @@ pub fn fix(hours: Int, km: F64) -> Fix {
 pub fn fitting(collar: Str, animal: Str, from_hour: Int, to_hour: Int? = none) -> Fitting {
   removed = to_hour.map(hours => hour(hours))
   Fitting { collar, animal, herd: "Beverly", fitted: hour(from_hour), removed }
+}
+
+pub fn may() -> Season {
+  Season { first: date("2026-05-01"), last: date("2026-05-31") }
 }

@@ -1,0 +1,150 @@
+// Turns what the collars sent into the tracks of live animals, and counts what was set aside.
+import ./geo { Fix }
+import ./jumps
+import ./register { Fitting, says_worn }
+import ./season { Season }
+import ./stillness
+
+// The fixes of each collar, in any order and perhaps repeated. Those outside the season are never
+// reported, but help to find jumps and stops at its edges.
+pub type Positions = Map<Text, List<Fix>>
+
+pub data Stop { since: Fix, last_heard: Fix }
+
+// What one collar sent in the season, while one animal wore it.
+pub data Track {
+  fitting: Fitting,
+  moving: List<Fix>,  // in order of time
+  jump_count: Int,
+  still_count: Int,
+  stop: Stop?,
+}
+
+// The order doesn't depend on how the fixes arrived, so neither does any result.
+fn distinct_in_order(fixes: [Fix]) -> List<Fix> {
+  claim every fix in result { fixes.has(fix) }
+
+  var sorted = fixes.sorted_by(fix => (fix.time, fix.point.lat, fix.point.lon))
+  sorted.dedup()
+  sorted
+}
+
+// Nothing after a stop counts as movement, because a collar that moves again is probably being
+// carried home by whoever found it.
+fn clean(fitting: Fitting, worn: [Fix], season: Season) -> Track {
+  claim result.fitting == fitting
+  claim every fix in result.moving { worn.has(fix) and season.has(fix.time) }
+
+  received = distinct_in_order(worn)
+  possible = jumps.without_jumps(received)
+  stop_at = stillness.find_stop(possible)
+  moving_count = stop_at else possible.size
+  Track {
+    fitting,
+    moving: possible[..moving_count].filter(fix => season.has(fix.time)),
+    jump_count: count_in(season, received) - count_in(season, possible),
+    still_count: count_in(season, possible[moving_count..]),
+    stop: stop_at.map(at => Stop { since: possible[at], last_heard: possible[possible.size - 1] }),
+  }
+}
+
+fn count_in(season: Season, fixes: [Fix]) -> Int { fixes.count(fix => season.has(fix.time)) }
+
+// The collar really sent this fix, while it was on this animal and no other.
+spec fn is_own(fix: Fix, fitting: Fitting, fittings: [Fitting], positions: Positions) -> Bool {
+  positions.get(fitting.collar) is some(sent)
+    and sent.has(fix)
+    and says_worn(fitting, fitting.collar, fix.time)
+    and every other in fittings {
+      if says_worn(other, fitting.collar, fix.time) { other.animal == fitting.animal }
+    }
+}
+
+fn track_of(fitting: Fitting, fittings: [Fitting], positions: Positions, season: Season) -> Track {
+  claim result.fitting == fitting
+  claim every fix in result.moving { is_own(fix, fitting, fittings, positions) }
+
+  history = register.history(fittings, fitting.collar)
+  sent = positions.get(fitting.collar) else return clean(fitting, [], season)
+  worn = sent.filter(fix => history.wearer(fix.time) == :known(fitting))
+  prove every fix in worn { is_own(fix, fitting, fittings, positions) } by {
+    register.only_the_wearer(fittings, fitting.collar, fix.time)
+  }
+
+  clean(fitting, worn, season)
+}
+
+// The register's entries for the season, each once, by animal and then by date.
+fn entries_for(season: Season, fittings: [Fitting]) -> List<Fitting> {
+  claim every fitting in result { fittings.has(fitting) }
+
+  current = fittings.filter(fitting => {
+    fitting.fitted < season.end() and not (fitting.removed is some(end) and end <= season.start())
+  })
+
+  Set.of(current).keys().sorted_by(fitting => (fitting.animal[..], fitting.fitted))
+}
+
+// Returns a track for each undisputed entry, even if its collar was silent.
+pub fn assemble(fittings: [Fitting], positions: Positions, season: Season) -> List<Track> {
+  claim every track in result {
+    fittings.has(track.fitting)
+      and every fix in track.moving { is_own(fix, track.fitting, fittings, positions) }
+  }
+
+  entries_for(season, fittings)
+    .filter(fitting => not register.is_disputed(fittings, fitting))
+    .map(fitting => track_of(fitting, fittings, positions, season))
+}
+
+pub fn disputed_entries(fittings: [Fitting], season: Season) -> List<Fitting> {
+  entries_for(season, fittings).filter(fitting => register.is_disputed(fittings, fitting))
+}
+
+// How many of a collar's fixes in the season went to no animal.
+pub data Unassigned { collar: Text, unworn: Int, disputed: Int }
+
+pub fn unassigned(fittings: [Fitting], positions: Positions, season: Season) -> List<Unassigned> {
+  var found = List<Unassigned>()
+  for collar, sent in positions {
+    history = register.history(fittings, collar)
+    fixes = distinct_in_order(sent.filter(fix => season.has(fix.time)))
+    unworn = fixes.count(fix => history.wearer(fix.time) is :nobody)
+    disputed = fixes.count(fix => history.wearer(fix.time) is :disputed)
+    if unworn + disputed > 0 { found.push(Unassigned { collar, unworn, disputed }) }
+  }
+
+  found.sorted_by(entry => entry.collar[..])
+}
+
+pub data Animal { id: Text, herd: Text, fixes: List<Fix> }
+
+// Joins the tracks of an animal that changed collars, so that it counts once. They have to be in
+// order of date, as `assemble` leaves them, and the last one says which herd it's in.
+pub fn by_animal(tracks: [Track]) -> List<Animal> {
+  claim every i in 0..result.size {
+    every j in 0..i { result[i].id != result[j].id }
+  }
+
+  claim every animal in result {
+    every fix in animal.fixes {
+      any track in tracks { track.fitting.animal == animal.id and track.moving.has(fix) }
+    }
+  }
+
+  var animals = List<Animal>()
+  for track in tracks {
+    if animals.find_where(animal => animal.id == track.fitting.animal) is some(at) {
+      animals[at].herd = track.fitting.herd
+      animals[at].fixes.extend(track.moving)
+    } else {
+      animals.push(Animal {
+        id: track.fitting.animal,
+        herd: track.fitting.herd,
+        fixes: track.moving,
+      })
+    }
+  }
+
+  animals
+}

@@ -1,0 +1,66 @@
+import ./samples { fitting, fix, may }
+
+fn sent_by_c1(fixes: [Fix]) -> Positions { Map.of_pairs([("C1", copy fixes)]) }
+
+fn only_track(fixes: [Fix]) -> Track {
+  tracks = assemble([fitting("C1", "A", -1000)], sent_by_c1(fixes), may())
+  expect tracks.size == 1
+  tracks[0]
+}
+
+test "a reused collar makes two tracks, and the flight between them is no jump" {
+  fittings = [fitting("C1", "B", 4), fitting("C1", "A", 0, 2)]
+  positions = sent_by_c1([fix(0, 0.0), fix(1, 1.0), fix(3, 300.0), fix(4, 600.0), fix(5, 601.0)])
+  tracks = assemble(fittings, positions, may())
+  expect tracks.map(track => track.fitting.animal) == ["A", "B"]
+  expect tracks[0].moving == [fix(0, 0.0), fix(1, 1.0)]
+  expect tracks[1].moving == [fix(4, 600.0), fix(5, 601.0)]
+  expect unassigned(fittings, positions, may())
+    == [Unassigned { collar: "C1", unworn: 1, disputed: 0 }]
+}
+
+test "late and repeated fixes are put in order, and a jump is counted" {
+  track = only_track([fix(3, 3.0), fix(0, 0.0), fix(2, 700.0), fix(3, 3.0), fix(1, 1.0)])
+  expect track.moving == [fix(0, 0.0), fix(1, 1.0), fix(3, 3.0)] and track.jump_count == 1
+}
+
+test "a track ends where the collar stopped, even if it moves again" {
+  track = only_track([fix(0, 0.0), fix(24, 9.0), fix(48, 9.0), fix(96, 9.0), fix(120, 70.0)])
+  expect track.moving == [fix(0, 0.0)] and track.still_count == 4
+  expect track.stop == Stop { since: fix(24, 9.0), last_heard: fix(120, 70.0) }
+}
+
+test "fixes outside the season reveal a stop at either edge, and aren't counted" {
+  start = each(-72, 30 * 24)
+  track = only_track([fix(start, 5.0), fix(start + 36, 5.0), fix(start + 72, 5.0)])
+  expect track.moving.is_empty() and track.still_count == 1
+}
+
+test "the season includes all of its first and last days" {
+  track = only_track([fix(-1, 0.0), fix(0, 1.0), fix(743, 2.0), fix(744, 3.0)])
+  expect track.moving == [fix(0, 1.0), fix(743, 2.0)]
+}
+
+test "disputed entries get no track, and are listed" {
+  fittings = [fitting("C1", "A", 0), fitting("C1", "B", 5)]
+  positions = sent_by_c1([fix(1, 0.0), fix(6, 1.0)])
+  expect assemble(fittings, positions, may()).is_empty()
+  expect disputed_entries(fittings, may()) == fittings
+  expect unassigned(fittings, positions, may())
+    == [Unassigned { collar: "C1", unworn: 0, disputed: 2 }]
+}
+
+test "a silent collar has one empty track, and entries of other seasons have none" {
+  silent = fitting("C2", "B", 0)
+  fittings = [fitting("C1", "A", -50, 0), silent, fitting("C1", "C", 744), silent]
+  expect assemble(fittings, sent_by_c1([]), may())
+    == [Track { fitting: silent, moving: [], jump_count: 0, still_count: 0, stop: none }]
+}
+
+test "an animal that changed collars is still one animal" {
+  fittings = [Fitting { ..fitting("C2", "A", 5), herd: "Ahiak" }, fitting("C1", "A", 0, 5)]
+  var positions = sent_by_c1([fix(1, 0.0)])
+  positions["C2"] = [fix(6, 1.0)]
+  expect by_animal(assemble(fittings, positions, may()))
+    == [Animal { id: "A", herd: "Ahiak", fixes: [fix(1, 0.0), fix(6, 1.0)] }]
+}
