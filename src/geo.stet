@@ -46,3 +46,9 @@ pub fn center(points: [Point]) -> Point {
   Point.from_degrees(z.atan2(x.hypot(y)).to_degrees(), y.atan2(x).to_degrees())
     else panic("atan2 returns angles that are in range")
 }
+
+// The direction to set out in, in radians clockwise from north.
+pub fn Point.bearing_to(self, other: Point) -> F64 {
+  (from, to, turn) = (to_radians(@lat), to_radians(other.lat), to_radians(other.lon - @lon))
+  (turn.sin() * to.cos()).atan2(from.cos() * to.sin() - from.sin() * to.cos() * turn.cos())
+}

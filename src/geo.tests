@@ -20,3 +20,8 @@ test "a center lies between its points, even across the 180th meridian" {
   expect center([point(64.0, -96.0), point(66.0, -96.0)]) == point(65.0, -96.0)
   expect center([point(70.0, 179.0), point(70.0, -177.0)]).lon == -179 * degree
 }
+
+test "a bearing runs clockwise from north" {
+  expect point(64.0, -96.0).bearing_to(point(65.0, -96.0)) == 0.0
+  expect point(64.0, -96.0).bearing_to(point(64.0, -95.9)).to_degrees().round() == 90.0
+}

@@ -3,6 +3,7 @@ import time
 import ./geo { Fix, Point }
 import ./register { Fitting }
 import ./season { Season }
+import ./tracks { Animal }
 
 pub fn date(text: Str) -> time.Date { time.Date.parse(text) else panic("that's a date") }
 
@@ -26,3 +27,5 @@ pub fn fitting(collar: Str, animal: Str, from_hour: Int, to_hour: Int? = none) -
 pub fn may() -> Season {
   Season { first: date("2026-05-01"), last: date("2026-05-31") }
 }
+
+pub fn caribou(id: Str, fixes: [Fix]) -> Animal { Animal { id, herd: "Beverly", fixes } }

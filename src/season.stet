@@ -6,3 +6,11 @@ pub data Season { first: Date, last: Date }
 pub fn Season.start(self) -> Moment { @first.start_of_day() }
 pub fn Season.end(self) -> Moment { @last.start_of_day() + 24h }
 pub fn Season.has(self, moment: Moment) -> Bool { @start() <= moment < @end() }
+
+// Weeks are counted from the season's first day, so only the last can be short.
+pub fn Season.week_of(self, moment: Moment) -> Date {
+  require @has(moment)
+
+  weeks = time.days_between(@first, time.date(moment)) / 7
+  @first.plus_days(weeks * 7) else panic("the week starts within the season")
+}

@@ -1,0 +1,55 @@
+import ./samples { caribou, date, fix, may }
+
+// Walks north from noon on the first day, for ten days.
+fn walker(id: Str, km_a_day: F64, report_hours: Int) -> Animal {
+  caribou(id, List.filled_by(240 / report_hours + 1, at => {
+    fix(12 + at * report_hours, km_a_day * F64(at * report_hours) / 24.0)
+  }))
+}
+
+fn describe(pace: Pace?) -> Text {
+  known = pace else return "unknown"
+  "{known.travel.to_fixed(1)}, net {known.net().to_fixed(1)} {known.heading()}"
+}
+
+test "an hourly collar counts no more than a daily one" {
+  season = herds([walker("A", 30.0, 1), walker("B", -10.0, 24)], may())[0].whole_season
+  expect season.animal_count == 2
+  expect describe(season.pace) == "20.0, net 10.0 N"
+  expect season.center.km_to(fix(0, 50.0).point) < 0.01
+}
+
+test "a collar that reports every five days counts no less" {
+  season = herds([walker("A", 30.0, 1), walker("B", -10.0, 120)], may())[0].whole_season
+  expect describe(season.pace) == "20.0, net 10.0 N"
+  expect season.center.km_to(fix(0, 50.0).point) < 0.01
+}
+
+type Hour = Int where 0 <= it < 11 * 24
+
+test "extra fixes on days that have a noon fix change nothing" (extras: List<(Hour, u8)>) {
+  plain = walker("A", 30.0, 24)
+  more = plain.fixes + extras.map(((hours, km)) => fix(hours, F64(km)))
+  other = walker("B", -10.0, 24)
+  expect herds([caribou("A", more.sorted_by(each => each.time)), other], may())
+    == herds([plain, other], may())
+}
+
+test "travel follows the route, and net movement doesn't" {
+  expect describe(pace_of([fix(12, 0.0), fix(36, 10.0), fix(60, -4.0)])) == "12.0, net 2.0 S"
+}
+
+test "a sprint across midnight isn't a daily pace" {
+  expect pace_of([fix(23, 0.0), fix(24, 15.0)]) is none
+  expect pace_of([]) is none
+}
+
+test "herds and weeks are in order, and have only the animals that reported" {
+  late = caribou("A", [fix(700, 0.0)])
+  ahiak = Animal { ..walker("C", 5.0, 24), herd: "Ahiak" }
+  found = herds([late, walker("B", 5.0, 24), ahiak, caribou("D", [])], may())
+  expect found.map(herd => (herd.name, herd.whole_season.animal_count))
+    == [("Ahiak", 1), ("Beverly", 2)]
+  expect found[1].weeks.map(week => (week.start, week.movement.animal_count))
+    == [(date("2026-05-01"), 1), (date("2026-05-08"), 1), (date("2026-05-29"), 1)]
+}
