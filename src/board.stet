@@ -1,0 +1,53 @@
+// The wildlife board's own server.
+import json { Json }
+import time
+import web
+import ./register { Fitting }
+
+pub type Board { api: web.Client }
+
+pub fn configured() -> Board {
+  api = web.from_env(url: "BOARD_URL", bearer: "BOARD_TOKEN")
+  Board { api: web.Client { ..api, timeout: 30s, retry: web.Retry {} } }
+}
+
+type Name = Text
+  where not it.is_blank() and it == it.trim(), "can't be blank, or start or end with a space"
+
+type DateOrTime = Text where read_span(it) is not none, "must be a date or an RFC 3339 time"
+
+data Entry { collar: Name, animal: Name, herd: Name, fitted: DateOrTime, removed: DateOrTime? }
+data Register is Json { fittings: List<Entry> }
+
+data Span { earliest: Moment, latest: Moment }
+
+// A bare date gives no hour or time zone, so it spans that day in every zone, from UTC+14 to
+// UTC-12.
+fn read_span(text: Str) -> Span? {
+  if time.parse(text) is some(moment) { return Span { earliest: moment, latest: moment } }
+  midnight = (try time.Date.parse(text)).start_of_day()
+  Span { earliest: midnight - 14h, latest: midnight + 36h }
+}
+
+fn span(text: DateOrTime) -> Span { read_span(text) else panic("its type says that it reads") }
+
+// Keeps just the time when the collar was surely on the animal.
+fn Entry.fitting(self) -> Fitting {
+  Fitting {
+    collar: @collar,
+    animal: @animal,
+    herd: @herd,
+    fitted: span(@fitted).latest,
+    removed: @removed.map(removed => span(removed).earliest),
+  }
+}
+
+// No cache on the way may answer for the board, since it could miss a change.
+fn Board.get_fresh(self, path: Url) -> web.Response {
+  call = web.Request { headers: [("cache-control", "no-cache")], allow_close_delimited: true }
+  @api.request(path, call)
+}
+
+pub fn Board.fittings(self) -> List<Fitting> {
+  @get_fresh("/fittings").parse_json<Register>().fittings.map(entry => entry.fitting())
+}

@@ -1,0 +1,31 @@
+import error
+import ./samples { fitting, hour }
+
+fn board() -> Board {
+  Board { api: web.Client { site: web.site("https://board.example") } }
+}
+
+fn read_entry(fields: Str) -> List<Fitting> {
+  body = `{"fittings": [{"collar": "C1", "herd": "Beverly", ` + fields + `}]}`
+  with Http = web.FakeHttp { replies: [web.reply(200, body)] } { board().fittings() }
+}
+
+test "a fitting's times are exact, in any time zone" {
+  expect read_entry(`"animal": "A", "fitted": "2026-05-01T09:00:00-05:00", "removed": null`)
+    == [fitting("C1", "A", 14)]
+}
+
+test "bare dates leave out the days of fitting and removal, wherever that was" {
+  expect read_entry(`"animal": "A", "fitted": "2026-05-01", "removed": "2026-05-11"`)
+    == [fitting("C1", "A", 36, 240 - 14)]
+}
+
+test "a register with an unreadable entry is refused" {
+  fields = each(
+    `"animal": "A"`,
+    `"animal": "A ", "fitted": "2026-05-01"`,
+    `"animal": "A", "fitted": "2026-05-01T09:00:00"`,
+    `"animal": "A", "fitted": "2026-05-01", "removed": "last fall"`,
+  )
+  expect read_entry(fields) fails error.Error { .. }
+}
