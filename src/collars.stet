@@ -1,0 +1,49 @@
+// The collar service. It's told only a range of times, and nothing from the board's register.
+import error
+import json { Json }
+import web
+import ./geo { Fix, Point }
+import ./tracks { Positions }
+
+pub type Collars { api: web.Client }
+
+pub fn configured() -> Collars {
+  api = web.from_env(url: "COLLARS_URL", bearer: "COLLARS_TOKEN")
+  Collars { api: web.Client { ..api, timeout: 60s, retry: web.Retry {} } }
+}
+
+data Reading { collar: Text, time: Moment, lat: F64?, lon: F64? }
+data Page is Json { positions: List<Reading>, next: Text? }
+
+// A collar that couldn't find its place sends no coordinates, impossible ones or zeros.
+fn Reading.fix(self) -> Fix? {
+  point = try Point.from_degrees(try @lat, try @lon)
+  if point.lat == 0 and point.lon == 0 { none } else { Fix { time: @time, point } }
+}
+
+pub data Download { positions: Positions = Map(), failed_fixes: Int = 0 }
+
+fn Download.add(edit self, reading: Reading) {
+  if reading.fix() is some(fix) {
+    @positions.get_or_insert(reading.collar, []).push(fix)
+  } else {
+    @failed_fixes += 1
+  }
+}
+
+// Fetches the positions from `start` up to `end`. If any page is missing it fails, since part of a
+// season would pass for the whole.
+pub fn Collars.download(self, start: Moment, end: Moment) -> Download {
+  var download = Download {}, cursors = Set<Text>()
+  var page = @api.get_json<Page>("/positions?from={start}&to={end}")
+  loop {
+    for reading in page.positions {
+      if start <= reading.time < end { download.add(reading) }
+    }
+
+    cursor = page.next else return download
+    if cursors.has(cursor) { fail error.other("its pages repeat without end") }
+    cursors.add(cursor)
+    page = @api.get_json<Page>("/positions?from={start}&to={end}&cursor={cursor}")
+  }
+}
