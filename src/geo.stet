@@ -52,3 +52,19 @@ pub fn Point.bearing_to(self, other: Point) -> F64 {
   (from, to, turn) = (to_radians(@lat), to_radians(other.lat), to_radians(other.lon - @lon))
   (turn.sin() * to.cos()).atan2(from.cos() * to.sin() - from.sin() * to.cos() * turn.cos())
 }
+
+// Writes an angle as 96.25°W, with just the decimal places that it needs.
+fn angle_text(angle: Int, positive: Str, negative: Str) -> Text {
+  "{to_degrees(angle.abs())}°{if angle < 0 { negative } else { positive }}"
+}
+
+pub fn latitude_text(lat: Int) -> Text { angle_text(lat, "N", "S") }
+pub fn longitude_text(lon: Int) -> Text { angle_text(lon, "E", "W") }
+
+// Rounds to `places` decimal places of a degree.
+pub fn Point.describe(self, places: Int) -> Text {
+  step = degree / 10.pow(places)
+  lat = (@lat + step / 2).floor_div(step) * step
+  lon = (@lon + step / 2).floor_div(step) * step
+  "{latitude_text(lat)} {longitude_text(lon)}"
+}

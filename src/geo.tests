@@ -25,3 +25,8 @@ test "a bearing runs clockwise from north" {
   expect point(64.0, -96.0).bearing_to(point(65.0, -96.0)) == 0.0
   expect point(64.0, -96.0).bearing_to(point(64.0, -95.9)).to_degrees().round() == 90.0
 }
+
+test "a place is written with its hemispheres" {
+  expect point(64.31806, -96.0).describe(places: 4) == "64.3181°N 96°W"
+  expect point(-0.004, 170.256).describe(places: 2) == "0°N 170.26°E"
+}

@@ -1,0 +1,144 @@
+// The board's detailed report: one HTML page that loads nothing from elsewhere.
+import markup
+import time
+import ./movement { Herd, Movement, Pace }
+import ./register { Fitting }
+import ./summary { Summary }
+import ./tracks { Stop, Track }
+
+const style: Html = embed "report_style.html"
+
+pub fn render(summary: Summary, now: Moment) -> Html {
+  title = "Caribou season summary, {summary.season.first} to {summary.season.last}"
+  """
+    <!doctype html>
+    <html lang="en">
+    <head><meta charset="utf-8"><title>{title}</title>{style}</head>
+    <body>
+    <p class="confidential">For the board only. This report has exact and recent locations.</p>
+    <h1>{title}</h1>
+    <p>Made on {minute_text(now)}. All dates and times are UTC. Collars report late, so the last few
+    days may be incomplete.</p>
+    {herds_section(movement.herds(summary.animals, summary.season))}
+    {stops_section(summary.tracks)}
+    {animals_section(summary.tracks)}
+    {register_section(summary)}
+    </body>
+    </html>
+    """
+}
+
+fn minute_text(moment: Moment) -> Text {
+  clock = time.time_of_day(moment)
+  "{time.date(moment)} {clock.hour.zero_pad(2)}:{clock.minute.zero_pad(2)}"
+}
+
+type Row = List<Text>
+
+fn row_html(row: Row) -> Html {
+  cells: List<Html> = row.map(cell => "<td>{cell}</td>")
+  "<tr>{cells}</tr>\n"
+}
+
+fn table_html(headings: Row, rows: [Row]) -> Html {
+  if rows.is_empty() { return "<p>None.</p>" }
+  cells: List<Html> = headings.map(heading => "<th>{heading}</th>")
+  "<table><tr>{cells}</tr>\n{rows.map(row_html)}</table>"
+}
+
+const pace_headings: Row = ["Travel, km a day", "Net movement, km a day"]
+
+fn pace_cells(pace: Pace?) -> Row {
+  known = pace else return ["–", "–"]
+  net = known.net().to_fixed(1)
+  [known.travel.to_fixed(1), if net == "0.0" { net } else { "{net} {known.heading()}" }]
+}
+
+fn movement_row(period: Str, moved: Movement) -> Row {
+  row: Row = [period, "{moved.animal_count}", moved.center.describe(places: 2)]
+  row + pace_cells(moved.pace)
+}
+
+fn herd_html(herd: Herd) -> Html {
+  var rows = herd.weeks.map(week => movement_row("Week of {week.start}", week.movement))
+  rows.push(movement_row("Whole season", herd.whole_season))
+  headings: Row = ["Period", "Animals", "Center"]
+  "<h3>{herd.name}</h3>{table_html(headings + pace_headings, rows)}"
+}
+
+fn herds_section(herds: [Herd]) -> Html {
+  if herds.is_empty() {
+    return "<h2>Herds</h2><p>No animal has a usable position in this season.</p>"
+  }
+
+  """
+    <h2>Herds</h2>
+    <p>Each animal counts equally. Travel follows one position a day. Net movement is the straight
+    line from start to end, so animals that go opposite ways cancel out.</p>
+    {herds.map(herd_html)}
+    """
+}
+
+fn stop_row(fitting: Fitting, stop: Stop) -> Row {
+  [
+    fitting.animal,
+    fitting.collar,
+    minute_text(stop.since.time),
+    stop.since.point.describe(places: 4),
+    minute_text(stop.last_heard.time),
+    stop.since.point.km_to(stop.last_heard.point).to_fixed(1),
+  ]
+}
+
+fn stops_section(tracks: [Track]) -> Html {
+  headings: Row = ["Animal", "Collar", "Still since", "Place", "Last heard", "Moved since, km"]
+  rows = tracks.filter_map(track => track.stop.map(stop => stop_row(track.fitting, stop)))
+  """
+    <h2>Collars lying still</h2>
+    <p>The collar may have dropped off, or the animal may have died. Nothing that it sent after it
+    stopped is counted as movement.</p>
+    {table_html(headings, rows)}
+    """
+}
+
+fn track_row(track: Track) -> Row {
+  last =
+    track.moving.last().map(fix => "{fix.point.describe(places: 4)} on {minute_text(fix.time)}")
+  row: Row = [
+    track.fitting.animal,
+    track.fitting.herd,
+    track.fitting.collar,
+    "{track.moving.size}",
+    "{track.jump_count}",
+    "{track.still_count}",
+    last else "none",
+  ]
+  row + pace_cells(movement.pace_of(track.moving))
+}
+
+fn animals_section(tracks: [Track]) -> Html {
+  headings: Row = [
+    "Animal", "Herd", "Collar", "Positions used", "Jumps removed", "After stopping",
+    "Last position used",
+  ]
+  "<h2>Animals</h2>{table_html(headings + pace_headings, tracks.map(track_row))}"
+}
+
+fn entry_row(entry: Fitting) -> Row {
+  removed = entry.removed.map(minute_text) else "not recorded"
+  [entry.collar, entry.animal, minute_text(entry.fitted), removed]
+}
+
+fn register_section(summary: Summary) -> Html {
+  unassigned: List<Row> =
+    summary.unassigned.map(each => [each.collar, "{each.unworn}", "{each.disputed}"])
+  """
+    <h2>Register entries to correct</h2>
+    <p>These put one collar on two animals at once, or two collars on one animal. Their positions
+    aren't used until that's corrected.</p>
+    {table_html(["Collar", "Animal", "Worn from", "Until"], summary.disputed.map(entry_row))}
+    <h2>Positions given to no animal</h2>
+    {table_html(["Collar", "While not fitted", "Under an entry to correct"], unassigned)}
+    <p>Readings that had no usable coordinates, in or around the season: {summary.failed_fixes}.</p>
+    """
+}

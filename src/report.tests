@@ -1,0 +1,28 @@
+import ./collars { Download }
+import ./geo { Fix }
+import ./samples { fitting, fix, hour, may }
+
+fn report_of(fittings: [Fitting], sent_by_c1: [Fix]) -> Text {
+  download = Download { positions: Map.of_pairs([("C1", copy sent_by_c1)]) }
+  render(Summary(may(), fittings, download), hour(800)).text().replace("</td><td>", " | ")
+}
+
+test "the report shows the herd, the animal, its jump and where its collar lies" {
+  walk = [fix(12, 0.0), fix(20, 800.0), fix(36, 11.1195)]
+  page =
+    report_of([fitting("C1", "A", 0)], walk + [fix(60, 22.239), fix(99, 22.239), fix(140, 22.239)])
+  expect page.contains("Week of 2026-05-01 | 1 | 64.05°N 96.1°W | 11.1 | 11.1 N")
+  expect page.contains("A | Beverly | C1 | 2 | 1 | 3 | 64.1°N 96.1°W on 2026-05-02 12:00 | 11.1 |")
+  expect page.contains("A | C1 | 2026-05-03 12:00 | 64.2°N 96.1°W | 2026-05-06 20:00 | 0.0")
+}
+
+test "the report lists the entries to correct" {
+  page = report_of([fitting("C1", "A", 0), fitting("C1", "B", 24)], [fix(30, 0.0)])
+  expect page.contains("No animal has a usable position")
+  expect page.contains("C1 | A | 2026-05-01 00:00 | not recorded")
+  expect page.contains("C1 | 0 | 1")
+}
+
+test "a name can't put markup in the report" {
+  expect not report_of([fitting("C1", "<script>", 0)], []).contains("<script>")
+}
