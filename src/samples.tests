@@ -1,6 +1,7 @@
 // Builds the values that several tests use.
 import time
 import ./geo { Fix, Point }
+import ./grid { Area }
 import ./register { Fitting }
 import ./season { Season }
 import ./tracks { Animal }
@@ -29,3 +30,8 @@ pub fn may() -> Season {
 }
 
 pub fn caribou(id: Str, fixes: [Fix]) -> Animal { Animal { id, herd: "Beverly", fixes } }
+
+pub fn area(south: F64, west: F64, north: F64, east: F64) -> Area {
+  (low, high) = (point(south, west), point(north, east))
+  Area { south: low.lat, west: low.lon, north: high.lat, east: high.lon }
+}
