@@ -2,6 +2,7 @@
 import json { Json }
 import time
 import web
+import ./policy { Policy }
 import ./register { Fitting }
 
 pub type Board { api: web.Client }
@@ -50,4 +51,9 @@ fn Board.get_fresh(self, path: Url) -> web.Response {
 
 pub fn Board.fittings(self) -> List<Fitting> {
   @get_fresh("/fittings").parse_json<Register>().fittings.map(entry => entry.fitting())
+}
+
+pub fn Board.current_policy(self) -> Policy {
+  response = @get_fresh("/sharing-policy")
+  policy.read_current(response.body, Clock.now())
 }

@@ -35,3 +35,11 @@ pub fn area(south: F64, west: F64, north: F64, east: F64) -> Area {
   (low, high) = (point(south, west), point(north, east))
   Area { south: low.lat, west: low.lon, north: high.lat, east: high.lon }
 }
+
+pub const policy_body = `{"version": "2026-A", `
+  + `"valid_from": "2026-05-01T00:00:00Z", "valid_until": "2027-05-01T00:00:00Z", `
+  + `"delay_days": 14, "min_animals": 2, `
+  + `"square_height_degrees": 0.5, "square_width_degrees": 1, `
+  + `"protected_areas": [{"name": "Crossing", `
+  + `"south": 64.6, "west": -96.9, "north": 64.7, "east": -96.8}], `
+  + `"detail": "intensity"}`

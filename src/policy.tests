@@ -1,0 +1,42 @@
+import ./samples { area, hour, policy_body }
+
+test "every part of a policy is read" {
+  expect read_current(policy_body, hour(0)) == Policy {
+    version: "2026-A",
+    valid_from: hour(0),
+    valid_until: hour(365 * 24),
+    delay_days: 14,
+    min_animals: 2,
+    grid: Grid { height: 500_000, width: 1_000_000 },
+    detail: :intensity,
+    protected: [area(64.6, -96.9, 64.7, -96.8)],
+  }
+}
+
+test "a policy that's early or has expired is refused" {
+  expect read_current(policy_body, hour(each(-1, 365 * 24))) fails error.Error { .. }
+}
+
+test "a policy that's incomplete, senseless or not understood is refused" {
+  (good, bad) = each(
+    (`"delay_days": 14, `, ""),
+    (`"delay_days": 14`, `"delay_days": -1`),
+    (`"min_animals": 2`, `"min_animals": 0`),
+    (`"min_animals": 2`, `"min_animals": 9, "min_animals": 2`),
+    (`"min_animals": 2`, `"min_animals": 2, "hidden_herds": ["Beverly"]`),
+    (`0.5`, `0`),
+    (`0.5`, `0.7`),
+    (`"intensity"`, `"everything"`),
+    (`"south": 64.6`, `"south": 64.8`),
+    (`"west": -96.9`, `"west": 96.9`),
+    (`"north": 64.7`, `"north": 91`),
+    (`"north": 64.7`, `"north": 64.7, "buffer_km": 10`),
+    (`[{"name": "Crossing", "south": 64.6, "west": -96.9, "north": 64.7, "east": -96.8}]`, `null`),
+  )
+  expect read_current(policy_body.replace(good, bad), hour(0)) fails error.Error { .. }
+}
+
+test "the cutoff is the last midnight that's old enough" {
+  policy = read_current(policy_body, hour(0))
+  expect policy.cutoff(hour(20 * 24 + each(0, 23))) == hour(6 * 24)
+}
