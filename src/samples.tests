@@ -2,6 +2,7 @@
 import time
 import ./geo { Fix, Point }
 import ./grid { Area }
+import ./policy { Policy }
 import ./register { Fitting }
 import ./season { Season }
 import ./tracks { Animal }
@@ -43,3 +44,7 @@ pub const policy_body = `{"version": "2026-A", `
   + `"protected_areas": [{"name": "Crossing", `
   + `"south": 64.6, "west": -96.9, "north": 64.7, "east": -96.8}], `
   + `"detail": "intensity"}`
+
+pub fn sample_policy() -> Policy {
+  policy.read_current(policy_body, hour(0)) catch _ { panic("that's a valid policy") }
+}

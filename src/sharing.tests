@@ -1,0 +1,67 @@
+// The sample policy's squares are 55.6 km high, and the second one north of km 0 is protected.
+import ./samples { area, caribou, fix, hour, sample_policy }
+
+fn shown_later(animals: [Animal], policy: Policy) -> List<PublicSquare> {
+  decide(animals, policy, hour(5000)).shown
+}
+
+test "a square needs enough animals, however many fixes one of them has" {
+  busy = caribou("A", List.filled_by(50, hours => fix(hours, F64(hours))))
+  expect decide([busy], sample_policy(), hour(5000))
+    == Decision { shown: [], protected_count: 0, too_few_count: 1 }
+  expect shown_later([busy, caribou("B", [fix(0, 1.0)])], sample_policy())
+    == [PublicSquare { area: area(64.0, -97.0, 64.5, -96.0), shade: :heavy }]
+}
+
+test "a square with protected ground is withheld, even if no animal was on that part" {
+  animals = [caribou("A", [fix(0, 100.0)]), caribou("B", [fix(0, 100.0)])]
+  expect decide(animals, sample_policy(), hour(5000))
+    == Decision { shown: [], protected_count: 1, too_few_count: 0 }
+}
+
+test "an animal doesn't count until its whole day is past the delay" {
+  animals = [caribou("A", [fix(0, 1.0)]), caribou("B", [fix(24, 1.0)])]
+  expect decide(animals, sample_policy(), hour(16 * 24 - 1)).shown.is_empty()
+  expect decide(animals, sample_policy(), hour(16 * 24)).shown.size == 1
+  expect shown_later(animals, Policy { ..sample_policy(), delay_days: 1 << 56 }).is_empty()
+}
+
+test "shades follow the animals, and not their fixes or the squares that are hidden" {
+  hourly = List.filled_by(2, n => caribou("H{n}", List.filled_by(99, hours => fix(hours, 1.0))))
+  hidden = List.filled_by(30, n => caribou("P{n}", [fix(0, 100.0)]))
+  several = List.filled_by(4, n => caribou("S{n}", [fix(0, 120.0)]))
+  many = List.filled_by(7, n => caribou("M{n}", [fix(0, 180.0)]))
+  animals = many + hidden + hourly + several
+  expect shown_later(animals, sample_policy()).map(square => square.shade)
+    == [:light, :moderate, :heavy]
+  expect shown_later(animals, Policy { ..sample_policy(), detail: :presence })
+      .map(square => square.shade)
+    == [:present, :present, :present]
+}
+
+test "a day of frequent reports weighs no more than another day" {
+  fixes = [fix(0, 1.0), fix(1, 1.0), fix(2, 1.0), fix(3, 1.0), fix(30, 60.0)]
+  expect time_shares(fixes, sample_policy().grid).values() == [0.5, 0.5]
+}
+
+type Few = Int where 0 <= it <= 3
+data Visit { animal: Few, day: Few, row: Few }
+
+test "exactly the squares that the policy allows are shown" (
+  visits: List<Visit>,
+  days_released: Few,
+) {
+  animals = List.filled_by(4, id => {
+    own = visits.filter(visit => visit.animal == id)
+    caribou("{id}", own.map(visit => fix(visit.day * 24, 55.6 * F64(visit.row) + 9.0)))
+  })
+
+  rows: List<Int> = [0, 2, 3]
+  expected = rows.filter(row => {
+    seen = visits.filter(visit => visit.row == row and visit.day < days_released)
+    Set.of(seen.map(visit => visit.animal)).size >= 2
+  })
+
+  shown = decide(animals, sample_policy(), hour((14 + days_released) * 24 + 5)).shown
+  expect shown.map(square => square.area.south) == expected.map(row => 64_000_000 + row * 500_000)
+}
