@@ -1,0 +1,97 @@
+// Fits a part of the earth into an SVG picture, with north at the top.
+import markup
+import ./geo { degree, to_degrees }
+import ./grid { Area }
+
+// The picture's size, which includes margins for the labels.
+pub const width = 900
+pub const height = 630
+const left = 70.0
+const plot_width = 800.0
+const plot_height = 600.0
+
+const km_per_degree = 111.195
+
+// The top left corner in degrees, and the scales in pixels for each degree.
+pub type Chart { north: F64, west: F64, x_scale: F64, y_scale: F64 }
+
+// Returns a chart that shows all these areas, or none if there aren't any.
+pub fn around(areas: [Area]) -> Chart? {
+  south = to_degrees(try areas.map(area => area.south).min())
+  north = to_degrees(try areas.map(area => area.north).max())
+  west = to_degrees(try areas.map(area => area.west).min())
+  east = to_degrees(try areas.map(area => area.east).max())
+  middle = (south + north) / 2.0
+
+  // The lower limits keep the scales finite at a pole, and for a single point.
+  narrowing = max(middle.to_radians().cos(), 0.01)
+  fit = min(plot_height / max(north - south, 0.1), plot_width / max((east - west) * narrowing, 0.1))
+  y_scale = 0.85 * fit
+  x_scale = y_scale * narrowing
+  Chart {
+    north: middle + plot_height / 2.0 / y_scale,
+    west: (west + east) / 2.0 - plot_width / 2.0 / x_scale,
+    x_scale,
+    y_scale,
+  }
+}
+
+pub fn Chart.x(self, lon: Int) -> F64 { (left + (to_degrees(lon) - @west) * @x_scale).round() }
+pub fn Chart.y(self, lat: Int) -> F64 { ((@north - to_degrees(lat)) * @y_scale).round() }
+
+// Returns the first of 1, 2, 5, 10, 20 and so on that's at least `least`.
+fn round_number(least: F64) -> Int {
+  var power = 1
+  loop {
+    for digit in [1, 2, 5] {
+      if F64(digit * power) >= least { return digit * power }
+    }
+
+    power *= 10
+  }
+}
+
+// Returns up to ten round angles from `low` to `high` degrees, leaving out any that are off the
+// earth.
+fn round_angles(low: F64, high: F64, limit: Int) -> List<Int> {
+  step = round_number((high - low) * F64(degree) / 9.0)
+  first = (low * F64(degree)).to_int_clamped(-limit, limit).ceil_div(step)
+  last = (high * F64(degree)).to_int_clamped(-limit, limit).floor_div(step)
+  List.filled_by(last - first + 1, at => (first + at) * step)
+}
+
+// The ground, with labeled parallels and meridians.
+pub fn Chart.background(self) -> Html {
+  var lines = List<Html>()
+  for lat in round_angles(@north - plot_height / @y_scale, @north, 90 * degree) {
+    y = @y(lat)
+    lines.push("""
+      <line x1="{left}" x2="{left + plot_width}" y1="{y}" y2="{y}" stroke="#c5d0d8"/>
+      <text x="{left - 6.0}" y="{y + 4.0}" text-anchor="end">{geo.latitude_text(lat)}</text>
+      """)
+  }
+
+  for lon in round_angles(@west, @west + plot_width / @x_scale, 180 * degree) {
+    x = @x(lon)
+    lines.push("""
+      <line x1="{x}" x2="{x}" y1="0" y2="{plot_height}" stroke="#c5d0d8"/>
+      <text x="{x}" y="{plot_height + 18.0}" text-anchor="middle">{geo.longitude_text(lon)}</text>
+      """)
+  }
+
+  """
+    <rect x="{left}" width="{plot_width}" height="{plot_height}" fill="#f1f5f7" stroke="#8a9aa6"/>
+    <g font-size="13" fill="#4a5a66">{lines}{@scale_bar()}</g>
+    """
+}
+
+// It's exact at the chart's middle latitude.
+fn Chart.scale_bar(self) -> Html {
+  pixels_per_km = @y_scale / km_per_degree
+  km = round_number(60.0 / pixels_per_km)
+  length = (F64(km) * pixels_per_km).round()
+  """
+    <rect x="{left + 16.0}" y="{plot_height - 20.0}" width="{length}" height="4"/>
+    <text x="{left + 22.0 + length}" y="{plot_height - 14.0}">{km} km</text>
+    """
+}

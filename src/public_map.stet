@@ -1,0 +1,80 @@
+// Draws the public map, as SVG. It's given no position, animal or protected area, so it can't show
+// one.
+import markup
+import time
+import ./chart { Chart }
+import ./season { Season }
+import ./sharing { PublicSquare, Shade }
+
+pub data PublicMap {
+  season: Season,
+  cutoff: Moment,
+  policy_version: Text,
+  squares: List<PublicSquare>,
+}
+
+table color(shade: Shade) -> Str {
+  :present  => "#3d8a8f"
+  :light    => "#f6d28b"
+  :moderate => "#e08a3c"
+  :heavy    => "#9c3d1a"
+}
+
+table label(shade: Shade) -> Str {
+  :present  => "Caribou were here"
+  :light    => "Light use"
+  :moderate => "Moderate use"
+  :heavy    => "Heavy use"
+}
+
+const header_height = 90
+const footer_height = 80
+
+pub fn PublicMap.svg(self) -> Html {
+  height = header_height + chart.height + footer_height
+  """
+    <svg xmlns="http://www.w3.org/2000/svg" viewBox="0 0 {chart.width} {height}" font-family="sans-serif" fill="#1d2b36">
+    <title>Where collared caribou were</title>
+    <rect width="{chart.width}" height="{height}" fill="white"/>
+    <text x="70" y="42" font-size="26" font-weight="bold">Where collared caribou were</text>
+    <text x="70" y="70" font-size="16">{@period()}</text>
+    <g transform="translate(0 {header_height})">{plot(@squares)}</g>
+    <g transform="translate(70 {header_height + chart.height})" font-size="14">
+    {legend(@squares)}
+    <text y="44">Caribou may have been in blank areas too. Not every place is shown, and few animals wear collars.</text>
+    <text y="64">Released under the board's sharing policy {@policy_version}.</text>
+    </g>
+    </svg>
+    """
+}
+
+fn PublicMap.period(self) -> Text {
+  if @cutoff <= @season.start() {
+    return "The season from {@season.first} is too recent to show."
+  }
+
+  "{@season.first} to {time.date(min(@cutoff, @season.end()) - 24h)}"
+}
+
+fn square_svg(frame: Chart, square: PublicSquare) -> Html {
+  (x, y) = (frame.x(square.area.west), frame.y(square.area.north))
+  (width, height) = (frame.x(square.area.east) - x, frame.y(square.area.south) - y)
+  """
+    <rect class="square" x="{x}" y="{y}" width="{width}" height="{height}" fill="{color(square.shade)}"/>
+
+    """
+}
+
+fn plot(squares: [PublicSquare]) -> Html {
+  frame = chart.around(squares.map(square => square.area))
+    else return "<text x='450' y='300' text-anchor='middle'>There are no squares to show.</text>"
+  "{frame.background()}<g stroke='white'>{squares.map(square => square_svg(frame, square))}</g>"
+}
+
+fn legend(squares: [PublicSquare]) -> List<Html> {
+  used = Shade.all.filter(shade => squares.any(square => square.shade == shade))
+  List.filled_by(used.size, at => """
+    <rect x="{at * 150}" y="4" width="18" height="18" fill="{color(used[at])}"/>
+    <text x="{at * 150 + 26}" y="18">{label(used[at])}</text>
+    """)
+}

@@ -1,0 +1,27 @@
+import ./samples { area, hour, may }
+
+fn map_of(squares: [PublicSquare], cutoff_day: Int) -> PublicMap {
+  PublicMap { season: may(), cutoff: hour(cutoff_day * 24), policy_version: "A & B", squares }
+}
+
+test "the map names just the days that it covers" {
+  expect map_of([], 0).period() == "The season from 2026-05-01 is too recent to show."
+  expect map_of([], 1).period() == "2026-05-01 to 2026-05-01"
+  expect map_of([], 99).period() == "2026-05-01 to 2026-05-31"
+}
+
+test "each square is drawn in its place, and the legend has the shades that are used" {
+  squares = [
+    PublicSquare { area: area(59.0, -98.0, 60.0, -96.0), shade: :heavy },
+    PublicSquare { area: area(60.0, -96.0, 61.0, -94.0), shade: :light },
+  ]
+  svg = map_of(squares, 99).svg().text()
+  expect svg.contains(`x="215" y="300" width="255" height="255" fill="#9c3d1a"`)
+  expect svg.contains(`x="470" y="45" width="255" height="255" fill="#f6d28b"`)
+  expect svg.contains("Heavy use") and not svg.contains("Moderate use")
+  expect svg.contains("policy A &amp; B.")
+}
+
+test "an empty map says so" {
+  expect map_of([], 99).svg().text().contains("no squares to show")
+}
