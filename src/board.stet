@@ -53,7 +53,11 @@ pub fn Board.fittings(self) -> List<Fitting> {
   @get_fresh("/fittings").parse_json<Register>().fittings.map(entry => entry.fitting())
 }
 
-pub fn Board.current_policy(self) -> Policy {
+// A policy that was in force at `now`, when the board's answer arrived.
+pub data Current { policy: Policy, now: Moment }
+
+pub fn Board.current_policy(self) -> Current {
   response = @get_fresh("/sharing-policy")
-  policy.read_current(response.body, Clock.now())
+  now = Clock.now()
+  Current { policy: policy.read_current(response.body, now), now }
 }

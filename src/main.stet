@@ -1,4 +1,4 @@
-// caribou --from DATE --to DATE --report FILE
+// caribou --from DATE --to DATE --report FILE --map FILE
 //
 // BOARD_URL and COLLARS_URL say where the two services are, and BOARD_TOKEN and COLLARS_TOKEN are
 // their tokens.
@@ -6,17 +6,32 @@ import cli
 import io
 import markup
 import time
-import ./board { Board }
+import ./board { Board, Current }
 import ./collars { Collars }
+import ./public_map { PublicMap }
 import ./report
 import ./season { Season }
+import ./sharing
 import ./summary { Summary }
+
+// A map is saved only if this run got the board's current policy, and that allows each square.
+claim before save_map(_, map) {
+  last Board.current_policy returned current
+    and current.policy.valid_from <= current.now < current.policy.valid_until
+    and last fetch_summary returned summary
+    and every square in map.squares {
+      sharing.may_show(square, summary.animals, current.policy, current.now)
+    }
+}
+
+claim never uses files except [io.is_same_file, io.is_within, save_report, save_map]
 
 // Summarizes a season of caribou movements.
 data Options {
   first: time.Date,  // the season's first day, such as 2026-05-01
   last: time.Date,   // the season's last day
   report: cli.File,  // where to write the board's report, as HTML
+  map: cli.File,     // where to write the public map, as SVG
 } where first <= last, "--from is after --to"
 
 Options is cli.Cli { first as "--from DATE", last as "--to DATE" }
@@ -24,6 +39,7 @@ Options is cli.Cli { first as "--from DATE", last as "--to DATE" }
 table Problem | exit_code: u8 {
   bad_usage   | 2
   no_data     | 3
+  no_policy   | 4
   not_saved   | 5
 }
 
@@ -31,6 +47,18 @@ data Failure { problem: Problem, message: LogLine }
 
 // Positions from this long before and after the season reveal the jumps and stops at its edges.
 const margin: Duration = 24h * 7
+
+// The report must never land where the public looks for the map.
+fn check_outputs(report_file: Path, map_file: Path) {
+  // Unlike `is_same_file`, `is_within` also compares files that don't exist yet.
+  clash = (io.is_same_file(report_file, map_file) or io.is_within(report_file, map_file)) catch e {
+    fail Failure { problem: :not_saved, message: "can't save to {e}" }
+  }
+
+  if clash {
+    fail Failure { problem: :bad_usage, message: "--report and --map must be different files" }
+  }
+}
 
 fn fetch_summary(board_server: Board, collar_service: Collars, season: Season) -> Summary {
   now = Clock.now()
@@ -56,17 +84,45 @@ fn save_report(file: Path, page: Html) {
   io.save_private(file, page.text()) catch e {
     fail Failure { problem: :not_saved, message: "can't save the report: {e}" }
   }
+
+  Console.line("Wrote the board's report.")
+}
+
+fn save_map(file: Path, map: PublicMap) {
+  io.save(file, map.svg().text()) catch e {
+    fail Failure { problem: :not_saved, message: "can't save the public map: {e}" }
+  }
+
+  Console.print("Wrote the public map, with {map.squares.size.with_noun("square", "squares")}.")
 }
 
 fn run(options: Options) {
+  (report_file, map_file) = (options.report.path(), options.map.path())
+  check_outputs(report_file, map_file)
   (board_server, collar_service) = (board.configured(), collars.configured()) catch e {
     fail Failure { problem: :bad_usage, message: "{e}" }
   }
 
   season = Season { first: options.first, last: options.last }
   summary = fetch_summary(board_server, collar_service, season)
-  save_report(options.report.path(), report.render(summary, Clock.now()))
-  Console.line("Wrote the board's report to {options.report}.")
+
+  // The policy is fetched last, since the board may change it during a long download.
+  Current { policy, now } = board_server.current_policy() catch e {
+    save_report(report_file, report.render(summary, :no_policy(e.operator_message()), Clock.now()))
+    fail Failure {
+      problem: :no_policy,
+      message: "no public map was written, because there's no current sharing policy: {e}",
+    }
+  }
+
+  decision = sharing.decide(summary.animals, policy, now)
+  save_report(report_file, report.render(summary, :decided(policy, decision), now))
+  save_map(map_file, PublicMap {
+    season,
+    cutoff: policy.cutoff(now),
+    policy_version: policy.version,
+    squares: decision.shown,
+  })
 }
 
 fn main() -> u8 {

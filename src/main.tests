@@ -1,9 +1,12 @@
 // These tests run the real main against fakes of both services. Each begins on 2027-03-01 at 09:00
 // UTC.
 import json
+import tasks
 import server/scenarios {
   CommandResult, FakeResponse, PeerRequest, Peers, peer_address, read_file, run_command, set_peer,
+  Behavior, set_peer_behavior, wait, write_file,
 }
+import ./samples { policy_body }
 
 with scenarios
 
@@ -33,7 +36,7 @@ fn positions_page(request: PeerRequest) -> FakeResponse {
   }
 }
 
-shared type Services {}
+shared type Services { policy: Text = policy_body }
 
 Services is Peers {
   fn respond(edit self, request: PeerRequest) -> FakeResponse {
@@ -42,6 +45,10 @@ Services is Peers {
     match request.route {
       ["GET", "positions"] if request.peer == "collars" => positions_page(request)
       ["GET", "fittings"] if request.peer == "board" => FakeResponse { body: register_body }
+      ["GET", "sharing-policy"] if request.peer == "board" => {
+        expect request.header("cache-control") == "no-cache"
+        FakeResponse { body: @policy }
+      }
       else => FakeResponse { status: 404 }
     }
   }
@@ -59,7 +66,7 @@ fn with_services(scene: fn()) {
   scenarios.run(main, autostart: false, settings: settings, scene)
 }
 
-const outputs = "--report report.html"
+const outputs = "--report report.html --map map.svg"
 const february = "--from 2027-02-01 --to 2027-02-28 {outputs}"
 
 fn report_rows() -> Text {
@@ -70,8 +77,10 @@ fn report_rows() -> Text {
 
 test "the report has every page of positions, under the animals that wore the collars" {
   with_services(() => {
-    expect run_command(february)
-      == CommandResult { stdout: "Wrote the board's report to report.html.\n" }
+    expect run_command(february) == CommandResult {
+      stdout: "Wrote the board's report.\nWrote the public map, with 2 squares.\n",
+    }
+
     expect report_rows().contains("Whole season | 2 | 65.4°N 96.1°W | 11.1 | 11.1 N")
     expect report_rows().contains("BV-1 | Beverly | C1 | 28 | 0 | 0 | 66.75°N 96.1°W on 2027-02-28")
     expect not report_rows().contains("BV-0")
@@ -83,7 +92,7 @@ test "nothing is written without both the register and the positions" {
     set_peer(each("board", "collars"), each(:down, :stall, :status(401), :status(503)))
     run = run_command(february)
     expect run.exit_code == 3 and run.stderr.contains("caribou: can't get")
-    expect read_file("report.html") is none
+    expect read_file("report.html") is none and read_file("map.svg") is none
   })
 }
 
@@ -104,5 +113,84 @@ test "a missing setting is named" {
   scenarios.run(main, autostart: false, () => {
     run = run_command(february)
     expect run.exit_code == 2 and run.stderr.contains("BOARD_URL")
+  })
+}
+
+// ## The public map
+
+fn saved_map() -> Text { read_file("map.svg") else panic("there's no map") }
+
+test "the map has only old and unprotected squares, and names nothing of the board's" {
+  with_services(() => {
+    expect run_command(february).exit_code == 0
+    expect saved_map().count(`class="square"`) == 2
+    expect saved_map().contains("2027-02-01 to 2027-02-14")
+    for secret in ["BV-", "C1", "Beverly", "Crossing"] { expect not saved_map().contains(secret) }
+    expect report_rows().contains("withholds 1 for protected ground")
+  })
+}
+
+test "a change of policy applies to the very next run" {
+  with_services(() => {
+    expect run_command(february).exit_code == 0
+    Peers.policy = policy_body.replace(`"min_animals": 2`, `"min_animals": 3`)
+    expect run_command(february).exit_code == 0
+    expect saved_map().count(`class="square"`) == 0
+  })
+}
+
+test "without a policy, the board gets its report and the public gets no map" {
+  with_services(() => {
+    response = each<scenarios.PeerResponse>(
+      :stall,
+      :drop,
+      :status(204),
+      :status(304),
+      :status(404),
+      :status(500),
+    )
+    set_peer_behavior("board", Behavior { path: "/sharing-policy", response })
+    run = run_command(february)
+    expect run.exit_code == 4 and run.stderr.contains("no public map was written")
+    expect read_file("map.svg") is none
+    expect report_rows().contains("no current sharing policy") and report_rows().contains("BV-1")
+  })
+}
+
+test "once the policy expires, an earlier map is left as it was" {
+  with_services(() => {
+    expect run_command(february).exit_code == 0
+    earlier = saved_map()
+    wait(24h * 61)
+    run = run_command(february)
+    expect run.exit_code == 4 and run.stderr.contains("it expired at 2027-05-01")
+    expect saved_map() == earlier and report_rows().contains("it expired at 2027-05-01")
+  })
+}
+
+test "the report can't be written in the map's place" {
+  with_services(() => {
+    run = run_command("--from 2027-02-01 --to 2027-02-28 --report out --map {each("out", "./out")}")
+    expect run.exit_code == 2 and read_file("out") is none
+  })
+}
+
+test "whatever fails, the map is the old one or the whole new one" {
+  with_services(() => {
+    expect run_command(february).exit_code == 0
+    whole = saved_map()
+    write_file("map.svg", "old")
+    run = simulate(() => run_command(february))
+    expect saved_map() == whole or (saved_map() == "old" and run.exit_code != 0)
+  })
+}
+
+test "two runs at once leave a whole map" {
+  with_services(() => {
+    expect run_command(february).exit_code == 0
+    whole = saved_map()
+    write_file("map.svg", "old")
+    runs = simulate(only: [], () => tasks.map_index(2, _ => run_command(february)))
+    expect runs.all(run => run.exit_code == 0) and saved_map() == whole
   })
 }

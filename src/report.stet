@@ -2,13 +2,17 @@
 import markup
 import time
 import ./movement { Herd, Movement, Pace }
+import ./policy { Policy }
 import ./register { Fitting }
+import ./sharing { Decision }
 import ./summary { Summary }
 import ./tracks { Stop, Track }
 
 const style: Html = embed "report_style.html"
 
-pub fn render(summary: Summary, now: Moment) -> Html {
+pub type Release = decided(Policy, Decision) | no_policy(reason: Text)
+
+pub fn render(summary: Summary, release: Release, now: Moment) -> Html {
   title = "Caribou season summary, {summary.season.first} to {summary.season.last}"
   """
     <!doctype html>
@@ -19,6 +23,8 @@ pub fn render(summary: Summary, now: Moment) -> Html {
     <h1>{title}</h1>
     <p>Made on {minute_text(now)}. All dates and times are UTC. Collars report late, so the last few
     days may be incomplete.</p>
+    <h2>Public map</h2>
+    <p>{release_text(release)}</p>
     {herds_section(movement.herds(summary.animals, summary.season))}
     {stops_section(summary.tracks)}
     {animals_section(summary.tracks)}
@@ -26,6 +32,18 @@ pub fn render(summary: Summary, now: Moment) -> Html {
     </body>
     </html>
     """
+}
+
+fn release_text(release: Release) -> Text {
+  match release {
+    :no_policy(reason) => "None was written, because there's no current sharing policy: {reason}"
+    :decided(policy, decision) => """
+      Sharing policy {policy.version} allows {decision.shown.size.with_noun("square", "squares")},
+      after a delay of {policy.delay_days.with_noun("day", "days")}.
+      It withholds {decision.protected_count} for protected ground,
+      and {decision.too_few_count} more for having fewer animals than {policy.min_animals}.
+      """
+  }
 }
 
 fn minute_text(moment: Moment) -> Text {

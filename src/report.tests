@@ -4,7 +4,9 @@ import ./samples { fitting, fix, hour, may }
 
 fn report_of(fittings: [Fitting], sent_by_c1: [Fix]) -> Text {
   download = Download { positions: Map.of_pairs([("C1", copy sent_by_c1)]) }
-  render(Summary(may(), fittings, download), hour(800)).text().replace("</td><td>", " | ")
+  render(Summary(may(), fittings, download), :no_policy("it expired"), hour(800))
+    .text()
+    .replace("</td><td>", " | ")
 }
 
 test "the report shows the herd, the animal, its jump and where its collar lies" {

@@ -4,14 +4,18 @@ import ./register { Fitting }
 import ./season { Season }
 import ./tracks { Animal, Track, Unassigned }
 
-pub data Summary {
-  season: Season,
-  tracks: List<Track>,
-  animals: List<Animal>,
-  disputed: List<Fitting>,
-  unassigned: List<Unassigned>,
-  failed_fixes: Int,
+pub type Summary {
+  pub readonly season: Season,
+  pub readonly tracks: List<Track>,
+  pub readonly animals: List<Animal>,
+  pub readonly disputed: List<Fitting>,
+  pub readonly unassigned: List<Unassigned>,
+  pub readonly failed_fixes: Int,
 }
+  // No animal is listed twice, so a count of them is a count of distinct animals.
+  claim every i in 0..@animals.size {
+    every j in 0..i { @animals[i].id != @animals[j].id }
+  }
 
 pub fn Summary.new(season: Season, fittings: [Fitting], download: Download) -> Summary {
   assembled = tracks.assemble(fittings, download.positions, season)
