@@ -24,7 +24,7 @@ pub data Herd { name: Text, whole_season: Movement, weeks: List<Week> }
 
 // Keeps the fix nearest to noon UTC on each day. A route through every fix would look longer for a
 // collar that reports more often.
-fn daily(fixes: [Fix]) -> List<Fix> {
+pub fn daily(fixes: [Fix]) -> List<Fix> {
   fixes.chunks_by(fix => time.date(fix.time)).filter_map(day => {
     day.min_by(fix => (fix.time - fix.time.round_down(24h) - 12h).micros().abs())
   })

@@ -4,9 +4,10 @@ import time
 import ./movement { Herd, Movement, Pace }
 import ./policy { Policy }
 import ./register { Fitting }
+import ./route_map
 import ./sharing { Decision }
 import ./summary { Summary }
-import ./tracks { Stop, Track }
+import ./tracks { Animal, Stop, Track }
 
 const style: Html = embed "report_style.html"
 
@@ -25,7 +26,7 @@ pub fn render(summary: Summary, release: Release, now: Moment) -> Html {
     days may be incomplete.</p>
     <h2>Public map</h2>
     <p>{release_text(release)}</p>
-    {herds_section(movement.herds(summary.animals, summary.season))}
+    {herds_section(summary)}
     {stops_section(summary.tracks)}
     {animals_section(summary.tracks)}
     {register_section(summary)}
@@ -77,14 +78,16 @@ fn movement_row(period: Str, moved: Movement) -> Row {
   row + pace_cells(moved.pace)
 }
 
-fn herd_html(herd: Herd) -> Html {
+fn herd_html(herd: Herd, animals: [Animal]) -> Html {
   var rows = herd.weeks.map(week => movement_row("Week of {week.start}", week.movement))
   rows.push(movement_row("Whole season", herd.whole_season))
   headings: Row = ["Period", "Animals", "Center"]
-  "<h3>{herd.name}</h3>{table_html(headings + pace_headings, rows)}"
+  routes = route_map.draw(animals.filter(animal => animal.herd == herd.name))
+  "<h3>{herd.name}</h3>{routes}{table_html(headings + pace_headings, rows)}"
 }
 
-fn herds_section(herds: [Herd]) -> Html {
+fn herds_section(summary: Summary) -> Html {
+  herds = movement.herds(summary.animals, summary.season)
   if herds.is_empty() {
     return "<h2>Herds</h2><p>No animal has a usable position in this season.</p>"
   }
@@ -93,7 +96,7 @@ fn herds_section(herds: [Herd]) -> Html {
     <h2>Herds</h2>
     <p>Each animal counts equally. Travel follows one position a day. Net movement is the straight
     line from start to end, so animals that go opposite ways cancel out.</p>
-    {herds.map(herd_html)}
+    {herds.map(herd => herd_html(herd, summary.animals))}
     """
 }
 

@@ -5,4 +5,6 @@
   th, td { text-align: left; padding: 0.25rem 0.6rem; border-bottom: 1px solid #d5dde3; }
   th { background: #eef2f5; vertical-align: bottom; }
   .confidential { background: #8c1d18; color: white; padding: 0.5rem 0.8rem; font-weight: bold; }
+  .route:hover { stroke-width: 4; }
+  figcaption { text-align: center; color: #4a5a66; }
 </style>

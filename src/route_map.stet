@@ -1,0 +1,34 @@
+// Draws one herd's routes for the board's report.
+import markup
+import ./chart { Chart }
+import ./geo { Point }
+import ./grid { Area }
+import ./movement
+import ./tracks { Animal }
+
+const colors: [Str; 6] = ["#1f6f8b", "#b4531a", "#4c7d3a", "#7a4c9a", "#a83258", "#6b5d3a"]
+
+fn route(animal: Animal) -> List<Point> { movement.daily(animal.fixes).map(fix => fix.point) }
+
+fn route_svg(frame: Chart, animal: Animal, color: Str) -> Html {
+  points = route(animal)
+  end = points.last() else return ""
+  line = points.map(point => "{frame.x(point.lon)},{frame.y(point.lat)}").join(" ")
+  """
+    <g class="route"><title>{animal.id}</title>
+    <polyline points="{line}" fill="none" stroke="{color}"/>
+    <circle cx="{frame.x(end.lon)}" cy="{frame.y(end.lat)}" r="4" fill="{color}"/></g>
+    """
+}
+
+pub fn draw(animals: [Animal]) -> Html {
+  spots = animals.flat_map(route)
+    .map(point => Area { south: point.lat, west: point.lon, north: point.lat, east: point.lon })
+  frame = chart.around(spots) else return ""
+  routes =
+    List.filled_by(animals.size, at => route_svg(frame, animals[at], colors[at % colors.size]))
+  """
+    <figure><svg viewBox="0 0 {chart.width} {chart.height}">{frame.background()}{routes}</svg>
+    <figcaption>Each line is one animal, and ends at a dot. Point at it to see which.</figcaption></figure>
+    """
+}
