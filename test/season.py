@@ -1,0 +1,41 @@
+#!/usr/bin/env python3
+# Runs the built program, $PROGRAM, over real sockets against the demo's services.
+import os
+import sys
+from pathlib import Path
+from xml.etree import ElementTree
+
+sys.dont_write_bytecode = True
+sys.path.insert(0, str(Path(__file__).resolve().parent.parent / "demo"))
+import services
+
+report, public_map = Path("report.html"), Path("map.svg")
+
+
+def summarize(last_day, herd, policy):
+    options = ["--from", "2026-04-01", "--to", last_day, "--report", report, "--map", public_map]
+    return services.run([os.environ["PROGRAM"], *options], *herd, policy)
+
+
+def square_count():
+    return len(ElementTree.parse(public_map).findall(".//*[@class='square']"))
+
+
+herd = services.invent_herd()
+
+# With no policy there's only a report, and only its owner can read it.
+assert summarize("2026-06-30", herd, None) == 4
+assert report.stat().st_mode & 0o777 == 0o600 and not public_map.exists()
+assert "<td>DM-001</td><td>C1</td><td>2026-05-11 00:00</td>" in report.read_text("utf-8")
+
+assert summarize("2026-06-30", herd, services.POLICY) == 0
+assert square_count() == 82 and "DM-" not in public_map.read_text("utf-8")
+
+everywhere = [{"name": "Everywhere", "south": -90, "west": -180, "north": 90, "east": 180}]
+assert summarize("2026-06-30", herd, {**services.POLICY, "protected_areas": everywhere}) == 0
+assert square_count() == 0
+
+# A large study: 200 collars that report hourly for seven months, or a million positions.
+large = services.invent_herd(collars=200, days=214, report_hours=[1])
+assert summarize("2026-10-31", large, services.POLICY) == 0
+assert "<td>Whole season</td><td>201</td>" in report.read_text("utf-8")
