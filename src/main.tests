@@ -175,6 +175,13 @@ test "the report can't be written in the map's place" {
   })
 }
 
+test "a map that can't be saved is reported" {
+  with_services(() => {
+    run = run_command(february.replace("map.svg", "missing/map.svg"))
+    expect run.exit_code == 5 and run.stderr.contains("can't save the public map")
+  })
+}
+
 test "whatever fails, the map is the old one or the whole new one" {
   with_services(() => {
     expect run_command(february).exit_code == 0

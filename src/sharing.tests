@@ -39,6 +39,14 @@ test "shades follow the animals, and not their fixes or the squares that are hid
     == [:present, :present, :present]
 }
 
+test "positions that are too new add no weight to a square" {
+  old = [fix(0, 1.0), fix(24, 120.0)]
+  new = List.filled_by(10, day => fix(48 + day * 24, 120.0))
+  animals = [caribou("A", old + new), caribou("B", old + new)]
+  expect decide(animals, sample_policy(), hour(16 * 24)).shown.map(square => square.shade)
+    == [:heavy, :heavy]
+}
+
 test "a day of frequent reports weighs no more than another day" {
   fixes = [fix(0, 1.0), fix(1, 1.0), fix(2, 1.0), fix(3, 1.0), fix(30, 60.0)]
   expect time_shares(fixes, sample_policy().grid).values() == [0.5, 0.5]
