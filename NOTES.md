@@ -15,3 +15,25 @@
 5. Without the current sharing policy, no public map is written.
 6. Impossible jumps and collars lying still are never counted as caribou movement.
 7. Every animal counts equally, however often its collar reports.
+
+## Other rules
+- A register date with no time leaves out that day in every time zone, since the collar may not have been on yet, or any more.
+- A position from the very moment that a collar changed animals is the new animal's.
+- Entries that overlap for one collar or one animal are both disputed. None of their positions is used, and the report lists them. An exact repeat is no dispute.
+- An entry that was removed before it was fitted gets no positions.
+- Names are compared exactly. A blank name, a name with a space at either end or a date that can't be read makes the whole register unusable.
+- An animal that changed collars counts once, in the herd of its latest fitting in the season.
+- A position with missing or impossible coordinates, or at 0°, 0°, counts as a failed fix. A repeated position counts once.
+- If any page of positions can't be had, none is used.
+- A caribou can go 60 km an hour, but no further than 15 km plus 5 km an hour, and 100 m is allowed for GPS error. That's about 20 km in an hour, or 135 km in a day.
+- The most positions that make a possible route are kept, and the shortest route settles a tie.
+- A collar is still once it has stayed within 100 m for 72 hours and 3 positions, with at most 2 strays in a row. Nothing counts from the start of that stop until the collar's next fitting.
+- Positions from 7 days before and after the season are used only to find jumps and stops. A stop that ended before then isn't seen.
+- A herd's figures average its animals' figures, which use each day's position nearest to noon UTC. A pace needs 24 hours of positions. Weeks count from the season's first day.
+- The map uses positions from before the last UTC midnight that's at least the policy's delay ago. Newer ones still help to find the jumps and stops among them.
+- Grid lines count from the equator and Greenwich. A position on a line is in the square to its north or east.
+- A square that only touches a protected area's edge or corner is withheld too.
+- A protected area with backward bounds makes the policy unusable. One that crosses the 180th meridian has to be given as two.
+- For shading, each animal's weight is split equally among its days, and then among each day's positions. The shades are thirds of the busiest square that's shown.
+- If the policy allows no square, a map is still written, and says so.
+- A season that hasn't started is refused, and so is one file for both the report and the map.
