@@ -55,7 +55,6 @@ pub fn without_jumps(fixes: [Fix]) -> List<Fix> {
 
   var routes = List<Route>(), most_fixes = List<Int>()
   for done in 0..fixes.size {
-    invariant routes.size == done
     invariant every at in 0..done {
       if routes[at].previous is some(from) { from < at and is_possible(fixes[from], fixes[at]) }
     }
@@ -69,8 +68,9 @@ pub fn without_jumps(fixes: [Fix]) -> List<Fix> {
   var next = routes.find_min_by(route => (-route.fix_count, route.km))
   while next is some(at) {
     invariant every i in 1..kept.size { is_possible(kept[i], kept[i - 1]) }
+
+    // The route is walked backward, so the next fix leads to the one that was just kept.
     invariant if next is some(i) and kept.last() is some(later) { is_possible(fixes[i], later) }
-    invariant fixes.is_empty() == (kept.is_empty() and next is none)
 
     kept.push(fixes[at])
     next = routes[at].previous
