@@ -24,7 +24,7 @@ claim before save_map(_, map) {
     }
 }
 
-claim never uses files except [io.is_same_file, io.is_within, save_report, save_map]
+claim never uses files except [is_same_file, io.is_within, save_report, save_map]
 
 // Summarizes a season of caribou movements.
 data Options {
@@ -48,10 +48,17 @@ data Failure { problem: Problem, message: LogLine }
 // Positions from this long before and after the season reveal the jumps and stops at its edges.
 const margin: Duration = 24h * 7
 
+// Unlike `io.is_same_file`, this holds `first` open. Otherwise another run could replace it midway,
+// and save `second` under the inode that it freed.
+fn is_same_file(first: Path, second: Path) -> Bool {
+  held = io.open(first) catch io.Error { reason: :missing, .. } { return false }
+  io.stat(second) is some(other) and held.stat().is_same_file(other)
+}
+
 // The report must never land where the public looks for the map.
 fn check_outputs(report_file: Path, map_file: Path) {
   // Unlike `is_same_file`, `is_within` also compares files that don't exist yet.
-  clash = (io.is_same_file(report_file, map_file) or io.is_within(report_file, map_file)) catch e {
+  clash = (is_same_file(map_file, report_file) or io.is_within(report_file, map_file)) catch e {
     fail Failure { problem: :not_saved, message: "can't save to {e}" }
   }
 

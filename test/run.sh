@@ -23,3 +23,9 @@ expect_text err --to
 
 expect_exit 0 "$PROGRAM" --help
 expect_text out usage
+
+# Two names for one file are refused.
+touch map.svg
+ln map.svg report.html
+expect_exit 2 "$PROGRAM" --from 2026-05-01 --to 2026-05-31 --report report.html --map map.svg
+expect_text err 'must be different files'
