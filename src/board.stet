@@ -57,6 +57,16 @@ pub fn Board.fittings(self) -> List<Fitting> {
 pub data Current { policy: Policy, now: Moment }
 
 pub fn Board.current_policy(self) -> Current {
+  claim if succeeds {
+    last Board.get_fresh(_, path) returned answer
+      and path == "/sharing-policy"
+      and policy.is_stated_in(answer.body, result.policy)
+  }
+
+  claim if succeeds {
+    any Clock.now() returned time { result.now == time }
+  }
+
   response = @get_fresh("/sharing-policy")
   now = Clock.now()
   Current { policy: policy.read_current(response.body, now), now }

@@ -17,8 +17,15 @@ fn to_radians(angle: Int) -> F64 { to_degrees(angle).to_radians() }
 
 fn from_degrees(degrees: F64) -> Int? { (degrees * F64(degree)).round().to_int() }
 
+// Whether `angle` is the whole number of millionths that's nearest to `degrees`.
+pub spec fn is_rounded(degrees: F64, angle: Int) -> Bool {
+  (degrees * 1e6).round().to_int() == angle
+}
+
 // Returns none if there's no such place.
 pub fn Point.from_degrees(lat: F64, lon: F64) -> Point? {
+  claim if result is some(point) { is_rounded(lat, point.lat) and is_rounded(lon, point.lon) }
+
   Point {
     lat: try Latitude.of(try from_degrees(lat)),
     lon: try Longitude.of(try from_degrees(lon)),

@@ -139,6 +139,27 @@ test "a change of policy applies to the very next run" {
   })
 }
 
+test "a protected area is withheld wherever it comes in the policy's list" {
+  with_services(() => {
+    added = `{"name": "Lake", "south": 65.1, "west": -96.2, "north": 65.2, "east": -96.1}`
+    Peers.policy =
+      each(policy_body.replace("}]", "}, {added}]"), policy_body.replace(`[{`, "[{added}, \{"))
+    expect run_command(february).exit_code == 0
+    expect saved_map().count(`class="square"`) == 1
+    expect report_rows().contains("withholds 2 for protected ground")
+  })
+}
+
+test "a policy that expires while the board is answering isn't used" {
+  with_services(() => {
+    Peers.policy = policy_body.replace("2027-05-01T00:00:00Z", "2027-03-01T09:00:10Z")
+    set_peer_behavior("board", Behavior { path: "/sharing-policy", delay: 20s })
+    run = run_command(february)
+    expect run.exit_code == 4 and run.stderr.contains("it expired at 2027-03-01T09:00:10")
+    expect read_file("map.svg") is none
+  })
+}
+
 test "without a policy, the board gets its report and the public gets no map" {
   with_services(() => {
     response = each<scenarios.PeerResponse>(

@@ -40,15 +40,43 @@ data Bounds { name: Text, south: F64, west: F64, north: F64, east: F64 }
 // Backward bounds would protect nothing. Rounding is safe, since it can't take an edge past a grid
 // line.
 fn Bounds.area(self) -> Area? {
+  claim if result is some(area) { @is_rounded_to(area) }
+
   if @south > @north or @west > @east { return none }
   (low, high) = (try Point.from_degrees(@south, @west), try Point.from_degrees(@north, @east))
   Area { south: low.lat, west: low.lon, north: high.lat, east: high.lon }
+}
+
+spec fn Bounds.is_rounded_to(self, area: Area) -> Bool {
+  geo.is_rounded(@south, area.south)
+    and geo.is_rounded(@west, area.west)
+    and geo.is_rounded(@north, area.north)
+    and geo.is_rounded(@east, area.east)
+}
+
+spec fn Document.says(self, policy: Policy) -> Bool {
+  policy.version == @version
+    and policy.valid_from == @valid_from
+    and policy.valid_until == @valid_until
+    and policy.delay_days == @delay_days
+    and policy.min_animals == @min_animals
+    and policy.grid.height == @square_height_degrees.units
+    and policy.grid.width == @square_width_degrees.units
+    and policy.detail == @detail
+    and policy.protected.size == @protected_areas.size
+    and every at, bounds in @protected_areas { bounds.is_rounded_to(policy.protected[at]) }
+}
+
+// The policy has every term and every protected area of the JSON in `body`.
+pub spec fn is_stated_in(body: [u8], policy: Policy) -> Bool {
+  json.decode_strict<Document>(body) returns document and document.says(policy)
 }
 
 // Fails unless the policy is in force and wholly understood. An unknown field may be a restriction
 // that this program wouldn't keep.
 pub fn read_current(body: [u8], now: Moment) -> Policy {
   claim if succeeds { result.valid_from <= now < result.valid_until }
+  claim if succeeds { is_stated_in(body, result) }
 
   document = json.decode_strict<Document>(body) catch e {
     fail error.other("it can't be read: {e}")

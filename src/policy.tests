@@ -13,6 +13,29 @@ test "every part of a policy is read" {
   }
 }
 
+type Tenths = Int where -900 <= it <= 900
+
+test "every protected area is kept, even if names or bounds repeat" (
+  corners: List<(Tenths, Tenths)>,
+) {
+  listed = corners.map(((south, west)) => Bounds {
+    name: "Crossing",
+    south: F64(south) / 10.0,
+    west: F64(west) / 10.0,
+    north: 90.0,
+    east: 179.5,
+  })
+
+  document = Document { ..json.decode<Document>(policy_body), protected_areas: listed }
+  expect read_current(json.encode(document), hour(0)).protected
+    == corners.map(((south, west)) => Area {
+      south: south * 100_000,
+      west: west * 100_000,
+      north: 90_000_000,
+      east: 179_500_000,
+    })
+}
+
 test "a policy that's early or has expired is refused" {
   expect read_current(policy_body, hour(each(-1, 365 * 24))) fails error.Error { .. }
 }
@@ -30,6 +53,8 @@ test "a policy that's incomplete, senseless or not understood is refused" {
     (`"south": 64.6`, `"south": 64.8`),
     (`"west": -96.9`, `"west": 96.9`),
     (`"north": 64.7`, `"north": 91`),
+    (`"north": 64.7`, `"north": "NaN"`),
+    (`}]`, `}, {"name": "Backward", "south": 2, "west": 1, "north": 1, "east": 2}]`),
     (`"north": 64.7`, `"north": 64.7, "buffer_km": 10`),
     (`[{"name": "Crossing", "south": 64.6, "west": -96.9, "north": 64.7, "east": -96.8}]`, `null`),
   )
