@@ -32,7 +32,7 @@
 - A herd's figures average its animals' figures, which use each day's position nearest to noon UTC. A pace needs 24 hours of positions. Weeks count from the season's first day.
 - The map uses positions from before the last UTC midnight that's at least the policy's delay ago. Newer ones still help to find the jumps and stops among them.
 - Grid lines count from the equator and Greenwich. A position on a line is in the square to its north or east.
-- A square that only touches a protected area's edge or corner is withheld too.
+- A square that only touches a protected area's edge or corner is withheld too, even across the 180th meridian or at a pole.
 - A protected area with backward bounds makes the policy unusable. One that crosses the 180th meridian has to be given as two.
 - For shading, each animal's weight is split equally among its days, and then among each day's positions. The shades are thirds of the busiest square that's shown.
 - If the policy allows no square, a map is still written, and says so.

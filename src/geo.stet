@@ -8,6 +8,12 @@ pub type Latitude = Int where -90 * degree <= it <= 90 * degree
 pub type Longitude = Int where -180 * degree <= it <= 180 * degree
 pub data Point { lat: Latitude, lon: Longitude }
 
+// 180°E is also 180°W, and a pole has every longitude.
+pub spec fn is_same_place(a: Point, b: Point) -> Bool {
+  a.lat == b.lat
+    and (a.lon == b.lon or (a.lon - b.lon).abs() == 360 * degree or a.lat.abs() == 90 * degree)
+}
+
 // Where a collar was, and when.
 pub data Fix { time: Moment, point: Point }
 

@@ -9,9 +9,21 @@ pub spec fn Area.contains(self, point: Point) -> Bool {
   @south <= point.lat <= @north and @west <= point.lon <= @east
 }
 
-// Sharing just an edge or a corner counts.
+// Sharing just an edge or a corner counts, even on the 180th meridian or at a pole.
 pub fn Area.touches(self, other: Area) -> Bool {
-  @south <= other.north and other.south <= @north and @west <= other.east and other.west <= @east
+  share_a_parallel = @south <= other.north and other.south <= @north
+  share_a_meridian = (@west <= other.east and other.west <= @east)
+    or max(@east, other.east) - min(@west, other.west) >= 360 * degree
+  share_a_pole = min(@north, other.north) >= 90 * degree or max(@south, other.south) <= -90 * degree
+  (share_a_parallel and share_a_meridian) or share_a_pole
+}
+
+pub spec fn Area.is_apart_from(self, other: Area) -> Bool {
+  every here: Point {
+    every there: Point {
+      not (@contains(here) and other.contains(there) and geo.is_same_place(here, there))
+    }
+  }
 }
 
 // Squares have to fit evenly, or those at the pole and the 180th meridian would be cut smaller.

@@ -16,3 +16,12 @@ test "areas touch if they share any point" {
   expect square.touches(area(65.0, -96.0, 66.0, -95.0))  // at its corner
   expect not square.touches(area(65.000001, -97.0, 66.0, -96.0))
 }
+
+test "areas touch across the 180th meridian, and at a pole" {
+  (western, eastern) = (area(71.0, -180.0, 71.5, -179.0), area(71.0, 179.0, 71.5, 180.0))
+  expect western.touches(eastern) and eastern.touches(western)
+  expect not western.touches(area(71.0, 179.0, 71.5, 179.999999))
+  expect not western.touches(area(72.0, 179.0, 72.5, 180.0))
+  expect area(89.0, 10.0, 90.0, 11.0).touches(area(89.5, -97.0, 90.0, -96.0))
+  expect area(-90.0, 10.0, -89.0, 11.0).touches(area(-90.0, -97.0, -89.5, -96.0))
+}

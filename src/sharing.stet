@@ -1,6 +1,6 @@
 // Decides which squares the public may see.
 import time
-import ./geo { Fix, Point }
+import ./geo { Fix }
 import ./grid { Area, Grid }
 import ./policy { Policy }
 import ./tracks { Animal }
@@ -74,9 +74,7 @@ pub data PublicSquare { area: Area, shade: Shade }
 pub data Decision { shown: List<PublicSquare>, protected_count: Int, too_few_count: Int }
 
 pub spec fn may_show(square: PublicSquare, animals: [Animal], policy: Policy, now: Moment) -> Bool {
-  (every ground in policy.protected {
-    every point: Point { not (ground.contains(point) and square.area.contains(point)) }
-  })
+  (every ground in policy.protected { ground.is_apart_from(square.area) })
     and visitors(animals, square.area, policy.cutoff(now)) >= policy.min_animals
     and policy.grid.has_square(square.area)
     and (policy.detail is :intensity or square.shade is :present)
