@@ -14,11 +14,23 @@ import ./season { Season }
 import ./sharing
 import ./summary { Summary }
 
+// The summary comes from the register and the positions that this run fetched.
+spec fn is_fetched(summary: Summary) -> Bool {
+  last Board.fittings returned fittings
+    and last Collars.download returned download
+    and summary.is_from(fittings, download.positions)
+}
+
+claim before report.render(summary, _, _) { is_fetched(summary) }
+claim before save_report(_, page) { last report.render returned rendered and page == rendered }
+
 // A map is saved only if this run got the board's current policy, and that allows each square.
 claim before save_map(_, map) {
   last Board.current_policy returned current
     and current.policy.valid_from <= current.now < current.policy.valid_until
     and last fetch_summary returned summary
+    and is_fetched(summary)
+    and map.season == summary.season
     and every square in map.squares {
       sharing.may_show(square, summary.animals, current.policy, current.now)
     }

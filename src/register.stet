@@ -35,6 +35,8 @@ pub fn history(register: [Fitting], collar: Str) -> History {
 }
 
 pub fn is_disputed(register: [Fitting], fitting: Fitting) -> Bool {
+  claim result or stands_alone(fitting, register)
+
   register.any(other => contradict(fitting, other))
 }
 
@@ -47,6 +49,17 @@ pub spec fn says_worn(fitting: Fitting, collar: Str, time: Moment) -> Bool {
   fitting.collar == collar
     and fitting.fitted <= time
     and not (fitting.removed is some(removed) and removed <= time)
+}
+
+// No other entry for this collar or this animal covers any of the same time.
+pub spec fn stands_alone(fitting: Fitting, register: [Fitting]) -> Bool {
+  every other in register {
+    if other != fitting and (other.collar == fitting.collar or other.animal == fitting.animal) {
+      every time: Moment {
+        not (says_worn(fitting, fitting.collar, time) and says_worn(other, other.collar, time))
+      }
+    }
+  }
 }
 
 // A position goes to an animal only if the register says that it wore the collar then, and never if

@@ -2,7 +2,7 @@
 import ./collars { Download }
 import ./register { Fitting }
 import ./season { Season }
-import ./tracks { Animal, Track, Unassigned }
+import ./tracks { Animal, Positions, Track, Unassigned }
 
 pub type Summary {
   pub readonly season: Season,
@@ -16,8 +16,28 @@ pub type Summary {
   claim every i in 0..@animals.size {
     every j in 0..i { @animals[i].id != @animals[j].id }
   }
+  // An animal has no fix but those of its own tracks.
+  claim every animal in @animals {
+    every fix in animal.fixes {
+      any track in @tracks { track.fitting.animal == animal.id and track.moving.has(fix) }
+    }
+  }
+
+// Each track is for an undisputed entry of the register, and has only its wearer's positions from
+// the season.
+pub spec fn Summary.is_from(self, fittings: [Fitting], positions: Positions) -> Bool {
+  every track in @tracks {
+    fittings.has(track.fitting)
+      and register.stands_alone(track.fitting, fittings)
+      and every fix in track.moving {
+        tracks.is_own(fix, track.fitting, fittings, positions) and @season.has(fix.time)
+      }
+  }
+}
 
 pub fn Summary.new(season: Season, fittings: [Fitting], download: Download) -> Summary {
+  claim result.season == season and result.is_from(fittings, download.positions)
+
   assembled = tracks.assemble(fittings, download.positions, season)
   Summary {
     season,

@@ -51,7 +51,7 @@ fn clean(fitting: Fitting, worn: [Fix], season: Season) -> Track {
 fn count_in(season: Season, fixes: [Fix]) -> Int { fixes.count(fix => season.has(fix.time)) }
 
 // The collar really sent this fix, while it was on this animal and no other.
-spec fn is_own(fix: Fix, fitting: Fitting, fittings: [Fitting], positions: Positions) -> Bool {
+pub spec fn is_own(fix: Fix, fitting: Fitting, fittings: [Fitting], positions: Positions) -> Bool {
   positions.get(fitting.collar) is some(sent)
     and sent.has(fix)
     and says_worn(fitting, fitting.collar, fix.time)
@@ -62,7 +62,9 @@ spec fn is_own(fix: Fix, fitting: Fitting, fittings: [Fitting], positions: Posit
 
 fn track_of(fitting: Fitting, fittings: [Fitting], positions: Positions, season: Season) -> Track {
   claim result.fitting == fitting
-  claim every fix in result.moving { is_own(fix, fitting, fittings, positions) }
+  claim every fix in result.moving {
+    is_own(fix, fitting, fittings, positions) and season.has(fix.time)
+  }
 
   history = register.history(fittings, fitting.collar)
   sent = positions.get(fitting.collar) else return clean(fitting, [], season)
@@ -89,7 +91,10 @@ fn entries_for(season: Season, fittings: [Fitting]) -> List<Fitting> {
 pub fn assemble(fittings: [Fitting], positions: Positions, season: Season) -> List<Track> {
   claim every track in result {
     fittings.has(track.fitting)
-      and every fix in track.moving { is_own(fix, track.fitting, fittings, positions) }
+      and register.stands_alone(track.fitting, fittings)
+      and every fix in track.moving {
+        is_own(fix, track.fitting, fittings, positions) and season.has(fix.time)
+      }
   }
 
   entries_for(season, fittings)
