@@ -34,6 +34,8 @@ fn span(text: DateOrTime) -> Span { read_span(text) else panic("its type says th
 
 // Keeps just the time when the collar was surely on the animal.
 fn Entry.fitting(self) -> Fitting {
+  claim @is_read_as(result)
+
   Fitting {
     collar: @collar,
     animal: @animal,
@@ -43,6 +45,17 @@ fn Entry.fitting(self) -> Fitting {
   }
 }
 
+spec fn Entry.is_read_as(self, fitting: Fitting) -> Bool {
+  fitting.collar == @collar
+    and fitting.animal == @animal
+    and fitting.herd == @herd
+    and fitting.fitted == read_span(@fitted)?.latest
+    and match @removed {
+      some(text) => read_span(text) is some(day) and fitting.removed == day.earliest
+      none => fitting.removed is none
+    }
+}
+
 // No cache on the way may answer for the board, since it could miss a change.
 fn Board.get_fresh(self, path: Url) -> web.Response {
   call = web.Request { headers: [("cache-control", "no-cache")], allow_close_delimited: true }
@@ -50,6 +63,13 @@ fn Board.get_fresh(self, path: Url) -> web.Response {
 }
 
 pub fn Board.fittings(self) -> List<Fitting> {
+  // No entry is left out, since it may be the one that shows another to be wrong.
+  claim if succeeds {
+    last web.Response.parse_json<Register>(_) returned sent
+      and result.size == sent.fittings.size
+      and every at, entry in sent.fittings { entry.is_read_as(result[at]) }
+  }
+
   @get_fresh("/fittings").parse_json<Register>().fittings.map(entry => entry.fitting())
 }
 

@@ -21,9 +21,35 @@ fn Reading.fix(self) -> Fix? {
   if point.lat == 0 and point.lon == 0 { none } else { Fix { time: @time, point } }
 }
 
+spec fn Reading.says(self, collar: Str, fix: Fix) -> Bool {
+  @collar == collar
+    and @time == fix.time
+    and @lat is some(lat)
+    and geo.is_rounded(lat, fix.point.lat)
+    and @lon is some(lon)
+    and geo.is_rounded(lon, fix.point.lon)
+}
+
+// Each fix is on one of the pages so far, with the same collar, time and place.
+spec fn were_sent(positions: Positions) -> Bool {
+  every collar, fixes in positions {
+    every fix in fixes {
+      any web.Client.get_json<Page>(_, _) returned page {
+        any reading in page.positions { reading.says(collar, fix) }
+      }
+    }
+  }
+}
+
 pub data Download { positions: Positions = Map(), failed_fixes: Int = 0 }
 
 fn Download.add(edit self, reading: Reading) {
+  claim every collar, fixes in @positions {
+    every fix in fixes {
+      reading.says(collar, fix) or ((old @positions).get(collar) is some(had) and had.has(fix))
+    }
+  }
+
   if reading.fix() is some(fix) {
     @positions.get_or_insert(reading.collar, []).push(fix)
   } else {
@@ -34,10 +60,17 @@ fn Download.add(edit self, reading: Reading) {
 // Fetches the positions from `start` up to `end`. If any page is missing it fails, since part of a
 // season would pass for the whole.
 pub fn Collars.download(self, start: Moment, end: Moment) -> Download {
+  claim if succeeds { were_sent(result.positions) }
+
   var download = Download {}, cursors = Set<Text>()
   var page = @api.get_json<Page>("/positions?from={start}&to={end}")
   loop {
+    invariant were_sent(download.positions)
+    invariant any web.Client.get_json<Page>(_, _) returned got { identical(got, page) }
+
     for reading in page.positions {
+      invariant were_sent(download.positions)
+
       if start <= reading.time < end { download.add(reading) }
     }
 

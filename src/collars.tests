@@ -16,6 +16,29 @@ test "every page is read, even after an empty one" {
   expect found == Download { positions: Map.of_pairs([("C1", [fix(1, 0.0), fix(0, 0.0)])]) }
 }
 
+type Few = Int where 0 <= it < 3
+data Sent { collar: Few, hours: Few, km: Few }
+type Pages = List<List<Sent>> where 1 <= it.size <= 4
+
+test "each collar gets all of its own positions, however the pages mix them" (pages: Pages) {
+  found = download_pages(List.filled_by(pages.size, at => {
+    positions = pages[at].map(sent => Reading {
+      collar: "C{sent.collar}",
+      time: hour(sent.hours),
+      lat: 64.0 + F64(sent.km) / 111.195,
+      lon: -96.1,
+    })
+
+    json.encode(Page { positions, next: if at + 1 < pages.size { "{at}" } else { none } })
+  }))
+
+  for collar in 0..3 {
+    own = pages.flat_map(sent => sent.filter(each => each.collar == collar))
+    expect (found.positions.get("C{collar}") else [])
+      == own.map(sent => fix(sent.hours, F64(sent.km)))
+  }
+}
+
 test "a failed fix is counted, and isn't a place" {
   expect download_pages([page(1, lat: each(none, 91.0, 0.0), lon: 0.0)])
     == Download { failed_fixes: 1 }
