@@ -17,6 +17,14 @@ fn is_possible(from: Fix, to: Fix) -> Bool {
   from.time < to.time and from.point.km_to(to.point) <= reach_km(to.time - from.time)
 }
 
+// The fixes are in order of time, and a caribou could have gone from each to the next.
+pub spec fn has_no_jump(fixes: [Fix]) -> Bool {
+  (every at in 1..fixes.size { is_possible(fixes[at - 1], fixes[at]) })
+    and every later in 0..fixes.size {
+      every earlier in 0..later { fixes[earlier].time < fixes[later].time }
+    }
+}
+
 // The best route that ends at some fix. `previous` is the index of the fix before that one.
 data Route { previous: Size?, fix_count: Int, km: F64 }
 
@@ -50,7 +58,7 @@ fn next_route(fixes: [Fix], routes: [Route], most_fixes: [Int]) -> Route {
 // first fix would throw out the good ones after it.
 pub fn without_jumps(fixes: [Fix]) -> List<Fix> {
   claim every fix in result { fixes.has(fix) }
-  claim every at in 1..result.size { is_possible(result[at - 1], result[at]) }
+  claim has_no_jump(result)
   claim result.is_empty() == fixes.is_empty()
 
   var routes = List<Route>(), most_fixes = List<Int>()

@@ -1,5 +1,6 @@
 // All that's known of a season. Only the board may see it.
 import ./collars { Download }
+import ./jumps { has_no_jump }
 import ./register { Fitting }
 import ./season { Season }
 import ./tracks { Animal, Positions, Track, Unassigned }
@@ -22,6 +23,7 @@ pub type Summary {
       any track in @tracks { track.fitting.animal == animal.id and track.moving.has(fix) }
     }
   }
+  claim every track in @tracks { has_no_jump(track.moving) }
 
 // Each track is for an undisputed entry of the register, and has only its wearer's positions from
 // the season.

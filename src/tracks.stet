@@ -1,6 +1,6 @@
 // Turns what the collars sent into the tracks of live animals, and counts what was set aside.
 import ./geo { Fix }
-import ./jumps
+import ./jumps { has_no_jump }
 import ./register { Fitting, says_worn }
 import ./season { Season }
 import ./stillness
@@ -34,6 +34,7 @@ fn distinct_in_order(fixes: [Fix]) -> List<Fix> {
 fn clean(fitting: Fitting, worn: [Fix], season: Season) -> Track {
   claim result.fitting == fitting
   claim every fix in result.moving { worn.has(fix) and season.has(fix.time) }
+  claim has_no_jump(result.moving)
 
   received = distinct_in_order(worn)
   possible = jumps.without_jumps(received)
@@ -41,11 +42,18 @@ fn clean(fitting: Fitting, worn: [Fix], season: Season) -> Track {
   moving_count = stop_at else possible.size
   Track {
     fitting,
-    moving: possible[..moving_count].filter(fix => season.has(fix.time)),
+    moving: part_in(season, possible[..moving_count]),
     jump_count: count_in(season, received) - count_in(season, possible),
     still_count: count_in(season, possible[moving_count..]),
     stop: stop_at.map(at => Stop { since: possible[at], last_heard: possible[possible.size - 1] }),
   }
+}
+
+// A slice keeps its fixes next to each other, so it can't have a jump or a stop that they don't.
+fn part_in(season: Season, fixes: [Fix]) -> [Fix] {
+  start = fixes.find_where(fix => season.has(fix.time)) else return []
+  size = fixes[start..].find_where(fix => not season.has(fix.time)) else fixes.size - start
+  fixes[start..start + size]
 }
 
 fn count_in(season: Season, fixes: [Fix]) -> Int { fixes.count(fix => season.has(fix.time)) }
@@ -65,6 +73,8 @@ fn track_of(fitting: Fitting, fittings: [Fitting], positions: Positions, season:
   claim every fix in result.moving {
     is_own(fix, fitting, fittings, positions) and season.has(fix.time)
   }
+
+  claim has_no_jump(result.moving)
 
   history = register.history(fittings, fitting.collar)
   sent = positions.get(fitting.collar) else return clean(fitting, [], season)
@@ -96,6 +106,8 @@ pub fn assemble(fittings: [Fitting], positions: Positions, season: Season) -> Li
         is_own(fix, track.fitting, fittings, positions) and season.has(fix.time)
       }
   }
+
+  claim every track in result { has_no_jump(track.moving) }
 
   entries_for(season, fittings)
     .filter(fitting => not register.is_disputed(fittings, fitting))
