@@ -26,7 +26,7 @@
 - A position with missing or impossible coordinates, or at 0°, 0°, counts as a failed fix. A repeated position counts once.
 - If any page of positions can't be had, none is used.
 - A caribou can go 60 km an hour, but no further than 15 km plus 5 km an hour, and 100 m is allowed for GPS error. That's about 20 km in an hour, or 135 km in a day.
-- The most positions that make a possible route are kept, and the shortest route settles a tie.
+- The most positions that make a possible route are kept, and the shortest route settles a tie. That's done for each collar, and again for an animal's whole route if it changed collars in the season.
 - A collar is still once it has stayed within 100 m for 72 hours and 3 positions, with at most 2 strays in a row. Nothing counts from the start of that stop until the collar's next fitting.
 - Positions from 7 days before and after the season are used only to find jumps and stops. A stop that ended before then isn't seen.
 - A herd's figures average its animals' figures, which use each day's position nearest to noon UTC. A pace needs 24 hours of positions. Weeks count from the season's first day.

@@ -23,7 +23,9 @@ pub type Summary {
       any track in @tracks { track.fitting.animal == animal.id and track.moving.has(fix) }
     }
   }
+  // There's no jump in a track, or where an animal changed collars.
   claim every track in @tracks { has_no_jump(track.moving) }
+  claim every animal in @animals { has_no_jump(animal.fixes) }
 
 // Each track is for an undisputed entry of the register, and has only its wearer's positions from
 // the season.
@@ -41,10 +43,11 @@ pub fn Summary.new(season: Season, fittings: [Fitting], download: Download) -> S
   claim result.season == season and result.is_from(fittings, download.positions)
 
   assembled = tracks.assemble(fittings, download.positions, season)
+  animals = tracks.by_animal(assembled)
   Summary {
     season,
-    animals: tracks.by_animal(assembled),
-    tracks: assembled,
+    tracks: assembled.map(track => track.trimmed_to(animals)),
+    animals,
     disputed: tracks.disputed_entries(fittings, season),
     unassigned: tracks.unassigned(fittings, download.positions, season),
     failed_fixes: download.failed_fixes,

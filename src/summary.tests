@@ -13,6 +13,46 @@ test "an open entry doesn't get the positions of a later wearer whose removal wa
   expect summary.unassigned == [Unassigned { collar: "C1", unworn: 0, disputed: 3 }]
 }
 
+fn changes_collars(old_sent: List<Fix>, new_sent: List<Fix>) -> Summary {
+  fittings = [fitting("C1", "A", -1000, 10), fitting("C2", "A", 10)]
+  summarize(fittings, [("C1", old_sent), ("C2", new_sent)])
+}
+
+test "a jump from one collar to the next is removed, whichever of them was wrong" {
+  walk = [fix(8, 0.0), fix(9, 1.0)]
+  wild_new = changes_collars(walk, [fix(10, 900.0)])
+  expect wild_new.animals[0].fixes == walk
+  expect wild_new.tracks.map(track => (track.moving.size, track.jump_count)) == [(2, 0), (0, 1)]
+
+  later = [fix(10, 2.0), fix(11, 3.0)]
+  wild_old = changes_collars([fix(9, 900.0)], later)
+  expect wild_old.animals[0].fixes == later
+  expect wild_old.tracks.map(track => (track.moving.size, track.jump_count)) == [(0, 1), (2, 0)]
+}
+
+test "a collar that lay still doesn't outvote the one that replaced it" {
+  dropped = List.filled_by(20, days => fix(9 - days * 24, 0.0))
+  expect changes_collars(dropped, [fix(10, 300.0)]).animals[0].fixes == [fix(10, 300.0)]
+}
+
+type Place = Int where 0 <= it < 7
+type Reports = List<Place?> where it.size <= 12
+
+test "an animal's tracks add up to its route, and what they leave out is counted" (
+  reports: Reports,
+) {
+  var sent = List<Fix>()
+  for hour, report in reports {
+    if report is some(place) { sent.push(fix(hour, 12.0 * F64(place))) }
+  }
+
+  fittings = [fitting("C1", "A", 0, 4), fitting("C2", "A", 4, 8), fitting("C3", "A", 8)]
+  summary = summarize(fittings, [("C1", sent), ("C2", sent), ("C3", sent)])
+  route = summary.animals[0].fixes
+  expect summary.tracks.flat_map(track => track.moving) == route
+  expect route.size + summary.tracks.sum(track => track.jump_count) == sent.size
+}
+
 // A world small enough that entries often meet, repeat and overlap.
 type Name = Int where 0 <= it < 3
 type Hour = Int where 0 <= it < 8

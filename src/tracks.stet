@@ -139,6 +139,7 @@ pub data Animal { id: Text, herd: Text, fixes: List<Fix> }
 // Joins the tracks of an animal that changed collars, so that it counts once. They have to be in
 // order of date, as `assemble` leaves them, and the last one says which herd it's in.
 pub fn by_animal(tracks: [Track]) -> List<Animal> {
+  proved require every track in tracks { has_no_jump(track.moving) }
   claim every i in 0..result.size {
     every j in 0..i { result[i].id != result[j].id }
   }
@@ -149,19 +150,45 @@ pub fn by_animal(tracks: [Track]) -> List<Animal> {
     }
   }
 
-  var animals = List<Animal>()
-  for track in tracks {
-    if animals.find_where(animal => animal.id == track.fitting.animal) is some(at) {
-      animals[at].herd = track.fitting.herd
-      animals[at].fixes.extend(track.moving)
-    } else {
-      animals.push(Animal {
-        id: track.fitting.animal,
-        herd: track.fitting.herd,
-        fixes: track.moving,
-      })
-    }
+  claim every animal in result { has_no_jump(animal.fixes) }
+
+  tracks.group_by(track => track.fitting.animal).map((id, own) => {
+    Animal { id, herd: own[own.size - 1].fitting.herd, fixes: join(own) }
+  })
+}
+
+// The step from one collar's last fix to the next one's first can be a jump too.
+fn join(tracks: [Track]) -> List<Fix> {
+  proved require every track in tracks { has_no_jump(track.moving) }
+  claim has_no_jump(result)
+  claim every fix in result {
+    any track in tracks { track.moving.has(fix) }
   }
 
-  animals
+  if tracks is [only] { return only.moving }
+  jumps.without_jumps(tracks.flat_map(track => track.moving))
+}
+
+// Counts as jumps the fixes that `by_animal` left out. Those are at the track's ends, since a route
+// loses nothing by keeping all that's between them.
+pub fn Track.trimmed_to(self, animals: [Animal]) -> Track {
+  claim result.fitting == @fitting
+  claim every fix in result.moving { @moving.has(fix) }
+  claim every fix in @moving {
+    if @is_kept(fix, animals) { result.moving.has(fix) }
+  }
+
+  claim if has_no_jump(@moving) { has_no_jump(result.moving) }
+
+  start = @moving.find_where(fix => @is_kept(fix, animals)) else @moving.size
+  end = @moving.find_last_where(fix => @is_kept(fix, animals)).map(at => at + 1) else start
+  Track {
+    ..self,
+    moving: @moving[start..end],
+    jump_count: @jump_count + @moving.size - (end - start),
+  }
+}
+
+fn Track.is_kept(self, fix: Fix, animals: [Animal]) -> Bool {
+  animals.any(animal => animal.id == @fitting.animal and animal.fixes.has(fix))
 }
