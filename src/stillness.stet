@@ -8,9 +8,40 @@ const min_fixes = 3
 // A collar on the ground gets poor fixes, so this many in a row may fall outside the radius.
 const max_strays = 2
 
+// The claims give the limits again, so that they don't depend on the constants above.
+spec fn is_near(anchor: Fix, fix: Fix) -> Bool { anchor.point.km_to(fix.point) <= 0.1 }
+
+// The collar stayed by `anchor` until `later[last]`, for 72 hours and 3 fixes, and never strayed
+// three times in a row.
+spec fn is_stop(anchor: Fix, later: [Fix], last: Int) -> Bool {
+  0 <= last < later.size
+    and is_near(anchor, later[last])
+    and later[last].time - anchor.time >= 72h
+    and (any at in 0..last { is_near(anchor, later[at]) })
+    and every at in 2..last {
+      is_near(anchor, later[at - 2]) or is_near(anchor, later[at - 1]) or is_near(anchor, later[at])
+    }
+}
+
+pub spec fn stops_at(fixes: [Fix], at: Int) -> Bool {
+  0 <= at < fixes.size and any last in 0..fixes.size { is_stop(fixes[at], fixes[at + 1..], last) }
+}
+
 fn stays_near(anchor: Fix, later: [Fix]) -> Bool {
+  claim result == any last in 0..later.size { is_stop(anchor, later, last) }
+
   var near = 1, strays = 0
-  for fix in later {
+  for done, fix in later {
+    invariant near >= 1 and (near > 1) == any at in 0..done { is_near(anchor, later[at]) }
+    invariant 0 <= strays <= min(2, done)
+    invariant every at in done - strays..done { not is_near(anchor, later[at]) }
+    invariant strays == done or is_near(anchor, later[done - strays - 1])
+    invariant every at in 2..done {
+      is_near(anchor, later[at - 2]) or is_near(anchor, later[at - 1]) or is_near(anchor, later[at])
+    }
+
+    invariant every last in 0..done { not is_stop(anchor, later, last) }
+
     if anchor.point.km_to(fix.point) <= radius_km {
       near += 1
       strays = 0
@@ -26,6 +57,9 @@ fn stays_near(anchor: Fix, later: [Fix]) -> Bool {
 
 // Given fixes in order of time, returns the index of the one where the collar first lay still.
 pub fn find_stop(fixes: [Fix]) -> Size? {
+  claim if result is some(at) { stops_at(fixes, at) }
+  claim every at in 0..(result else fixes.size) { not stops_at(fixes, at) }
+
   for at, fix in fixes {
     if stays_near(fix, fixes[at + 1..]) { return at }
   }
