@@ -18,14 +18,15 @@ const register_body = `{"fittings": [`
   + `{"collar": "C1", "animal": "BV-1", "herd": "Beverly", "fitted": "2026-04-01"},`
   + `{"collar": "C2", "animal": "BV-2", "herd": "Beverly", "fitted": "2026-04-01"}]}`
 
-// Both collars go north by 0.1° a day in February, from 64.05°N. Each has its own page.
-fn positions_page(request: PeerRequest) -> FakeResponse {
+// Both collars go north by 0.1° a day in February, from 64.05°N, except outside `walking_days`.
+// Each has its own page.
+fn positions_page(request: PeerRequest, walking_days: (Int, Int)) -> FakeResponse {
   is_second = request.query.get("cursor") == "page 2&more"
   readings = List.filled_by(28, day => {
     json.object()
       .put("collar", if is_second { "C2" } else { "C1" })
       .put("time", "2027-02-{(day + 1).zero_pad(2)}T12:00:00Z")
-      .put("lat", 64.05 + 0.1 * F64(day))
+      .put("lat", 64.05 + 0.1 * F64(day.clamp(walking_days.0, walking_days.1)))
       .put("lon", -96.1)
       .finish()
   })
@@ -36,14 +37,14 @@ fn positions_page(request: PeerRequest) -> FakeResponse {
   }
 }
 
-shared type Services { policy: Text = policy_body }
+shared type Services { policy: Text = policy_body, walking_days: (Int, Int) = (0, 28) }
 
 Services is Peers {
   fn respond(edit self, request: PeerRequest) -> FakeResponse {
     // Each service gets its own token, and never the other's.
     expect request.header("authorization") == "Bearer {request.peer}-placeholder"
     match request.route {
-      ["GET", "positions"] if request.peer == "collars" => positions_page(request)
+      ["GET", "positions"] if request.peer == "collars" => positions_page(request, @walking_days)
       ["GET", "fittings"] if request.peer == "board" => FakeResponse { body: register_body }
       ["GET", "sharing-policy"] if request.peer == "board" => {
         expect request.header("cache-control") == "no-cache"
@@ -84,6 +85,15 @@ test "the report has every page of positions, under the animals that wore the co
     expect report_rows().contains("Whole season | 2 | 65.4°N 96.1°W | 11.1 | 11.1 N")
     expect report_rows().contains("BV-1 | Beverly | C1 | 28 | 0 | 0 | 66.75°N 96.1°W on 2027-02-28")
     expect not report_rows().contains("BV-0")
+  })
+}
+
+test "a stop at either edge of the season is found from the days beyond it" {
+  with_services(() => {
+    (walking_days, row) = each(((9, 28), "| 0 | 0 | 11 |"), ((0, 19), "| 10 | 0 | 1 |"))
+    Peers.walking_days = walking_days
+    expect run_command("--from 2027-02-10 --to 2027-02-20 {outputs}").exit_code == 0
+    expect report_rows().contains("BV-1 | Beverly | C1 {row}")
   })
 }
 

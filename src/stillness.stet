@@ -59,10 +59,35 @@ fn stays_near(anchor: Fix, later: [Fix]) -> Bool {
 pub fn find_stop(fixes: [Fix]) -> Size? {
   claim if result is some(at) { stops_at(fixes, at) }
   claim every at in 0..(result else fixes.size) { not stops_at(fixes, at) }
+  claim never_lies_still(fixes[..result else fixes.size]) by {
+    lying_still_is_a_stop(fixes, result else fixes.size)
+  }
 
   for at, fix in fixes {
     if stays_near(fix, fixes[at + 1..]) { return at }
   }
 
   none
+}
+
+// The harm, put more simply than the rule: three or more fixes in a row that stay in one spot for
+// three days.
+pub spec fn never_lies_still(fixes: [Fix]) -> Bool {
+  every first in 0..fixes.size {
+    every last in first + 2..fixes.size {
+      fixes[last].time - fixes[first].time < 72h
+        or any at in first + 1..=last { not is_near(fixes[first], fixes[at]) }
+    }
+  }
+}
+
+proof fn lying_still_is_a_stop(fixes: [Fix], end: Int) {
+  require 0 <= end <= fixes.size and every at in 0..end { not stops_at(fixes, at) }
+  claim never_lies_still(fixes[..end])
+
+  prove every first in 0..end {
+    every last in first + 2..end {
+      not is_stop(fixes[first], fixes[first + 1..], last - first - 1)
+    }
+  }
 }

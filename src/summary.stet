@@ -3,6 +3,7 @@ import ./collars { Download }
 import ./jumps { has_no_jump }
 import ./register { Fitting }
 import ./season { Season }
+import ./stillness
 import ./tracks { Animal, Positions, Track, Unassigned }
 
 pub type Summary {
@@ -26,17 +27,10 @@ pub type Summary {
   // There's no jump in a track, or where an animal changed collars.
   claim every track in @tracks { has_no_jump(track.moving) }
   claim every animal in @animals { has_no_jump(animal.fixes) }
+  claim every track in @tracks { stillness.never_lies_still(track.moving) }
 
-// Each track is for an undisputed entry of the register, and has only its wearer's positions from
-// the season.
 pub spec fn Summary.is_from(self, fittings: [Fitting], positions: Positions) -> Bool {
-  every track in @tracks {
-    fittings.has(track.fitting)
-      and register.stands_alone(track.fitting, fittings)
-      and every fix in track.moving {
-        tracks.is_own(fix, track.fitting, fittings, positions) and @season.has(fix.time)
-      }
-  }
+  every track in @tracks { track.is_from(fittings, positions, @season) }
 }
 
 pub fn Summary.new(season: Season, fittings: [Fitting], download: Download) -> Summary {

@@ -53,6 +53,32 @@ test "an animal's tracks add up to its route, and what they leave out is counted
   expect route.size + summary.tracks.sum(track => track.jump_count) == sent.size
 }
 
+type ReportHours = Int where 2 <= it <= 24
+type DropDay = Int where -3 <= it <= 33
+
+test "a track ends where its collar dropped, however it reports, and despite wild fixes" (
+  step: ReportHours,
+  drop_day: DropDay,
+  wild_at: u8,
+) {
+  // It walks for at least a week, lies for five days, and is then carried off.
+  dropped_at = 168 / step + (drop_day + 3) * 24 / step
+  var sent = List.filled_by(dropped_at + 192 / step, at => {
+    steps = min(at, dropped_at) + max(at - dropped_at - 120 / step, 0)
+    fix(at * step - 240, F64(steps))
+  })
+
+  expected = sent[..dropped_at].filter(each => may().has(each.time))
+  for extra in 0..3 {
+    at = (Int(wild_at) + extra) % sent.size
+    sent.push(Fix { time: sent[at].time + 1m, point: samples.point(40.0, 20.0) })
+  }
+
+  summary = summarize([fitting("C1", "A", -1000)], [("C1", sent.reversed())])
+  expect summary.animals[0].fixes == expected
+  expect summary.tracks[0].stop?.since == sent[dropped_at]
+}
+
 // A world small enough that entries often meet, repeat and overlap.
 type Name = Int where 0 <= it < 3
 type Hour = Int where 0 <= it < 8

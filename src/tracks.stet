@@ -3,7 +3,7 @@ import ./geo { Fix }
 import ./jumps { has_no_jump }
 import ./register { Fitting, says_worn }
 import ./season { Season }
-import ./stillness
+import ./stillness { never_lies_still, stops_at }
 
 // The fixes of each collar, in any order and perhaps repeated. Those outside the season are never
 // reported, but help to find jumps and stops at its edges.
@@ -23,10 +23,20 @@ pub data Track {
 // The order doesn't depend on how the fixes arrived, so neither does any result.
 fn distinct_in_order(fixes: [Fix]) -> List<Fix> {
   claim every fix in result { fixes.has(fix) }
+  claim every fix in fixes { result.has(fix) }
 
   var sorted = fixes.sorted_by(fix => (fix.time, fix.point.lat, fix.point.lon))
   sorted.dedup()
   sorted
+}
+
+// With the jumps removed, the collar's fixes show no stop that began at this one or before it.
+spec fn is_before_any_stop(fix: Fix, worn: [Fix]) -> Bool {
+  if not (jumps.without_jumps(worn) returns _) { return false }
+  route = jumps.without_jumps(worn)
+  every at in 0..route.size {
+    if stops_at(route, at) { fix.time < route[at].time }
+  }
 }
 
 // Nothing after a stop counts as movement, because a collar that moves again is probably being
@@ -34,16 +44,16 @@ fn distinct_in_order(fixes: [Fix]) -> List<Fix> {
 fn clean(fitting: Fitting, worn: [Fix], season: Season) -> Track {
   claim result.fitting == fitting
   claim every fix in result.moving { worn.has(fix) and season.has(fix.time) }
-  claim has_no_jump(result.moving)
+  claim has_no_jump(result.moving) and never_lies_still(result.moving)
+  claim every fix in result.moving { is_before_any_stop(fix, worn) }
 
-  received = distinct_in_order(worn)
-  possible = jumps.without_jumps(received)
+  possible = jumps.without_jumps(worn)
   stop_at = stillness.find_stop(possible)
   moving_count = stop_at else possible.size
   Track {
     fitting,
     moving: part_in(season, possible[..moving_count]),
-    jump_count: count_in(season, received) - count_in(season, possible),
+    jump_count: count_in(season, worn) - count_in(season, possible),
     still_count: count_in(season, possible[moving_count..]),
     stop: stop_at.map(at => Stop { since: possible[at], last_heard: possible[possible.size - 1] }),
   }
@@ -59,7 +69,7 @@ fn part_in(season: Season, fixes: [Fix]) -> [Fix] {
 fn count_in(season: Season, fixes: [Fix]) -> Int { fixes.count(fix => season.has(fix.time)) }
 
 // The collar really sent this fix, while it was on this animal and no other.
-pub spec fn is_own(fix: Fix, fitting: Fitting, fittings: [Fitting], positions: Positions) -> Bool {
+spec fn is_own(fix: Fix, fitting: Fitting, fittings: [Fitting], positions: Positions) -> Bool {
   positions.get(fitting.collar) is some(sent)
     and sent.has(fix)
     and says_worn(fitting, fitting.collar, fix.time)
@@ -68,22 +78,45 @@ pub spec fn is_own(fix: Fix, fitting: Fitting, fittings: [Fitting], positions: P
     }
 }
 
-fn track_of(fitting: Fitting, fittings: [Fitting], positions: Positions, season: Season) -> Track {
-  claim result.fitting == fitting
-  claim every fix in result.moving {
-    is_own(fix, fitting, fittings, positions) and season.has(fix.time)
+// Returns the fixes that the collar sent under this entry, each once and in order of time. None is
+// left out, since even one from outside the season can reveal a stop.
+fn sent_while_worn(fitting: Fitting, fittings: [Fitting], positions: Positions) -> List<Fix> {
+  claim every fix in result { is_own(fix, fitting, fittings, positions) }
+  claim if fittings.has(fitting) and not register.is_disputed(fittings, fitting) {
+    every fix in positions.get(fitting.collar) else [] {
+      if says_worn(fitting, fitting.collar, fix.time) { result.has(fix) }
+    }
   }
 
-  claim has_no_jump(result.moving)
-
   history = register.history(fittings, fitting.collar)
-  sent = positions.get(fitting.collar) else return clean(fitting, [], season)
+  sent = positions.get(fitting.collar) else return []
   worn = sent.filter(fix => history.wearer(fix.time) == :known(fitting))
   prove every fix in worn { is_own(fix, fitting, fittings, positions) } by {
     register.only_the_wearer(fittings, fitting.collar, fix.time)
   }
 
-  clean(fitting, worn, season)
+  distinct_in_order(worn)
+}
+
+// The track is for an undisputed entry of the register. It has only its wearer's fixes from the
+// season, and none from after the collar stopped.
+pub spec fn Track.is_from(self, fittings: [Fitting], positions: Positions, season: Season) -> Bool {
+  fittings.has(@fitting)
+    and register.stands_alone(@fitting, fittings)
+    and sent_while_worn(@fitting, fittings, positions) returns _
+    and every fix in @moving {
+      is_own(fix, @fitting, fittings, positions)
+        and season.has(fix.time)
+        and is_before_any_stop(fix, sent_while_worn(@fitting, fittings, positions))
+    }
+}
+
+fn track_of(fitting: Fitting, fittings: [Fitting], positions: Positions, season: Season) -> Track {
+  proved require fittings.has(fitting) and register.stands_alone(fitting, fittings)
+  claim result.is_from(fittings, positions, season)
+  claim has_no_jump(result.moving) and never_lies_still(result.moving)
+
+  clean(fitting, sent_while_worn(fitting, fittings, positions), season)
 }
 
 // The register's entries for the season, each once, by animal and then by date.
@@ -99,15 +132,8 @@ fn entries_for(season: Season, fittings: [Fitting]) -> List<Fitting> {
 
 // Returns a track for each undisputed entry, even if its collar was silent.
 pub fn assemble(fittings: [Fitting], positions: Positions, season: Season) -> List<Track> {
-  claim every track in result {
-    fittings.has(track.fitting)
-      and register.stands_alone(track.fitting, fittings)
-      and every fix in track.moving {
-        is_own(fix, track.fitting, fittings, positions) and season.has(fix.time)
-      }
-  }
-
-  claim every track in result { has_no_jump(track.moving) }
+  claim every track in result { track.is_from(fittings, positions, season) }
+  claim every track in result { has_no_jump(track.moving) and never_lies_still(track.moving) }
 
   entries_for(season, fittings)
     .filter(fitting => not register.is_disputed(fittings, fitting))
@@ -179,6 +205,7 @@ pub fn Track.trimmed_to(self, animals: [Animal]) -> Track {
   }
 
   claim if has_no_jump(@moving) { has_no_jump(result.moving) }
+  claim if never_lies_still(@moving) { never_lies_still(result.moving) }
 
   start = @moving.find_where(fix => @is_kept(fix, animals)) else @moving.size
   end = @moving.find_last_where(fix => @is_kept(fix, animals)).map(at => at + 1) else start
