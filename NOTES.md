@@ -34,6 +34,6 @@
 - Grid lines count from the equator and Greenwich. A position on a line is in the square to its north or east.
 - A square that only touches a protected area's edge or corner is withheld too, even across the 180th meridian or at a pole.
 - A protected area with backward bounds makes the policy unusable. One that crosses the 180th meridian has to be given as two.
-- For shading, each animal's weight is split equally among its days, and then among each day's positions. The shades are thirds of the busiest square that's shown.
+- For shading, each animal's weight is split equally among its days, and then among each day's positions. The shades are thirds of the busiest square that's shown, and a square on the line gets the lighter one.
 - If the policy allows no square, a map is still written, and says so.
 - A season that hasn't started is refused, and so is one file for both the report and the map.

@@ -63,8 +63,12 @@ fn usage_before(cutoff: Moment, animals: [Animal], grid: Grid) -> Map<Area, Usag
 // The public gets a band and never a number, from which hidden squares could be worked out.
 pub type Shade = present | light | moderate | heavy
 
+// Nine ninths add up to just over 1. Without this allowance, a square that's at exactly a third of
+// the busiest would get a shade that depends on how often its collars report.
+const rounding_allowance = 1e-9
+
 fn intensity(weight: F64, busiest: F64) -> Shade {
-  thirds = 3.0 * weight / busiest
+  thirds = 3.0 * weight / busiest - rounding_allowance
   if thirds > 2.0 { :heavy } else if thirds > 1.0 { :moderate } else { :light }
 }
 

@@ -1,4 +1,5 @@
 // The sample policy's squares are 55.6 km high, and the second one north of km 0 is protected.
+import ./geo { Fix }
 import ./samples { area, caribou, fix, hour, sample_policy }
 
 fn shown_later(animals: [Animal], policy: Policy) -> List<PublicSquare> {
@@ -72,4 +73,68 @@ test "exactly the squares that the policy allows are shown" (
 
   shown = decide(animals, sample_policy(), hour((14 + days_released) * 24 + 5)).shown
   expect shown.map(square => square.area.south) == expected.map(row => 64_000_000 + row * 500_000)
+}
+
+// ## Shades
+
+fn row_fix(minutes: Int, row: Int) -> Fix {
+  Fix { ..fix(0, 55.6 * F64(row) + 9.0), time: hour(0) + 1m * minutes }
+}
+
+test "a square at just a third or two thirds of the busiest has one shade, however collars report" {
+  count = each(1..=48)
+  animals = List.filled_by(12, id => {
+    row = if id < 2 { 0 } else if id < 6 { 2 } else { 3 }
+    caribou("{id}", List.filled_by(if row == 3 { 1 } else { count }, at => row_fix(at * 30, row)))
+  })
+
+  expect shown_later(animals, sample_policy()).map(square => square.shade)
+    == [:light, :moderate, :heavy]
+}
+
+// The rows that an animal was in on one day, for an equal time each. Row 1 is protected.
+type Row = Int where 0 <= it <= 3
+type Day = List<Row> where it.size <= 3
+type Days = List<Day> where it.size <= 4
+type Rate = Int where 1 <= it <= 24
+data Walker { days: Days, reports_per_row: Rate }
+type Walkers = [Walker; 7]
+
+fn Walker.fixes(self) -> List<Fix> {
+  var fixes = List<Fix>()
+  for day, rows in @days {
+    for at in 0..rows.size * @reports_per_row {
+      fixes.push(row_fix(day * 24 * 60 + at * 20, rows[at / @reports_per_row]))
+    }
+  }
+
+  fixes
+}
+
+fn shades_by_row(walkers: [Walker], days_released: Int) -> List<(Int, Shade)> {
+  animals = List.filled_by(walkers.size, id => caribou("{id}", walkers[id].fixes()))
+  decide(animals, sample_policy(), hour((14 + days_released) * 24)).shown
+    .map(square => ((square.area.south - 64_000_000) / 500_000, square.shade))
+}
+
+// The animal's time in a row, in 72nds, which need no rounding. It doesn't use `reports_per_row`.
+fn Walker.exact_share(self, row: Int, days_released: Int) -> Int {
+  days = @days.first_items(days_released).filter(rows => not rows.is_empty())
+  days.sum(rows => 72 / days.size / rows.size * rows.count(each => each == row))
+}
+
+type Released = Int where 1 <= it <= 4
+
+test "shades are those of exact fractions, however often each collar reports" (
+  walkers: Walkers,
+  released: Released,
+) {
+  open_rows: List<Int> = [0, 2, 3]
+  weights = open_rows
+    .filter(row => walkers.count(walker => walker.exact_share(row, released) > 0) >= 2)
+    .map(row => (row, walkers.sum(walker => walker.exact_share(row, released))))
+  busiest = weights.map(((_, weight)) => weight).max() else 0
+  bands = [Shade.light, :moderate, :heavy]
+  expect shades_by_row(walkers, released)
+    == weights.map(((row, weight)) => (row, bands[(3 * weight).ceil_div(busiest) - 1]))
 }
