@@ -1,6 +1,7 @@
 # Notes
 
 ## Open questions for the board
+- **May time in withheld squares lighten the squares that are shown?** It does, since an animal's weight is split among all its days. So a light square can hint that its animals spent long somewhere that isn't shown, but not where. Leaving those days out would give an animal's whole weight to a square that it only brushed, which frequent collars do most. A policy of `"presence"` has no shades.
 - **What do the two services really send?** SPEC.md gives no formats, so README.md defines them.
 - **Should an earlier map be taken down when the policy can't be had?** It's left as it is, since the policy of its day allowed it. It may show ground that has been protected since.
 - **Do the limits for jumps and still collars suit these herds?** They're a programmer's estimates, and someone who knows the animals should check them.

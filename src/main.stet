@@ -31,6 +31,8 @@ claim before save_map(_, map) {
     and last fetch_summary returned summary
     and is_fetched(summary)
     and map.season == summary.season
+    and sharing.are_shaded_by_use(map.squares, summary.animals, current.policy, current.now)
+    and sharing.are_in_grid_order(map.squares)
     and every square in map.squares {
       sharing.may_show(square, summary.animals, current.policy, current.now)
     }

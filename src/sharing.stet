@@ -4,6 +4,7 @@ import ./geo { Fix }
 import ./grid { Area, Grid }
 import ./policy { Policy }
 import ./tracks { Animal }
+import ./weights { sightings }
 
 // Divides one animal's weight of 1 equally among its days, and each day's among that day's fixes.
 fn time_shares(fixes: [Fix], grid: Grid) -> Map<Area, F64> {
@@ -11,9 +12,36 @@ fn time_shares(fixes: [Fix], grid: Grid) -> Map<Area, F64> {
     grid.has_square(square) and any fix in fixes { square.contains(fix.point) }
   }
 
+  claim every square: Area {
+    seen = sightings(fixes, square, grid)
+    result.has(square) == seen.any(each => each.is_inside)
+      and identical(result.get(square) else 0.0, weights.share(seen, seen.size))
+  }
+
   var fixes_by_day = Map<time.Date, Int>(), shares = Map<Area, F64>()
-  for fix in fixes { fixes_by_day.increment(time.date(fix.time)) }
-  for fix in fixes {
+  for done, fix in fixes {
+    invariant every day: time.Date {
+      (fixes_by_day.get(day) else 0) == fixes[..done].count(each => time.date(each.time) == day)
+    }
+
+    invariant every day: time.Date {
+      fixes_by_day.has(day) == fixes[..done].any(each => time.date(each.time) == day)
+    }
+
+    invariant every square: Area {
+      fixes_by_day.size == weights.day_count(sightings(fixes, square, grid)[..done])
+    }
+
+    fixes_by_day.increment(time.date(fix.time))
+  }
+
+  for done, fix in fixes {
+    invariant every square: Area {
+      seen = sightings(fixes, square, grid)
+      shares.has(square) == seen[..done].any(each => each.is_inside)
+        and identical(shares.get(square) else 0.0, weights.share(seen, done))
+    }
+
     share = 1.0 / F64(fixes_by_day.size) / F64(fixes_by_day[time.date(fix.time)])
     shares.get_or_insert(grid.square_at(fix.point), 0.0) += share
   }
@@ -36,10 +64,21 @@ fn usage_before(cutoff: Moment, animals: [Animal], grid: Grid) -> Map<Area, Usag
     grid.has_square(square) and usage.animal_count <= visitors(animals, square, cutoff)
   }
 
+  claim every square, usage in result {
+    identical(usage.weight, weights.weight(square, animals, cutoff, grid))
+  }
+
   var usages = Map<Area, Usage>()
   for at, animal in animals {
     invariant every area, so_far in usages {
       grid.has_square(area) and so_far.animal_count <= visitors(animals[..at], area, cutoff)
+    }
+
+    invariant every area: Area {
+      identical(
+        usages.get(area)?.weight else 0.0,
+        weights.weight(area, animals[..at], cutoff, grid),
+      )
     }
 
     shares = time_shares(animal.fixes.filter(fix => fix.time < cutoff), grid)
@@ -49,6 +88,14 @@ fn usage_before(cutoff: Moment, animals: [Animal], grid: Grid) -> Map<Area, Usag
         added = if shares.has(area) and not _rest.has(area) { 1 } else { 0 }
         grid.has_square(area)
           and so_far.animal_count <= visitors(animals[..at], area, cutoff) + added
+      }
+
+      invariant every area: Area {
+        done = if shares.has(area) and not _rest.has(area) { at + 1 } else { at }
+        identical(
+          usages.get(area)?.weight else 0.0,
+          weights.weight(area, animals[..done], cutoff, grid),
+        )
       }
 
       edit usage = usages.get_or_insert(square, Usage {})
@@ -84,8 +131,35 @@ pub spec fn may_show(square: PublicSquare, animals: [Animal], policy: Policy, no
     and (policy.detail is :intensity or square.shade is :present)
 }
 
+// Each shade compares its square with the busiest one that's shown, and with none that's withheld.
+pub spec fn are_shaded_by_use(
+  shown: [PublicSquare],
+  animals: [Animal],
+  policy: Policy,
+  now: Moment,
+) -> Bool {
+  if shown.is_empty() or policy.detail is :presence { return true }
+  any busiest in shown {
+    most = weights.weight(busiest.area, animals, policy.cutoff(now), policy.grid)
+    every square in shown {
+      weight = weights.weight(square.area, animals, policy.cutoff(now), policy.grid)
+      not (weight > most) and square.shade == intensity(weight, most)
+    }
+  }
+}
+
+// Their order says nothing about the way that an animal went.
+pub spec fn are_in_grid_order(shown: [PublicSquare]) -> Bool {
+  every at in 1..shown.size {
+    (a, b) = (shown[at - 1].area, shown[at].area)
+    a.south < b.south or (a.south == b.south and a.west <= b.west)
+  }
+}
+
 pub fn decide(animals: [Animal], policy: Policy, now: Moment) -> Decision {
   claim every square in result.shown { may_show(square, animals, policy, now) }
+  claim are_shaded_by_use(result.shown, animals, policy, now)
+  claim are_in_grid_order(result.shown)
 
   visited = usage_before(policy.cutoff(now), animals, policy.grid).entry_list()
   open = visited.filter(entry => not policy.protects(entry.key))
@@ -98,6 +172,17 @@ pub fn decide(animals: [Animal], policy: Policy, now: Moment) -> Decision {
       :intensity => intensity(entry.value.weight, busiest)
     },
   })
+
+  prove every entry in allowed {
+    identical(
+      entry.value.weight,
+      weights.weight(entry.key, animals, policy.cutoff(now), policy.grid),
+    )
+  }
+
+  prove every entry in allowed { not (entry.value.weight > busiest) }
+  prove allowed.is_empty() or any entry in allowed { identical(entry.value.weight, busiest) }
+  prove are_shaded_by_use(shown, animals, policy, now)
 
   Decision {
     // Until they're sorted, the squares are in the order that an animal walked through them.

@@ -111,9 +111,12 @@ fn Walker.fixes(self) -> List<Fix> {
   fixes
 }
 
+fn herd_of(walkers: [Walker]) -> List<Animal> {
+  List.filled_by(walkers.size, id => caribou("{id}", walkers[id].fixes()))
+}
+
 fn shades_by_row(walkers: [Walker], days_released: Int) -> List<(Int, Shade)> {
-  animals = List.filled_by(walkers.size, id => caribou("{id}", walkers[id].fixes()))
-  decide(animals, sample_policy(), hour((14 + days_released) * 24)).shown
+  decide(herd_of(walkers), sample_policy(), hour((14 + days_released) * 24)).shown
     .map(square => ((square.area.south - 64_000_000) / 500_000, square.shade))
 }
 
@@ -137,4 +140,30 @@ test "shades are those of exact fractions, however often each collar reports" (
   bands = [Shade.light, :moderate, :heavy]
   expect shades_by_row(walkers, released)
     == weights.map(((row, weight)) => (row, bands[(3 * weight).ceil_div(busiest) - 1]))
+}
+
+test "animals that stay in withheld squares change nothing" (walkers: Walkers, crowd: Rate) {
+  protected = List.filled_by(crowd, id => caribou("P{id}", [row_fix(0, 1)]))
+  alone = caribou("L", [row_fix(0, 9)])
+  expect shown_later(protected + [alone] + herd_of(walkers), sample_policy())
+    == shown_later(herd_of(walkers), sample_policy())
+}
+
+test "it makes no difference which withheld square an animal was in" (walkers: Walkers) {
+  // Each animal leaves the protected row for a row of its own, which has too few animals.
+  var moved = herd_of(walkers)
+  for id in 0..moved.size {
+    for edit each in moved[id].fixes {
+      if each.point == row_fix(0, 1).point { each.point = row_fix(0, 9 + id).point }
+    }
+  }
+
+  expect shown_later(moved, sample_policy()) == shown_later(herd_of(walkers), sample_policy())
+}
+
+// NOTES.md asks the board whether this is right.
+test "days in a withheld square still take their part of an animal's weight" {
+  passing = Walker { days: [[0], [1], [1], [1]], reports_per_row: 1 }
+  staying = Walker { days: [[2]], reports_per_row: 1 }
+  expect shades_by_row([passing, passing, staying, staying], 4) == [(0, :light), (2, :heavy)]
 }
