@@ -31,8 +31,9 @@ pub fn daily(fixes: [Fix]) -> List<Fix> {
 }
 
 // Returns none for under a day's fixes, where one sprint would pass for the daily pace.
-pub fn pace_of(fixes: [Fix]) -> Pace? {
-  route = daily(fixes)
+pub fn pace_of(fixes: [Fix]) -> Pace? { pace_along(daily(fixes)) }
+
+fn pace_along(route: [Fix]) -> Pace? {
   (first, last) = (try route.first(), try route.last())
   if last.time - first.time < 24h { return none }
 
@@ -58,7 +59,16 @@ fn mean_pace(paces: [Pace]) -> Pace? {
 data Contribution { center: Point, pace: Pace? }
 
 fn contribution(fixes: [Fix]) -> Contribution {
-  Contribution { center: geo.center(daily(fixes).map(fix => fix.point)), pace: pace_of(fixes) }
+  route = daily(fixes)
+  Contribution { center: geo.center(route.map(fix => fix.point)), pace: pace_along(route) }
+}
+
+// However many other fixes an animal has, only each day's one counts.
+pub proof fn other_fixes_add_nothing(few: [Fix], many: [Fix]) {
+  require daily(few) == daily(many)
+  claim if contribution(few) returns a {
+    if contribution(many) returns b { identical(a, b) }
+  }
 }
 
 fn average(animals: [Contribution]) -> Movement {

@@ -25,6 +25,33 @@ test "a collar that reports every five days counts no less" {
   expect season.center.km_to(fix(0, 50.0).point) < 0.01
 }
 
+table Schedule | hours: Int {
+  hourly       | 1
+  four_a_day   | 6
+  daily        | 24
+  every_second | 48
+}
+
+type Speed = Int where -40 <= it <= 40
+type Walkers = List<(Speed, Schedule)> where 1 <= it.size <= 6
+
+test "a herd's pace is the mean of its animals', in each week too" (walkers: Walkers) {
+  animals =
+    List.filled_by(walkers.size, id => { walker("{id}", F64(walkers[id].0), walkers[id].1.hours) })
+
+  count = F64(walkers.size)
+  north = F64(walkers.sum(((speed, _)) => speed)) / count
+  travel = F64(walkers.sum(((speed, _)) => speed.abs())) / count
+  herd = herds(animals, may())[0]
+  expect herd.whole_season.center.km_to(fix(0, 5.0 * north).point) < 0.1
+  expect herd.weeks.size == 2
+  for moved in [herd.whole_season, herd.weeks[0].movement, herd.weeks[1].movement] {
+    pace = moved.pace else panic("each animal has two days in each week")
+    expect moved.animal_count == walkers.size
+    expect (pace.north - north).abs() < 0.001 and (pace.travel - travel).abs() < 0.001
+  }
+}
+
 type Hour = Int where 0 <= it < 11 * 24
 
 test "extra fixes on days that have a noon fix change nothing" (extras: List<(Hour, u8)>) {
