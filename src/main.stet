@@ -102,6 +102,9 @@ fn fetch_summary(board_server: Board, collar_service: Collars, season: Season) -
 }
 
 fn save_report(file: Path, page: Html) {
+  claim never uses files except [io.save_private]
+  claim before io.save_private(to, contents) { to == file and contents == page.text() }
+
   io.save_private(file, page.text()) catch e {
     fail Failure { problem: :not_saved, message: "can't save the report: {e}" }
   }
@@ -110,6 +113,9 @@ fn save_report(file: Path, page: Html) {
 }
 
 fn save_map(file: Path, map: PublicMap) {
+  claim never uses files except [io.save]
+  claim before io.save(to, contents, _) { to == file and contents == map.svg().text() }
+
   io.save(file, map.svg().text()) catch e {
     fail Failure { problem: :not_saved, message: "can't save the public map: {e}" }
   }
@@ -118,6 +124,9 @@ fn save_map(file: Path, map: PublicMap) {
 }
 
 fn run(options: Options) {
+  claim before save_report(file, _) { file == options.report.path() }
+  claim before save_map(file, _) { file == options.map.path() }
+
   (report_file, map_file) = (options.report.path(), options.map.path())
   check_outputs(report_file, map_file)
   (board_server, collar_service) = (board.configured(), collars.configured()) catch e {

@@ -22,6 +22,30 @@ test "each square is drawn in its place, and the legend has the shades that are 
   expect svg.contains("policy A &amp; B.")
 }
 
+type Step = Int where 0 <= it < 6
+
+test "the picture has each square once, in its own place and shade" (
+  cells: List<(Step, Step, Shade)>,
+) {
+  // These two set the scale at 85 pixels for each square, and the top left corner at (215, 45).
+  corners: List<(Step, Step, Shade)> = [(0, 0, :light), (5, 5, :light)]
+  all = corners + cells
+  squares = all.map(((row, column, shade)) => {
+    (south, west) = (62.0 - F64(row), -102.0 + 2.0 * F64(column))
+    PublicSquare { area: area(south, west, south + 1.0, west + 2.0), shade }
+  })
+
+  drawn = map_of(squares, 99)
+    .svg()
+    .text()
+    .split_text(`class="square" `)
+    .list()[1..]
+    .map(rest => copy rest.cut('/').0)
+  expect drawn == all.map(((row, column, shade)) => {
+    "x=\"{215 + 85 * column}\" y=\"{45 + 85 * row}\" width=\"85\" height=\"85\" fill=\"{color(shade)}\""
+  })
+}
+
 test "an empty map says so" {
   expect map_of([], 99).svg().text().contains("no squares to show")
 }
