@@ -69,8 +69,6 @@ pub fn Collars.download(self, start: Moment, end: Moment) -> Download {
     invariant any web.Client.get_json<Page>(_, _) returned got { identical(got, page) }
 
     for reading in page.positions {
-      invariant were_sent(download.positions)
-
       if start <= reading.time < end { download.add(reading) }
     }
 

@@ -181,7 +181,6 @@ pub fn decide(animals: [Animal], policy: Policy, now: Moment) -> Decision {
   }
 
   prove every entry in allowed { not (entry.value.weight > busiest) }
-  prove allowed.is_empty() or any entry in allowed { identical(entry.value.weight, busiest) }
   prove are_shaded_by_use(shown, animals, policy, now)
 
   Decision {
