@@ -161,6 +161,12 @@ test "it makes no difference which withheld square an animal was in" (walkers: W
   expect shown_later(moved, sample_policy()) == shown_later(herd_of(walkers), sample_policy())
 }
 
+test "a square with too few animals doesn't set the scale, even if it's the busiest" {
+  passing = Walker { days: [[0], [1], [1], [1]], reports_per_row: 1 }
+  alone = Walker { days: [[2]], reports_per_row: 1 }
+  expect shades_by_row([passing, passing, alone], 4) == [(0, :heavy)]
+}
+
 // NOTES.md asks the board whether this is right.
 test "days in a withheld square still take their part of an animal's weight" {
   passing = Walker { days: [[0], [1], [1], [1]], reports_per_row: 1 }
