@@ -36,11 +36,12 @@ pub spec fn Summary.is_from(self, fittings: [Fitting], positions: Positions) -> 
 pub fn Summary.new(season: Season, fittings: [Fitting], download: Download) -> Summary {
   claim result.season == season and result.is_from(fittings, download.positions)
 
-  assembled = tracks.assemble(fittings, download.positions, season)
+  var assembled = tracks.assemble(fittings, download.positions, season)
   animals = tracks.by_animal(assembled)
+  for edit track in assembled { track = track.trimmed_to(animals) }
   Summary {
     season,
-    tracks: assembled.map(track => track.trimmed_to(animals)),
+    tracks: assembled,
     animals,
     disputed: tracks.disputed_entries(fittings, season),
     unassigned: tracks.unassigned(fittings, download.positions, season),

@@ -178,15 +178,16 @@ pub fn by_animal(tracks: [Track]) -> List<Animal> {
 
   claim every animal in result { has_no_jump(animal.fixes) }
 
-  tracks.group_by(track => track.fitting.animal).map((id, own) => {
+  // `group_by` would hold a copy of every track at once.
+  Set.of(tracks.map(track => track.fitting.animal)).keys().map(id => {
+    own = tracks.filter(track => track.fitting.animal == id)
     Animal { id, herd: own[own.size - 1].fitting.herd, fixes: join(own) }
   })
 }
 
 // The step from one collar's last fix to the next one's first can be a jump too.
 fn join(tracks: [Track]) -> List<Fix> {
-  proved require every track in tracks { has_no_jump(track.moving) }
-  claim has_no_jump(result)
+  claim if every track in tracks { has_no_jump(track.moving) } { has_no_jump(result) }
   claim every fix in result {
     any track in tracks { track.moving.has(fix) }
   }
