@@ -2,6 +2,7 @@
 
 ## Open questions for the board
 - **May time in withheld squares lighten the squares that are shown?** It does, since an animal's weight is split among all its days. So a light square can hint that its animals spent long somewhere that isn't shown, but not where. Leaving those days out would give an animal's whole weight to a square that it only brushed, which frequent collars do most. A policy of `"presence"` has no shades.
+- **Should a long, fast ride be set aside like a jump?** It isn't, since the speed limits apply from one position to the next. An hourly collar that's carried at 19 km an hour counts as 456 km in a day, where a daily collar's step would be removed.
 - **What do the two services really send?** SPEC.md gives no formats, so README.md defines them.
 - **Should an earlier map be taken down when the policy can't be had?** It's left as it is, since the policy of its day allowed it. It may show ground that has been protected since.
 - **Do the limits for jumps and still collars suit these herds?** They're a programmer's estimates, and someone who knows the animals should check them.
@@ -26,7 +27,7 @@
 - An animal that changed collars counts once, in the herd of its latest fitting in the season.
 - A position with missing or impossible coordinates, or at 0°, 0°, counts as a failed fix. A repeated position counts once.
 - If any page of positions can't be had, none is used.
-- A caribou can go 60 km an hour, but no further than 15 km plus 5 km an hour, and 100 m is allowed for GPS error. That's about 20 km in an hour, or 135 km in a day.
+- From one position to the next, a caribou can go 60 km an hour, but no further than 15 km plus 5 km an hour, and 100 m is allowed for GPS error. That's about 20 km in an hour, or 135 km in a day.
 - The most positions that make a possible route are kept, and the shortest route settles a tie. That's done for each collar, and again for an animal's whole route if it changed collars in the season.
 - A collar is still once it has stayed within 100 m for 72 hours and 3 positions, with at most 2 strays in a row. Nothing counts from the start of that stop until the collar's next fitting.
 - Positions from 7 days before and after the season are used only to find jumps and stops. A stop that ended before then isn't seen.

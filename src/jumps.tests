@@ -25,6 +25,13 @@ test "of two places at one time, the one that's on the way is kept" {
   expect without_jumps(fixes) == [fix(0, 0.0), fix(1, 1.0), fix(2, 2.0)]
 }
 
+// NOTES.md asks the board whether this is right.
+test "the limits apply to each step, so frequent fixes can add up to more than a day's reach" {
+  ride = List.filled_by(25, hours => fix(hours, 19.0 * F64(hours)))
+  expect without_jumps(ride) == ride
+  expect without_jumps([ride[0], ride[24]]).size == 1
+}
+
 // Tries every choice of fixes to keep.
 fn most_reachable(from: Fix?, rest: [Fix]) -> Int {
   next = rest.first() else return 0
