@@ -61,7 +61,7 @@ service.
 
 | Rule | Proved | Only tested |
 |---|---|---|
-| 1. A position belongs to its wearer | Every entry of the fetched register is read. Each position that an animal has, in the report or for the map, was fetched for its collar, and is from a time in the season when that register had the collar on that animal. No other entry for the collar or the animal overlaps that entry. | That no good position is lost, which hours a bare date leaves out, and which herd an animal is in. |
+| 1. A position belongs to its wearer | Every entry of the fetched register is read. Each position that an animal has, in the report or for the map, was fetched for its collar, and is from a time when that register had the collar on that animal. No other entry for the collar or the animal overlaps that entry. | That no good position is lost, which hours a bare date leaves out, and which herd an animal is in. |
 | 2. No protected ground | The policy that's used has every protected area that the board sent, to the nearest millionth of a degree. No public square shares even a point with one. | Where a square is drawn. |
 | 3. Enough animals | At least the number of distinct animals that the board sent have a position in each public square or on its edge, counting only positions that are old enough. | That every square which the policy allows is shown. |
 | 4. Nothing too new or too fine | The positions that qualify or shade a square are older than the board's delay. Each square is a whole one of the board's grid, and is shaded only if the board allows it. A square's weight takes from a position only its day and whether it's in that square, and its shade compares that with the busiest square that's shown. The squares are in the grid's order. | Where the three shades begin, and the dates in the map's heading. |

@@ -46,6 +46,7 @@ fn clean(fitting: Fitting, worn: [Fix], season: Season) -> Track {
   claim every fix in result.moving { worn.has(fix) and season.has(fix.time) }
   claim has_no_jump(result.moving) and never_lies_still(result.moving)
   claim every fix in result.moving { is_before_any_stop(fix, worn) }
+  claim if result.stop is some(stop) { worn.has(stop.since) and worn.has(stop.last_heard) }
 
   possible = jumps.without_jumps(worn)
   stop_at = stillness.find_stop(possible)
@@ -98,12 +99,16 @@ fn sent_while_worn(fitting: Fitting, fittings: [Fitting], positions: Positions) 
   distinct_in_order(worn)
 }
 
-// The track is for an undisputed entry of the register. It has only its wearer's fixes from the
-// season, and none from after the collar stopped.
+// The track is for an undisputed entry of the register. It has only its wearer's fixes, and those
+// that count as movement are from the season and before the collar stopped.
 pub spec fn Track.is_from(self, fittings: [Fitting], positions: Positions, season: Season) -> Bool {
   fittings.has(@fitting)
     and register.stands_alone(@fitting, fittings)
     and sent_while_worn(@fitting, fittings, positions) returns _
+    and (if @stop is some(stop) {
+      is_own(stop.since, @fitting, fittings, positions)
+        and is_own(stop.last_heard, @fitting, fittings, positions)
+    })
     and every fix in @moving {
       is_own(fix, @fitting, fittings, positions)
         and season.has(fix.time)
@@ -199,7 +204,7 @@ fn join(tracks: [Track]) -> List<Fix> {
 // Counts as jumps the fixes that `by_animal` left out. Those are at the track's ends, since a route
 // loses nothing by keeping all that's between them.
 pub fn Track.trimmed_to(self, animals: [Animal]) -> Track {
-  claim result.fitting == @fitting
+  claim result.fitting == @fitting and result.stop == @stop
   claim every fix in result.moving { @moving.has(fix) }
   claim every fix in @moving {
     if @is_kept(fix, animals) { result.moving.has(fix) }
