@@ -64,3 +64,12 @@ test "an animal that changed collars is still one animal" {
   expect by_animal(assemble(fittings, positions, may()))
     == [Animal { id: "A", herd: "Ahiak", fixes: [fix(1, 0.0), fix(6, 1.0)] }]
 }
+
+test "a collar that lay still and was then flown far away doesn't count as moving again" {
+  walk = List.filled_by(240, hours => fix(hours, 0.4 * F64(hours)))
+  lying = List.filled_by(100, hours => fix(240 + hours, 96.0))
+  carried = List.filled_by(400, hours => fix(340 + hours, -404.0 - 0.3 * F64(hours)))
+  track = only_track(walk + lying + carried)
+  expect track.stop?.since == lying[0]
+  expect track.moving == walk
+}
