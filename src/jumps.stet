@@ -17,6 +17,12 @@ fn is_possible(from: Fix, to: Fix) -> Bool {
   from.time < to.time and from.point.km_to(to.point) <= reach_km(to.time - from.time)
 }
 
+// Whether an animal that had followed `route` so far could have gone on to `fix`.
+pub fn leads_to(route: [Fix], fix: Fix) -> Bool {
+  previous = route.last_where(each => each.time < fix.time) else return true
+  is_possible(previous, fix)
+}
+
 // The fixes are in order of time, and a caribou could have gone from each to the next.
 pub spec fn has_no_jump(fixes: [Fix]) -> Bool {
   (every at in 1..fixes.size { is_possible(fixes[at - 1], fixes[at]) })

@@ -79,6 +79,27 @@ test "a track ends where its collar dropped, however it reports, and despite wil
   expect summary.tracks[0].stop?.since == sent[dropped_at]
 }
 
+type LyingDays = Int where 4 <= it <= 9
+type FlightKm = Int where -2000 <= it <= 2000
+type CarriedKm = Int where -3 <= it <= 3
+
+test "a stop stays found, however far the collar is then flown and whatever it does there" (
+  step: ReportHours,
+  lying_days: LyingDays,
+  flight_km: FlightKm,
+  km_an_hour: CarriedKm,
+) {
+  walk = List.filled_by(10, at => fix((at - 10) * step + 240, F64(at - 10)))
+  lying = List.filled_by(lying_days * 24 / step + 1, at => fix(240 + at * step, 0.0))
+  carried = List.filled_by(480 / step, at => {
+    fix(240 + (lying.size + at) * step, F64(flight_km + km_an_hour * at * step / 8))
+  })
+
+  summary = summarize([fitting("C1", "A", -1000)], [("C1", walk + lying + carried)])
+  expect summary.tracks[0].stop?.since == lying[0]
+  expect summary.animals[0].fixes.all(each => walk.has(each))
+}
+
 // A world small enough that entries often meet, repeat and overlap.
 type Name = Int where 0 <= it < 3
 type Hour = Int where 0 <= it < 8

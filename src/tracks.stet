@@ -20,28 +20,40 @@ pub data Track {
   stop: Stop?,
 }
 
+spec fn is_in_order(fixes: [Fix]) -> Bool {
+  every later in 0..fixes.size {
+    every earlier in 0..later { fixes[earlier].time <= fixes[later].time }
+  }
+}
+
 // The order doesn't depend on how the fixes arrived, so neither does any result.
 fn distinct_in_order(fixes: [Fix]) -> List<Fix> {
   claim every fix in result { fixes.has(fix) }
   claim every fix in fixes { result.has(fix) }
+  claim is_in_order(result)
 
   var sorted = fixes.sorted_by(fix => (fix.time, fix.point.lat, fix.point.lon))
   sorted.dedup()
   sorted
 }
 
-// With the jumps removed, the collar's fixes show no stop that began at this one or before it.
+// No stop began at this fix or before it. That goes for the collar's fixes with the jumps removed,
+// and also as they were sent, anywhere that the animal could have got to.
 spec fn is_before_any_stop(fix: Fix, worn: [Fix]) -> Bool {
   if not (jumps.without_jumps(worn) returns _) { return false }
   route = jumps.without_jumps(worn)
-  every at in 0..route.size {
+  (every at in 0..route.size {
     if stops_at(route, at) { fix.time < route[at].time }
-  }
+  })
+    and every at in 0..worn.size {
+      if stops_at(worn, at) and jumps.leads_to(route, worn[at]) { fix.time < worn[at].time }
+    }
 }
 
 // Nothing after a stop counts as movement, because a collar that moves again is probably being
 // carried home by whoever found it.
 fn clean(fitting: Fitting, worn: [Fix], season: Season) -> Track {
+  proved require is_in_order(worn)
   claim result.fitting == fitting
   claim every fix in result.moving { worn.has(fix) and season.has(fix.time) }
   claim has_no_jump(result.moving) and never_lies_still(result.moving)
@@ -83,6 +95,7 @@ spec fn is_own(fix: Fix, fitting: Fitting, fittings: [Fitting], positions: Posit
 // left out, since even one from outside the season can reveal a stop.
 fn sent_while_worn(fitting: Fitting, fittings: [Fitting], positions: Positions) -> List<Fix> {
   claim every fix in result { is_own(fix, fitting, fittings, positions) }
+  claim is_in_order(result)
   claim if fittings.has(fitting) and not register.is_disputed(fittings, fitting) {
     every fix in positions.get(fitting.collar) else [] {
       if says_worn(fitting, fitting.collar, fix.time) { result.has(fix) }
