@@ -30,6 +30,7 @@
 - From one position to the next, a caribou can go 60 km an hour, but no further than 15 km plus 5 km an hour, and 100 m is allowed for GPS error. That's about 20 km in an hour, or 135 km in a day.
 - The most positions that make a possible route are kept, and the shortest route settles a tie. That's done for each collar, and again for an animal's whole route if it changed collars in the season.
 - A collar is still once it has stayed within 100 m for 72 hours and 3 positions, with at most 2 strays in a row. Nothing counts from the start of that stop until the collar's next fitting.
+- Stops are looked for with the jumps removed, and also in the positions as they were sent, at any place that the animal could have reached.
 - Positions from 7 days before and after the season are used only to find jumps and stops. A stop that ended before then isn't seen.
 - A herd's figures average its animals' figures, which use each day's position nearest to noon UTC. A pace needs 24 hours of positions. Weeks count from the season's first day.
 - The map uses positions from before the last UTC midnight that's at least the policy's delay ago. Newer ones still help to find the jumps and stops among them.

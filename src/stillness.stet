@@ -55,6 +55,13 @@ fn stays_near(anchor: Fix, later: [Fix]) -> Bool {
   false
 }
 
+pub fn is_start_of_stop(fixes: [Fix], at: Int) -> Bool {
+  require 0 <= at < fixes.size
+  claim result == stops_at(fixes, at)
+
+  stays_near(fixes[at], fixes[at + 1..])
+}
+
 // Given fixes in order of time, returns the index of the one where the collar first lay still.
 pub fn find_stop(fixes: [Fix]) -> Size? {
   claim if result is some(at) { stops_at(fixes, at) }
@@ -63,8 +70,8 @@ pub fn find_stop(fixes: [Fix]) -> Size? {
     lying_still_is_a_stop(fixes, result else fixes.size)
   }
 
-  for at, fix in fixes {
-    if stays_near(fix, fixes[at + 1..]) { return at }
+  for at in 0..fixes.size {
+    if is_start_of_stop(fixes, at) { return at }
   }
 
   none
@@ -81,7 +88,7 @@ pub spec fn never_lies_still(fixes: [Fix]) -> Bool {
   }
 }
 
-proof fn lying_still_is_a_stop(fixes: [Fix], end: Int) {
+pub proof fn lying_still_is_a_stop(fixes: [Fix], end: Int) {
   require 0 <= end <= fixes.size and every at in 0..end { not stops_at(fixes, at) }
   claim never_lies_still(fixes[..end])
 

@@ -50,6 +50,31 @@ spec fn is_before_any_stop(fix: Fix, worn: [Fix]) -> Bool {
     }
 }
 
+// Wild fixes can hide a stop, but so can removing them: if a collar is flown home from where it
+// lay, the days on the ground may be what's dropped. So this looks both before and after, in `worn`
+// and in `route`.
+fn first_stop(worn: [Fix], route: [Fix]) -> Fix? {
+  proved require is_in_order(worn) and is_in_order(route)
+  claim if result is some(since) { worn.has(since) or route.has(since) }
+  claim every at in 0..route.size {
+    if stops_at(route, at) { result is some(since) and since.time <= route[at].time }
+  }
+
+  claim every at in 0..worn.size {
+    if stops_at(worn, at) and jumps.leads_to(route, worn[at]) {
+      result is some(since) and since.time <= worn[at].time
+    }
+  }
+
+  on_route = stillness.find_stop(route).map(at => route[at])
+  for at, fix in worn {
+    if on_route is some(since) and since.time <= fix.time { break }
+    if stillness.is_start_of_stop(worn, at) and jumps.leads_to(route, fix) { return fix }
+  }
+
+  on_route
+}
+
 // Nothing after a stop counts as movement, because a collar that moves again is probably being
 // carried home by whoever found it.
 fn clean(fitting: Fitting, worn: [Fix], season: Season) -> Track {
@@ -61,14 +86,19 @@ fn clean(fitting: Fitting, worn: [Fix], season: Season) -> Track {
   claim if result.stop is some(stop) { worn.has(stop.since) and worn.has(stop.last_heard) }
 
   possible = jumps.without_jumps(worn)
-  stop_at = stillness.find_stop(possible)
-  moving_count = stop_at else possible.size
+  stopped = first_stop(worn, possible)
+  moving_count =
+    possible.find_where(fix => stopped is some(since) and since.time <= fix.time) else possible.size
+  prove never_lies_still(possible[..moving_count]) by {
+    stillness.lying_still_is_a_stop(possible, moving_count)
+  }
+
   Track {
     fitting,
     moving: part_in(season, possible[..moving_count]),
     jump_count: count_in(season, worn) - count_in(season, possible),
     still_count: count_in(season, possible[moving_count..]),
-    stop: stop_at.map(at => Stop { since: possible[at], last_heard: possible[possible.size - 1] }),
+    stop: stopped.map(since => Stop { since, last_heard: possible[possible.size - 1] }),
   }
 }
 

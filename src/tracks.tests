@@ -73,3 +73,10 @@ test "a collar that lay still and was then flown far away doesn't count as movin
   expect track.stop?.since == lying[0]
   expect track.moving == walk
 }
+
+test "wild fixes that keep naming one far place aren't a stop" {
+  walk = List.filled_by(200, hours => fix(hours, F64(hours)))
+  wild = List.filled_by(100, hours => Fix { ..fix(50, -3000.0), time: walk[50 + hours].time + 1m })
+  track = only_track(walk + wild)
+  expect track.moving == walk and track.stop is none
+}
