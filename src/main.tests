@@ -1,5 +1,6 @@
 // These tests run the real main against fakes of both services. Each begins on 2027-03-01 at 09:00
 // UTC.
+import file_details
 import json
 import tasks
 import server/scenarios {
@@ -203,6 +204,35 @@ test "the report can't be written in the map's place" {
   with_services(() => {
     run = run_command("--from 2027-02-01 --to 2027-02-28 --report out --map {each("out", "./out")}")
     expect run.exit_code == 2 and read_file("out") is none
+  })
+}
+
+fn link(name: Str, target: Str) {
+  file_details.make_symlink_below(io.Folder.open_to_edit("."), at: name, to: target)
+}
+
+test "the report can't get there through links either, even before there's a file" {
+  with_services(() => {
+    links = each<List<(Str, Str)>>(
+      [("report.html", "map.svg")],
+      [("map.svg", "report.html")],
+      [("report.html", "out"), ("map.svg", "out")],
+      [("map.svg", "next"), ("next", "report.html")],
+    )
+    for (name, target) in links { link(name, target) }
+    Peers.policy = each(policy_body, "")
+    expect run_command(february).exit_code == 2
+    expect not io.exists("map.svg") and not io.exists("report.html")
+  })
+}
+
+test "links to two new files work" {
+  with_services(() => {
+    link("report.html", "private")
+    link("map.svg", "public")
+    expect run_command(february).exit_code == 0
+    expect read_file("public") is some(map) and map.starts_with("<svg")
+    expect read_file("private") is some(page) and page.contains("BV-1")
   })
 }
 
