@@ -39,4 +39,4 @@
 - A protected area with backward bounds makes the policy unusable. One that crosses the 180th meridian has to be given as two.
 - For shading, each animal's weight is split equally among its days, and then among each day's positions. The shades are thirds of the busiest square that's shown, and a square on the line gets the lighter one.
 - If the policy allows no square, a map is still written, and says so.
-- A season that hasn't started is refused, and so is one file for both the report and the map.
+- A season that hasn't started is refused, and so is one file for both the report and the map, even by way of a link.

@@ -3,6 +3,7 @@
 // BOARD_URL and COLLARS_URL say where the two services are, and BOARD_TOKEN and COLLARS_TOKEN are
 // their tokens.
 import cli
+import file_details
 import io
 import markup
 import time
@@ -38,7 +39,7 @@ claim before save_map(_, map) {
     }
 }
 
-claim never uses files except [is_same_file, io.is_within, save_report, save_map]
+claim never uses files except [is_same_file, is_saved_within, save_report, save_map]
 
 // Summarizes a season of caribou movements.
 data Options {
@@ -69,10 +70,17 @@ fn is_same_file(first: Path, second: Path) -> Bool {
   io.stat(second) is some(other) and held.stat().is_same_file(other)
 }
 
+// Unlike `is_same_file`, this also compares files that don't exist yet. A save creates the file
+// that a link leads to, so that's the one to compare.
+fn is_saved_within(file: Path, place: Path) -> Bool {
+  claim never uses files except [io.is_within, file_details.resolve_link]
+
+  io.is_within(file_details.resolve_link(file), file_details.resolve_link(place))
+}
+
 // The report must never land where the public looks for the map.
 fn check_outputs(report_file: Path, map_file: Path) {
-  // Unlike `is_same_file`, `is_within` also compares files that don't exist yet.
-  clash = (is_same_file(map_file, report_file) or io.is_within(report_file, map_file)) catch e {
+  clash = (is_same_file(map_file, report_file) or is_saved_within(report_file, map_file)) catch e {
     fail Failure { problem: :not_saved, message: "can't save to {e}" }
   }
 

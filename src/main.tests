@@ -222,7 +222,7 @@ test "the report can't get there through links either, even before there's a fil
     for (name, target) in links { link(name, target) }
     Peers.policy = each(policy_body, "")
     expect run_command(february).exit_code == 2
-    expect not io.exists("map.svg") and not io.exists("report.html")
+    expect io.stat("map.svg") is none and io.stat("report.html") is none
   })
 }
 
