@@ -29,3 +29,13 @@ test "a register with an unreadable entry is refused" {
   )
   expect read_entry(fields) fails error.Error { .. }
 }
+
+test "a name can't hide a space of any kind at either end" {
+  space = each(" ", "\t", "\u{a0}", "\u{2009}", "\u{202f}", "\u{3000}", "\u{200b}", "\u{feff}")
+  name = json.encode(each<Text>("A{space}", "{space}A"))
+  expect read_entry(`"fitted": "2026-05-01", "animal": ` + name) fails error.Error { .. }
+}
+
+test "a name can be in syllabics, and have spaces inside" {
+  expect read_entry(`"animal": "ᑐᒃᑐ ᐊ", "fitted": "2026-05-01"`)[0].animal == "ᑐᒃᑐ ᐊ"
+}
