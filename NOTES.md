@@ -23,7 +23,7 @@
 - A position from the very moment that a collar changed animals is the new animal's.
 - Entries that overlap for one collar or one animal are both disputed. None of their positions is used, and the report lists them. An exact repeat is no dispute.
 - An entry that was removed before it was fitted gets no positions.
-- Names are compared exactly. A blank name, a name with a space at either end or a date that can't be read makes the whole register unusable.
+- Names are compared exactly. A blank name, a name with any kind of space at either end or a date that can't be read makes the whole register unusable.
 - An animal that changed collars counts once, in the herd of its latest fitting in the season.
 - A position with missing or impossible coordinates, or at 0°, 0°, counts as a failed fix. A repeated position counts once.
 - If any page of positions can't be had, none is used.

@@ -1,6 +1,7 @@
 // The wildlife board's own server.
 import json { Json }
 import time
+import unicode
 import web
 import ./policy { Policy }
 import ./register { Fitting }
@@ -12,8 +13,11 @@ pub fn configured() -> Board {
   Board { api: web.Client { ..api, timeout: 30s, retry: web.Retry {} } }
 }
 
+// Unlike `unicode.trim`, this also takes off spaces that have no width.
+fn trim(text: Str) -> Str { unicode.trim_where(text, char => "{char}".is_blank()) }
+
 type Name = Text
-  where not it.is_blank() and it == it.trim(), "can't be blank, or start or end with a space"
+  where not it.is_blank() and it == trim(it), "can't be blank, or start or end with a space"
 
 type DateOrTime = Text where read_span(it) is not none, "must be a date or an RFC 3339 time"
 
