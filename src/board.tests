@@ -39,3 +39,28 @@ test "a name can't hide a space of any kind at either end" {
 test "a name can be in syllabics, and have spaces inside" {
   expect read_entry(`"animal": "ᑐᒃᑐ ᐊ", "fitted": "2026-05-01"`)[0].animal == "ᑐᒃᑐ ᐊ"
 }
+
+// ## Whether dates overlap
+
+// Reads a register in which one collar is on two animals.
+fn read_reuse(first: (Str, Str?), second: (Str, Str?)) -> List<Fitting> {
+  entries = [("A", first), ("B", second)].map(((animal, (fitted, removed))) => {
+    Entry { collar: "C1", animal, herd: "Beverly", fitted, removed: removed.map(text => copy text) }
+  })
+
+  body = json.encode(Register { fittings: entries })
+  with Http = web.FakeHttp { replies: [web.reply(200, body)] } { board().fittings() }
+}
+
+fn disputed_count(fittings: [Fitting]) -> Int {
+  fittings.count(each => register.is_disputed(fittings, each))
+}
+
+test "a collar that's fitted a day or two before its last removal is disputed" {
+  removed = each("2026-05-11", "2026-05-12")
+  expect disputed_count(read_reuse(("2026-04-01", removed), ("2026-05-10", none))) == 2
+}
+
+test "a collar that's fitted, removed and fitted again on one day isn't disputed" {
+  expect disputed_count(read_reuse(("2026-05-10", "2026-05-10"), ("2026-05-10", none))) == 0
+}
