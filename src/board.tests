@@ -64,3 +64,43 @@ test "a collar that's fitted a day or two before its last removal is disputed" {
 test "a collar that's fitted, removed and fitted again on one day isn't disputed" {
   expect disputed_count(read_reuse(("2026-05-10", "2026-05-10"), ("2026-05-10", none))) == 0
 }
+
+fn day_text(day: Int) -> Text { "{time.date(hour(day * 24))}" }
+
+test "dates are disputed unless one entry can have ended before the other began" {
+  (a_fitted, b_fitted) = (each(0..5), each(0..5))
+  (a_removed, b_removed) = (a_fitted + each(0..4), b_fitted + each(0..4))
+  fittings =
+    read_reuse((day_text(a_fitted), day_text(a_removed)), (day_text(b_fitted), day_text(b_removed)))
+  is_in_turn = a_removed <= b_fitted or b_removed <= a_fitted
+  expect disputed_count(fittings) == if is_in_turn { 0 } else { 2 }
+}
+
+type Zone = Int where -12 <= it <= 14
+type Wait = Int where 0 <= it <= 80
+data Event { hours_later: Wait, is_dated_only: Bool }
+
+test "a true history is never disputed or misread, however and wherever it's written" (
+  events: [Event; 4],
+  zone: Zone,
+) {
+  var hours = List<Int>(), written = List<Text>()
+  for event in events {
+    now = (hours.last() else 0) + event.hours_later
+    hours.push(now)
+    written.push(if event.is_dated_only { "{time.date(hour(now + zone))}" } else { "{hour(now)}" })
+  }
+
+  fittings = read_reuse((written[0], written[1]), (written[2], written[3]))
+  expect disputed_count(fittings) == 0
+  history = register.history(fittings, "C1")
+  for now in -50..400 {
+    if history.wearer(hour(now)) is :known(found) {
+      expect if found.animal == "A" {
+        hours[0] <= now < hours[1]
+      } else {
+        hours[2] <= now < hours[3]
+      }
+    }
+  }
+}
