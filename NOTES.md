@@ -21,7 +21,8 @@
 ## Other rules
 - A register date with no time leaves out that day in every time zone, since the collar may not have been on yet, or any more.
 - A position from the very moment that a collar changed animals is the new animal's.
-- Entries that overlap for one collar or one animal are both disputed. None of their positions is used, and the report lists them. An exact repeat is no dispute.
+- Entries that overlap for one collar or one animal are both disputed. None of their positions is used, and the report lists those that reach into the season. An exact repeat is no dispute.
+- Two dates are compared by the calendar, so a collar can change animals on one day. A date and a time overlap only if they would in every time zone.
 - An entry that was removed before it was fitted gets no positions.
 - Names are compared exactly. A blank name, a name with any kind of space at either end or a date that can't be read makes the whole register unusable.
 - An animal that changed collars counts once, in the herd of its latest fitting in the season.

@@ -4,7 +4,7 @@ import time
 import unicode
 import web
 import ./policy { Policy }
-import ./register { Fitting }
+import ./register { Fitting, When }
 
 pub type Board { api: web.Client }
 
@@ -19,24 +19,18 @@ fn trim(text: Str) -> Str { unicode.trim_where(text, char => "{char}".is_blank()
 type Name = Text
   where not it.is_blank() and it == trim(it), "can't be blank, or start or end with a space"
 
-type DateOrTime = Text where read_span(it) is not none, "must be a date or an RFC 3339 time"
+type DateOrTime = Text where read_when(it) is not none, "must be a date or an RFC 3339 time"
 
 data Entry { collar: Name, animal: Name, herd: Name, fitted: DateOrTime, removed: DateOrTime? }
 data Register is Json { fittings: List<Entry> }
 
-data Span { earliest: Moment, latest: Moment }
-
-// A bare date gives no hour or time zone, so it spans that day in every zone, from UTC+14 to
-// UTC-12.
-fn read_span(text: Str) -> Span? {
-  if time.parse(text) is some(moment) { return Span { earliest: moment, latest: moment } }
-  midnight = (try time.Date.parse(text)).start_of_day()
-  Span { earliest: midnight - 14h, latest: midnight + 36h }
+fn read_when(text: Str) -> When? {
+  if time.parse(text) is some(moment) { return :at(moment) }
+  :on(try time.Date.parse(text))
 }
 
-fn span(text: DateOrTime) -> Span { read_span(text) else panic("its type says that it reads") }
+fn when(text: DateOrTime) -> When { read_when(text) else panic("its type says that it reads") }
 
-// Keeps just the time when the collar was surely on the animal.
 fn Entry.fitting(self) -> Fitting {
   claim @is_read_as(result)
 
@@ -44,8 +38,8 @@ fn Entry.fitting(self) -> Fitting {
     collar: @collar,
     animal: @animal,
     herd: @herd,
-    fitted: span(@fitted).latest,
-    removed: @removed.map(removed => span(removed).earliest),
+    fitted: when(@fitted),
+    removed: @removed.map(removed => when(removed)),
   }
 }
 
@@ -53,9 +47,9 @@ spec fn Entry.is_read_as(self, fitting: Fitting) -> Bool {
   fitting.collar == @collar
     and fitting.animal == @animal
     and fitting.herd == @herd
-    and fitting.fitted == read_span(@fitted)?.latest
+    and fitting.fitted == read_when(@fitted)
     and match @removed {
-      some(text) => read_span(text) is some(day) and fitting.removed == day.earliest
+      some(text) => fitting.removed is some(removed) and removed == read_when(text)
       none => fitting.removed is none
     }
 }

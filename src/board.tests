@@ -16,8 +16,9 @@ test "a fitting's times are exact, in any time zone" {
 }
 
 test "bare dates leave out the days of fitting and removal, wherever that was" {
-  expect read_entry(`"animal": "A", "fitted": "2026-05-01", "removed": "2026-05-11"`)
-    == [fitting("C1", "A", 36, 240 - 14)]
+  fittings = read_entry(`"animal": "A", "fitted": "2026-05-01", "removed": "2026-05-11"`)
+  at = each(0..300)
+  expect (register.history(fittings, "C1").wearer(hour(at)) is :known(_)) == (36 <= at < 240 - 14)
 }
 
 test "a register with an unreadable entry is refused" {

@@ -1,16 +1,46 @@
 // The board's register of which animal wore which collar, and when.
+import time { Date }
+
+// A bare date gives no hour or time zone, so it may be any time of that day from UTC+14 to UTC-12.
+pub type When = at(Moment) | on(Date)
+
+pub fn When.earliest(self) -> Moment {
+  match self {
+    :at(moment) => moment
+    :on(date) => date.start_of_day() - 14h
+  }
+}
+
+pub fn When.latest(self) -> Moment {
+  match self {
+    :at(moment) => moment
+    :on(date) => date.start_of_day() + 36h
+  }
+}
+
+// Two dates are from one calendar, whichever zone that's in.
+fn When.may_be_by(self, other: When) -> Bool {
+  if self is :on(_) and other is :on(_) { return @earliest() <= other.earliest() }
+  @earliest() <= other.latest()
+}
 
 pub data Fitting {
   collar: Text,
   animal: Text,
   herd: Text,
-  fitted: Moment,
-  removed: Moment?,  // none while the collar is still on
+  fitted: When,
+  removed: When?,  // none while the collar is still on
 }
 
-// A collar can be fitted at the very moment that it was removed, and is then the new animal's.
+// Whether the collar was surely on the animal. It can be fitted at the very moment that it was
+// removed, and is then the new animal's.
 fn Fitting.covers(self, time: Moment) -> Bool {
-  if @removed is some(removed) { @fitted <= time < removed } else { @fitted <= time }
+  @fitted.latest() <= time and not (@removed is some(removed) and removed.earliest() <= time)
+}
+
+// It looks at both ends, since an entry's dates may be backward.
+fn Fitting.may_precede(self, next: Fitting) -> Bool {
+  @removed is some(removed) and removed.may_be_by(next.fitted) and @fitted.may_be_by(next.fitted)
 }
 
 // Two entries can't both be right if they put a collar on two animals at once, or two collars on an
@@ -18,7 +48,7 @@ fn Fitting.covers(self, time: Moment) -> Bool {
 fn contradict(a: Fitting, b: Fitting) -> Bool {
   (a.collar == b.collar or a.animal == b.animal)
     and a != b
-    and (a.covers(b.fitted) or b.covers(a.fitted))
+    and not (a.may_precede(b) or b.may_precede(a))
 }
 
 pub type Wearer = known(Fitting) | nobody | disputed
@@ -47,8 +77,8 @@ pub fn History.wearer(self, time: Moment) -> Wearer {
 
 pub spec fn says_worn(fitting: Fitting, collar: Str, time: Moment) -> Bool {
   fitting.collar == collar
-    and fitting.fitted <= time
-    and not (fitting.removed is some(removed) and removed <= time)
+    and fitting.fitted.latest() <= time
+    and not (fitting.removed is some(removed) and removed.earliest() <= time)
 }
 
 // No other entry for this collar or this animal covers any of the same time.

@@ -3,7 +3,7 @@ import markup
 import time
 import ./movement { Herd, Movement, Pace }
 import ./policy { Policy }
-import ./register { Fitting }
+import ./register { Fitting, When }
 import ./route_map
 import ./sharing { Decision }
 import ./summary { Summary }
@@ -145,9 +145,16 @@ fn animals_section(tracks: [Track]) -> Html {
   "<h2>Animals</h2>{table_html(headings + pace_headings, tracks.map(track_row))}"
 }
 
+fn when_text(when: When) -> Text {
+  match when {
+    :at(moment) => minute_text(moment)
+    :on(date) => "{date}"
+  }
+}
+
 fn entry_row(entry: Fitting) -> Row {
-  removed = entry.removed.map(minute_text) else "not recorded"
-  [entry.collar, entry.animal, minute_text(entry.fitted), removed]
+  removed = entry.removed.map(when_text) else "not recorded"
+  [entry.collar, entry.animal, when_text(entry.fitted), removed]
 }
 
 fn register_section(summary: Summary) -> Html {

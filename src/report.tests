@@ -28,3 +28,8 @@ test "the report lists the entries to correct" {
 test "a name can't put markup in the report" {
   expect not report_of([fitting("C1", "<script>", 0)], []).contains("<script>")
 }
+
+test "an entry to correct has its dates as the register gives them" {
+  dated = Fitting { ..fitting("C1", "A", 0), fitted: :on(samples.date("2026-05-10")) }
+  expect report_of([dated, fitting("C1", "B", 24)], []).contains("A | 2026-05-10 | not recorded")
+}

@@ -3,7 +3,7 @@ import time
 import ./geo { Fix, Point }
 import ./grid { Area }
 import ./policy { Policy }
-import ./register { Fitting }
+import ./register { Fitting, When }
 import ./season { Season }
 import ./tracks { Animal }
 
@@ -22,8 +22,8 @@ pub fn fix(hours: Int, km: F64) -> Fix {
 }
 
 pub fn fitting(collar: Str, animal: Str, from_hour: Int, to_hour: Int? = none) -> Fitting {
-  removed = to_hour.map(hours => hour(hours))
-  Fitting { collar, animal, herd: "Beverly", fitted: hour(from_hour), removed }
+  removed = to_hour.map(hours => When.at(hour(hours)))
+  Fitting { collar, animal, herd: "Beverly", fitted: :at(hour(from_hour)), removed }
 }
 
 pub fn may() -> Season {

@@ -172,10 +172,11 @@ fn entries_for(season: Season, fittings: [Fitting]) -> List<Fitting> {
   claim every fitting in result { fittings.has(fitting) }
 
   current = fittings.filter(fitting => {
-    fitting.fitted < season.end() and not (fitting.removed is some(end) and end <= season.start())
+    fitting.fitted.latest() < season.end()
+      and not (fitting.removed is some(end) and end.earliest() <= season.start())
   })
 
-  Set.of(current).keys().sorted_by(fitting => (fitting.animal[..], fitting.fitted))
+  Set.of(current).keys().sorted_by(fitting => (fitting.animal[..], fitting.fitted.latest()))
 }
 
 // Returns a track for each undisputed entry, even if its collar was silent.
