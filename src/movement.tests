@@ -25,6 +25,11 @@ test "a collar that reports every five days counts no less" {
   expect season.center.km_to(fix(0, 50.0).point) < 0.01
 }
 
+test "it counts no less in a week when it reports just once" {
+  week = herds([walker("A", 30.0, 1), walker("B", -10.0, 120)], may())[0].weeks[1].movement
+  expect week.animal_count == 2 and describe(week.pace) == "20.0, net 10.0 N"
+}
+
 table Schedule | hours: Int {
   hourly       | 1
   four_a_day   | 6
