@@ -57,6 +57,33 @@ test "a herd's pace is the mean of its animals', in each week too" (walkers: Wal
   }
 }
 
+type ReportHours = Int where 1 <= it <= 7 * 24
+data Reporter { speed: Speed, report_hours: ReportHours, first_hour: u8 }
+type Reporters = List<Reporter> where 1 <= it.size <= 4
+
+fn Reporter.fixes_in_may(self) -> List<Fix> {
+  first = Int(@first_hour) % @report_hours
+  List.filled_by((31 * 24 - first).ceil_div(@report_hours), at => {
+    hours = first + at * @report_hours
+    fix(hours, F64(@speed * hours) / 24.0)
+  })
+}
+
+test "every animal that a week counts is in its pace, whenever it reports" (reporters: Reporters) {
+  animals = List.filled_by(reporters.size, id => caribou("{id}", reporters[id].fixes_in_may()))
+  for week in herds(animals, may())[0].weeks {
+    heard = reporters.filter(reporter => {
+      reporter.fixes_in_may().any(each => may().week_of(each.time) == week.start)
+    })
+
+    pace = week.movement.pace else panic("each animal has a pace")
+    count = F64(heard.size)
+    expect week.movement.animal_count == heard.size
+    expect (pace.north - F64(heard.sum(each => each.speed)) / count).abs() < 0.001
+    expect (pace.travel - F64(heard.sum(each => each.speed.abs())) / count).abs() < 0.001
+  }
+}
+
 type Hour = Int where 0 <= it < 11 * 24
 
 test "extra fixes on days that have a noon fix change nothing" (extras: List<(Hour, u8)>) {
