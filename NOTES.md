@@ -33,7 +33,8 @@
 - A collar is still once it has stayed within 100 m for 72 hours and 3 positions, with at most 2 strays in a row. Nothing counts from the start of that stop until the collar's next fitting.
 - Stops are looked for with the jumps removed, and also in the positions as they were sent, at any place that the animal could have reached.
 - Positions from 7 days before and after the season are used only to find jumps and stops. A stop that ended before then isn't seen.
-- A herd's figures average its animals' figures, which use each day's position nearest to noon UTC. A pace needs 24 hours of positions. Weeks count from the season's first day.
+- A herd's figures average its animals' figures, which use each day's position nearest to noon UTC. A pace needs those to span 24 hours.
+- Weeks count from the season's first day, and have the animals that reported in them. If an animal's week is too short for a pace, its nearest days before and after are taken in.
 - The map uses positions from before the last UTC midnight that's at least the policy's delay ago. Newer ones still help to find the jumps and stops among them.
 - Grid lines count from the equator and Greenwich. A position on a line is in the square to its north or east.
 - A square that only touches a protected area's edge or corner is withheld too, even across the 180th meridian or at a pole.

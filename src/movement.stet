@@ -55,19 +55,50 @@ fn mean_pace(paces: [Pace]) -> Pace? {
   }
 }
 
-// All that one animal adds to a herd's figures. It doesn't say how many fixes it came from.
+// The pace of `route[start..end]`. If that's too short to have one, as a week is for a collar that
+// reports every few days, it takes in the fixes on either side.
+fn pace_around(route: [Fix], start: Int, end: Int) -> Pace? {
+  for extra in 0..route.size {
+    pace = pace_along(route[max(start - extra, 0)..min(end + extra, route.size)])
+    if pace is not none { return pace }
+  }
+
+  none
+}
+
+// What one animal adds to a herd's figures for a period. It doesn't say how many fixes it came
+// from.
 data Contribution { center: Point, pace: Pace? }
 
-fn contribution(fixes: [Fix]) -> Contribution {
-  route = daily(fixes)
-  Contribution { center: geo.center(route.map(fix => fix.point)), pace: pace_along(route) }
+fn contribution(route: [Fix], start: Int, end: Int) -> Contribution {
+  Contribution {
+    center: geo.center(route[start..end].map(fix => fix.point)),
+    pace: pace_around(route, start, end),
+  }
+}
+
+// All that one animal adds. The weeks are those in which it reported.
+data Contributions { whole_season: Contribution, weeks: List<(Date, Contribution)> }
+
+fn contributions(fixes: [Fix], season: Season) -> Contributions {
+  contributions_along(daily(fixes), season)
+}
+
+fn contributions_along(route: [Fix], season: Season) -> Contributions {
+  var weeks = List<(Date, Contribution)>(), start = 0
+  for week in route.chunks_by(fix => season.week_of(fix.time)) {
+    weeks.push((season.week_of(week[0].time), contribution(route, start, start + week.size)))
+    start += week.size
+  }
+
+  Contributions { whole_season: contribution(route, 0, route.size), weeks }
 }
 
 // However many other fixes an animal has, only each day's one counts.
-pub proof fn other_fixes_add_nothing(few: [Fix], many: [Fix]) {
+pub proof fn other_fixes_add_nothing(few: [Fix], many: [Fix], season: Season) {
   require daily(few) == daily(many)
-  claim if contribution(few) returns a {
-    if contribution(many) returns b { identical(a, b) }
+  claim if contributions(few, season) returns a {
+    if contributions(many, season) returns b { identical(a, b) }
   }
 }
 
@@ -79,12 +110,10 @@ fn average(animals: [Contribution]) -> Movement {
   }
 }
 
-fn weeks_of(animals: [Animal], season: Season) -> List<Week> {
+fn weeks_of(animals: [Contributions]) -> List<Week> {
   var by_week = Map<Date, List<Contribution>>()
   for animal in animals {
-    for start, fixes in animal.fixes.group_by(fix => season.week_of(fix.time)) {
-      by_week.get_or_insert(start, []).push(contribution(fixes))
-    }
+    for (start, added) in animal.weeks { by_week.get_or_insert(start, []).push(added) }
   }
 
   by_week
@@ -95,10 +124,13 @@ fn weeks_of(animals: [Animal], season: Season) -> List<Week> {
 // Herds and weeks in which no animal reported are left out.
 pub fn herds(animals: [Animal], season: Season) -> List<Herd> {
   by_herd = animals.filter(animal => not animal.fixes.is_empty()).group_by(animal => animal.herd)
-  summaries = by_herd.map((name, members) => Herd {
-    name,
-    whole_season: average(members.map(animal => contribution(animal.fixes))),
-    weeks: weeks_of(members, season),
+  summaries = by_herd.map((name, members) => {
+    added = members.map(animal => contributions(animal.fixes, season))
+    Herd {
+      name,
+      whole_season: average(added.map(each => each.whole_season)),
+      weeks: weeks_of(added),
+    }
   })
 
   summaries.sorted_by(herd => herd.name[..])
