@@ -49,3 +49,27 @@ test "the picture has each square once, in its own place and shade" (
 test "an empty map says so" {
   expect map_of([], 99).svg().text().contains("no squares to show")
 }
+
+// ## Small squares
+
+fn number_after(text: Str, name: Str) -> F64? {
+  (try text.cut_text(" {name}=\"").1).cut('"').0.to_float()
+}
+
+// The width and height of each square's color, less the white outline, which is 1 unless it's set.
+fn colored_sizes(squares: [PublicSquare]) -> List<(F64, F64)> {
+  svg = map_of(squares, 99).svg().text()
+  svg.split_text(`class="square"`).list()[1..].map(rest => {
+    tag = rest.cut('/').0
+    outline = number_after(tag, "stroke-width") else 1.0
+    width = number_after(tag, "width") else panic("a square has a width")
+    height = number_after(tag, "height") else panic("a square has a height")
+    (width - outline, height - outline)
+  })
+}
+
+test "squares of 5 km can be seen on a map from the Kivalliq to Ellesmere Island" {
+  areas = [area(61.0, -96.1, 61.05, -96.0), area(78.0, -80.1, 78.05, -80.0)]
+  sizes = colored_sizes(areas.map(each => PublicSquare { area: each, shade: :heavy }))
+  expect sizes.size == 2 and sizes.all(((width, height)) => width > 0.5 and height > 1.0)
+}
