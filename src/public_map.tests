@@ -1,3 +1,4 @@
+import ./grid { Area }
 import ./samples { area, hour, may }
 
 fn map_of(squares: [PublicSquare], cutoff_day: Int) -> PublicMap {
@@ -72,4 +73,24 @@ test "squares of 5 km can be seen on a map from the Kivalliq to Ellesmere Island
   areas = [area(61.0, -96.1, 61.05, -96.0), area(78.0, -80.1, 78.05, -80.0)]
   sizes = colored_sizes(areas.map(each => PublicSquare { area: each, shade: :heavy }))
   expect sizes.size == 2 and sizes.all(((width, height)) => width > 0.5 and height > 1.0)
+}
+
+type Hundredths = Int where 1 <= it <= 100
+type Rows = Int where 10 <= it <= 3000
+
+test "a square is colored at nearly its true size, however fine the grid and wide the map" (
+  side: Hundredths,
+  span: Rows,
+) {
+  // Two squares lie either side of 60°N, where a degree is half as wide as it's high.
+  (size, reach) = (side * 10_000, (span + 2 * side) * 5_000)
+  squares = [60_000_000 - reach, 60_000_000 + reach - size].map(south => PublicSquare {
+    area: Area { south, west: 0, north: south + size, east: size },
+    shade: :light,
+  })
+
+  true_height = 510.0 * F64(size) / F64(2 * reach)
+  for (width, height) in colored_sizes(squares) {
+    expect 0.8 < height / true_height < 1.02 and 0.8 < 2.0 * width / true_height < 1.02
+  }
 }
