@@ -36,8 +36,19 @@ pub fn around(areas: [Area]) -> Chart? {
   }
 }
 
-pub fn Chart.x(self, lon: Int) -> F64 { (left + (to_degrees(lon) - @west) * @x_scale).round() }
-pub fn Chart.y(self, lat: Int) -> F64 { ((@north - to_degrees(lat)) * @y_scale).round() }
+// Whole pixels wouldn't do, since a square can be smaller than one.
+pub fn rounded(pixels: F64) -> F64 { (pixels * 1000.0).round() / 1000.0 }
+
+pub fn Chart.x(self, lon: Int) -> F64 { rounded(left + (to_degrees(lon) - @west) * @x_scale) }
+pub fn Chart.y(self, lat: Int) -> F64 { rounded((@north - to_degrees(lat)) * @y_scale) }
+
+// The width and height of an area, in pixels.
+pub fn Chart.size_of(self, area: Area) -> (F64, F64) {
+  (
+    rounded(to_degrees(area.east - area.west) * @x_scale),
+    rounded(to_degrees(area.north - area.south) * @y_scale),
+  )
+}
 
 // Returns the first of 1, 2, 5, 10, 20 and so on that's at least `least`.
 fn round_number(least: F64) -> Int {
@@ -67,7 +78,7 @@ pub fn Chart.background(self) -> Html {
     y = @y(lat)
     lines.push("""
       <line x1="{left}" x2="{left + plot_width}" y1="{y}" y2="{y}" stroke="#c5d0d8"/>
-      <text x="{left - 6.0}" y="{y + 4.0}" text-anchor="end">{geo.latitude_text(lat)}</text>
+      <text x="{left - 6.0}" y="{y.round() + 4.0}" text-anchor="end">{geo.latitude_text(lat)}</text>
       """)
   }
 

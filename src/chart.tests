@@ -16,6 +16,6 @@ test "any places fit inside the chart" (first: Point, others: List<Point>) {
 test "north is up, east is right, and the lines are labeled" {
   chart = around([area(62.0, -100.0, 66.0, -92.0)]) else panic("there's an area")
   expect chart.y(66 * degree) == 45.0 and chart.y(62 * degree) == 555.0
-  expect chart.x(-96 * degree) == 470.0 and chart.x(-92 * degree) == 694.0
+  expect chart.x(-96 * degree) == 470.0 and chart.x(-92 * degree) == 693.569
   expect chart.background().text().contains(each(">63°N<", ">98°W<", ">100 km<"))
 }

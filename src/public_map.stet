@@ -58,9 +58,12 @@ fn PublicMap.period(self) -> Text {
 
 fn square_svg(frame: Chart, square: PublicSquare) -> Html {
   (x, y) = (frame.x(square.area.west), frame.y(square.area.north))
-  (width, height) = (frame.x(square.area.east) - x, frame.y(square.area.south) - y)
+  (width, height) = frame.size_of(square.area)
+
+  // The white outline mustn't cover a small square.
+  outline = chart.rounded(min(min(width, height) / 10.0, 1.0))
   """
-    <rect class="square" x="{x}" y="{y}" width="{width}" height="{height}" fill="{color(square.shade)}"/>
+    <rect class="square" x="{x}" y="{y}" width="{width}" height="{height}" fill="{color(square.shade)}" stroke-width="{outline}"/>
 
     """
 }

@@ -43,7 +43,8 @@ test "the picture has each square once, in its own place and shade" (
     .list()[1..]
     .map(rest => copy rest.cut('/').0)
   expect drawn == all.map(((row, column, shade)) => {
-    "x=\"{215 + 85 * column}\" y=\"{45 + 85 * row}\" width=\"85\" height=\"85\" fill=\"{color(shade)}\""
+    place = "x=\"{215 + 85 * column}\" y=\"{45 + 85 * row}\""
+    "{place} width=\"85\" height=\"85\" fill=\"{color(shade)}\" stroke-width=\"1\""
   })
 }
 
