@@ -1,3 +1,4 @@
+import ./geo { Fix }
 import ./samples { caribou, fix }
 
 test "a route has one point a day, and a silent animal has none" {
@@ -5,4 +6,13 @@ test "a route has one point a day, and a silent animal has none" {
   svg = draw([walker, caribou("B", [])]).text()
   expect svg.contains(`points="470,555 470,45"`) and svg.count("<polyline") == 1
   expect draw([caribou("B", [])]).text() == ""
+}
+
+test "a route that crosses the 180th meridian doesn't go round the world" {
+  fixes = List.filled_by(3, day => Fix {
+    time: samples.hour(12 + 24 * day),
+    point: samples.point(0.0, [179.0, 180.0, -179.0][day]),
+  })
+
+  expect draw([caribou("A", fixes)]).text().contains(`points="130,300 470,300 810,300"`)
 }
