@@ -19,3 +19,24 @@ test "north is up, east is right, and the lines are labeled" {
   expect chart.x(-96 * degree) == 470.0 and chart.x(-92 * degree) == 693.569
   expect chart.background().text().contains(each(">63°N<", ">98°W<", ">100 km<"))
 }
+
+type Near = Int where -20 <= it <= 20
+type Turn = Int where -180 <= it < 180
+
+// Draws squares of one degree, which are `offsets` east of the meridian `turn`.
+fn drawn_at(turn: Int, offsets: [Near]) -> List<(F64, F64)> {
+  areas = offsets.map(offset => {
+    west = F64((turn + offset + 180).floor_mod(360) - 180)
+    area(70.0, west, 71.0, west + 1.0)
+  })
+
+  chart = around(areas) else return []
+  areas.map(each => (chart.x(each.west), chart.size_of(each).0))
+}
+
+test "a herd looks the same at any longitude" (turn: Turn, offsets: List<Near>) {
+  (here, there) = (drawn_at(0, offsets), drawn_at(each<Int>(turn, 180), offsets))
+  for at, (x, size) in here {
+    expect (there[at].0 - x).abs() < 0.002 and (there[at].1 - size).abs() < 0.002
+  }
+}
