@@ -12,15 +12,35 @@ const plot_height = 600.0
 
 const km_per_degree = 111.195
 
+// Longitudes are counted east from this, for one turn of the earth. So a chart can cross Greenwich
+// or the 180th meridian, whichever isn't the seam.
+table Seam           | lon: Int {
+  opposite_greenwich | -180 * degree
+  greenwich          | 0
+}
+
+fn Seam.unwrap(self, lon: Int) -> Int {
+  if lon < @lon { lon + 360 * degree } else { lon }
+}
+
+// The western and eastern limits of these areas.
+fn Seam.limits(self, areas: [Area]) -> (Int, Int)? {
+  west = try areas.map(area => @unwrap(area.west)).min()
+  east = try areas.map(area => @unwrap(area.west) + area.east - area.west).max()
+  (west, east)
+}
+
 // The top left corner in degrees, and the scales in pixels for each degree.
-pub type Chart { north: F64, west: F64, x_scale: F64, y_scale: F64 }
+pub type Chart { north: F64, west: F64, x_scale: F64, y_scale: F64, seam: Seam }
 
 // Returns a chart that shows all these areas, or none if there aren't any.
 pub fn around(areas: [Area]) -> Chart? {
   south = to_degrees(try areas.map(area => area.south).min())
   north = to_degrees(try areas.map(area => area.north).max())
-  west = to_degrees(try areas.map(area => area.west).min())
-  east = to_degrees(try areas.map(area => area.east).max())
+  (seam, (low_lon, high_lon)) = try Seam.all
+    .filter_map(each => each.limits(areas).map(limits => (each, limits)))
+    .min_by(((_, (low, high))) => high - low)
+  (west, east) = (to_degrees(low_lon), to_degrees(high_lon))
   middle = (south + north) / 2.0
 
   // The lower limits keep the scales finite at a pole, and for a single point.
@@ -33,13 +53,17 @@ pub fn around(areas: [Area]) -> Chart? {
     west: (west + east) / 2.0 - plot_width / 2.0 / x_scale,
     x_scale,
     y_scale,
+    seam,
   }
 }
 
 // Whole pixels wouldn't do, since a square can be smaller than one.
 pub fn rounded(pixels: F64) -> F64 { (pixels * 1000.0).round() / 1000.0 }
 
-pub fn Chart.x(self, lon: Int) -> F64 { rounded(left + (to_degrees(lon) - @west) * @x_scale) }
+pub fn Chart.x(self, lon: Int) -> F64 {
+  rounded(left + (to_degrees(@seam.unwrap(lon)) - @west) * @x_scale)
+}
+
 pub fn Chart.y(self, lat: Int) -> F64 { rounded((@north - to_degrees(lat)) * @y_scale) }
 
 // The width and height of an area, in pixels.
@@ -62,19 +86,19 @@ fn round_number(least: F64) -> Int {
   }
 }
 
-// Returns up to ten round angles from `low` to `high` degrees, leaving out any that are off the
-// earth.
-fn round_angles(low: F64, high: F64, limit: Int) -> List<Int> {
+// Returns up to ten round angles from `low` to `high` degrees, leaving out any that aren't from
+// `least` to `most`.
+fn round_angles(low: F64, high: F64, least: Int, most: Int) -> List<Int> {
   step = round_number((high - low) * F64(degree) / 9.0)
-  first = (low * F64(degree)).to_int_clamped(-limit, limit).ceil_div(step)
-  last = (high * F64(degree)).to_int_clamped(-limit, limit).floor_div(step)
+  first = (low * F64(degree)).to_int_clamped(least, most).ceil_div(step)
+  last = (high * F64(degree)).to_int_clamped(least, most).floor_div(step)
   List.filled_by(last - first + 1, at => (first + at) * step)
 }
 
 // The ground, with labeled parallels and meridians.
 pub fn Chart.background(self) -> Html {
   var lines = List<Html>()
-  for lat in round_angles(@north - plot_height / @y_scale, @north, 90 * degree) {
+  for lat in round_angles(@north - plot_height / @y_scale, @north, -90 * degree, 90 * degree) {
     y = @y(lat)
     lines.push("""
       <line x1="{left}" x2="{left + plot_width}" y1="{y}" y2="{y}" stroke="#c5d0d8"/>
@@ -82,7 +106,12 @@ pub fn Chart.background(self) -> Html {
       """)
   }
 
-  for lon in round_angles(@west, @west + plot_width / @x_scale, 180 * degree) {
+  for lon in round_angles(
+    @west,
+    @west + plot_width / @x_scale,
+    @seam.lon,
+    @seam.lon + 360 * degree,
+  ) {
     x = @x(lon)
     lines.push("""
       <line x1="{x}" x2="{x}" y1="0" y2="{plot_height}" stroke="#c5d0d8"/>

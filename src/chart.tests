@@ -40,3 +40,9 @@ test "a herd looks the same at any longitude" (turn: Turn, offsets: List<Near>) 
     expect (there[at].0 - x).abs() < 0.002 and (there[at].1 - size).abs() < 0.002
   }
 }
+
+test "meridians are labeled on both sides of the 180th" {
+  chart = around([area(70.0, 176.0, 71.0, 177.0), area(70.0, -177.0, 71.0, -176.0)])
+    else panic("there are areas")
+  expect chart.background().text().contains(each(">178°E<", ">180°E<", ">178°W<"))
+}

@@ -72,7 +72,11 @@ fn angle_text(angle: Int, positive: Str, negative: Str) -> Text {
 }
 
 pub fn latitude_text(lat: Int) -> Text { angle_text(lat, "N", "S") }
-pub fn longitude_text(lon: Int) -> Text { angle_text(lon, "E", "W") }
+
+// Past 180°E, it's west again.
+pub fn longitude_text(lon: Int) -> Text {
+  angle_text(if lon > 180 * degree { lon - 360 * degree } else { lon }, "E", "W")
+}
 
 // Rounds to `places` decimal places of a degree.
 pub fn Point.describe(self, places: Int) -> Text {
