@@ -150,6 +150,15 @@ test "a change of policy applies to the very next run" {
   })
 }
 
+test "the map is valid XML, whatever is in the policy's version" {
+  with_services(() => {
+    (escape, forbidden) = each((`\u000b`, "\u{b}"), (`\u0001`, "\u{1}"), (`\uffff`, "\u{ffff}"))
+    Peers.policy = policy_body.replace("2026-A", "2026-A" + escape)
+    expect run_command(february).exit_code == 0
+    expect saved_map().contains("policy 2026-A") and not saved_map().contains(forbidden)
+  })
+}
+
 test "a protected area is withheld wherever it comes in the policy's list" {
   with_services(() => {
     added = `{"name": "Lake", "south": 65.1, "west": -96.2, "north": 65.2, "east": -96.1}`
