@@ -122,9 +122,9 @@ fn save_report(file: Path, page: Html) {
 
 fn save_map(file: Path, map: PublicMap) {
   claim never uses files except [io.save]
-  claim before io.save(to, contents, _) { to == file and contents == map.svg().text() }
+  claim before io.save(to, contents, _) { to == file and contents == map.svg().xml() }
 
-  io.save(file, map.svg().text()) catch e {
+  io.save(file, map.svg().xml()) catch e {
     fail Failure { problem: :not_saved, message: "can't save the public map: {e}" }
   }
 
