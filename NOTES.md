@@ -1,6 +1,9 @@
 # Notes
 
 ## Open questions for the board
+- **Should each collar's whole fitting be fetched, to find an old stop?** Only 7 days before the season are. So a collar that lay still in May and has been carried about since is set aside in May's summary, but counts as a caribou in July's, and on its map, until the register has its removal. Fetching it all could mean years of positions on every run, and would tell the collar service a date from the register.
+- **When a collar is flown away while it's still reporting, which side of the flight is wrong?** Positions are dropped as jumps until a caribou could have made the trip, which is four days' worth for 500 km. They may be the animal's last real ones, or the first from where the collar landed. If it doesn't lie still before or after, the rest counts as movement. A removal in the register settles it.
+- **Should the map wait until a stop could be recognized?** That takes 72 hours, and longer for a collar that reports seldom or late. With a shorter delay in the policy, a collar that has just dropped still counts as a caribou. So does one that falls silent sooner.
 - **May time in withheld squares lighten the squares that are shown?** It does, since an animal's weight is split among all its days. So a light square can hint that its animals spent long somewhere that isn't shown, but not where. Leaving those days out would give an animal's whole weight to a square that it only brushed, which frequent collars do most. A policy of `"presence"` has no shades.
 - **Should a long, fast ride be set aside like a jump?** It isn't, since the speed limits apply from one position to the next. An hourly collar that's carried at 19 km an hour counts as 456 km in a day, where a daily collar's step would be removed.
 - **What do the two services really send?** SPEC.md gives no formats, so README.md defines them.

@@ -98,6 +98,16 @@ test "a stop at either edge of the season is found from the days beyond it" {
   })
 }
 
+// NOTES.md asks the board whether this is right.
+test "a stop from before the days that are fetched isn't seen" {
+  with_services(() => {
+    Peers.walking_days = (9, 28)
+    (first, row) = each(("2027-02-14", "| 0 | 0 | 15 |"), ("2027-02-15", "| 14 | 0 | 0 |"))
+    expect run_command("--from {first} --to 2027-02-28 {outputs}").exit_code == 0
+    expect report_rows().contains("BV-1 | Beverly | C1 {row}")
+  })
+}
+
 test "nothing is written without both the register and the positions" {
   with_services(() => {
     set_peer(each("board", "collars"), each(:down, :stall, :status(401), :status(503)))
