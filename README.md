@@ -28,7 +28,8 @@ by itself with the same options. Days are in UTC, and the season includes both d
 
 ## What the services send
 
-Each service gets its own bearer token, and answers in JSON. Times follow RFC 3339.
+Each service gets its own bearer token, and answers in JSON. Times follow RFC 3339. One answer
+can be up to 16 MiB, so a large season has to come in pages.
 
 **The collar service: `GET /positions?from=TIME&to=TIME`.** Any `next` is sent back as `&cursor=`
 to get the next page.
@@ -54,20 +55,20 @@ height must divide 90, and its width 180. `detail` is `"presence"`, or `"intensi
 
 The rules are those of [NOTES.md](NOTES.md), which also has the open questions and the limits for
 jumps and still collars. The proofs run from the services' decoded JSON to the summary and the
-squares that are handed over for drawing, and show that each drawing is saved to its own file. The
-requests, the names of the JSON's fields, the reading of dates and the drawings themselves are only
-tested. No rule relies on a check at run time, apart from those that refuse a bad answer from a
-service.
+squares that are handed over for drawing, and show that the report is saved to `--report` and the
+map to `--map`. That those are different files is only tested, as are the requests, the names of the
+JSON's fields, the reading of dates and the drawings themselves. No rule relies on a check at run
+time, apart from those that refuse a bad answer from a service.
 
 | Rule | Proved | Only tested |
 |---|---|---|
-| 1. A position belongs to its wearer | Every entry of the fetched register is read. Each position that an animal has, in the report or for the map, was fetched for its collar, and is from a time when that register had the collar on that animal. No other entry for the collar or the animal overlaps that entry. | That no good position is lost, which hours a bare date leaves out, and which herd an animal is in. |
+| 1. A position belongs to its wearer | Every entry of the fetched register is read. Each position that an animal has, in the report or for the map, was fetched for its collar, and is from a time when that register had the collar on that animal. No other entry for the collar or the animal is sure to cover any of the same hours. | That no good position is lost, which hours a bare date leaves out, that entries whose bare dates overlap are disputed, and which herd an animal is in. |
 | 2. No protected ground | The policy that's used has every protected area that the board sent, to the nearest millionth of a degree. No public square shares even a point with one. | Where a square is drawn. |
-| 3. Enough animals | At least the number of distinct animals that the board sent have a position in each public square or on its edge, counting only positions that are old enough. | That every square which the policy allows is shown. |
+| 3. Enough animals | At least the number of distinct animals that the board sent have a position in each public square or on its edge, counting only positions that are old enough. Animals are told apart by their names in the register. | That every square which the policy allows is shown, and that a stray space can't make one name into two. |
 | 4. Nothing too new or too fine | The positions that qualify or shade a square are older than the board's delay. Each square is a whole one of the board's grid, and is shaded only if the board allows it. A square's weight takes from a position only its day and whether it's in that square, and its shade compares that with the busiest square that's shown. The squares are in the grid's order. | Where the three shades begin, and the dates in the map's heading. |
 | 5. No policy, no map | A map is saved only after the same run has asked the board for its policy, and got one that was in force by the clock. | That the clock is read after the answer arrives, and what happens when a service or the disk fails, or two runs overlap. |
-| 6. No jumps or still collars | No track or animal's route has a step that the speed rule rejects, even from one collar to the next. A collar's first stop is found among its positions once their jumps are removed, and nothing from then on is counted under that fitting. No track has three or more positions in a row that stay within 100 m of the first for 72 hours. | The speed rule and its distances, that as many positions as possible are kept, that the days around the season are fetched, and the report's counts of what was set aside. |
-| 7. Animals count equally | What an animal adds to a herd's figures depends only on the positions that are picked for its days. On the map, each animal's weight is split equally among its days, and then among each day's positions. | That one position is picked for each day, the averaging over a herd, and that rounding changes no shade. |
+| 6. No jumps or still collars | No track or animal's route has a step that the speed rule rejects, even from one collar to the next. Nothing counts under a fitting from its first stop in the days that were fetched. That goes for a stop that shows once the jumps are removed, and for one in the positions as they were sent, at a place that the animal could have reached. No track has three or more positions in a row that stay within 100 m of the first for 72 hours. | The speed rule and its distances, that as many positions as possible are kept, that the days around the season are fetched, and the report's counts of what was set aside. |
+| 7. Animals count equally | What an animal adds to a herd's figures depends only on the positions that are picked for its days. On the map, each animal's weight is split equally among its days, and then among each day's positions. | That one position is picked for each day, the averaging over a herd and its weeks, and that rounding changes no shade. |
 
 Two things do reach the map from what it doesn't show. Newer positions help to find the jumps and
 stops among older ones, and an animal's days in withheld squares take their part of its weight.
