@@ -3,6 +3,7 @@
 import file_details
 import json
 import tasks
+import time
 import server/scenarios {
   CommandResult, FakeResponse, PeerRequest, Peers, peer_address, read_file, run_command, set_peer,
   Behavior, set_peer_behavior, wait, write_file,
@@ -279,5 +280,93 @@ test "two runs at once leave a whole map" {
     write_file("map.svg", "old")
     runs = simulate(only: [], () => tasks.map_index(2, _ => run_command(february)))
     expect runs.all(run => run.exit_code == 0) and saved_map() == whole
+  })
+}
+
+// ## Carried collars
+
+data Reading { time: Moment, lat: F64? }
+
+// Serves collar C1 at 96.2°W, in pages, and only for the times that are asked for.
+shared type OneCollar { entries: List<Text> = [], readings: List<Reading> = [] }
+
+fn moment(text: Str) -> Moment { time.parse(text) else panic("that's a time") }
+
+fn in_2026(day_and_minute: Str) -> Moment { moment("2026-{day_and_minute.replace(" ", "T")}:00Z") }
+
+fn OneCollar.page(self, query: Map<Text, Text>) -> FakeResponse {
+  (from, to) = (moment(query.get("cursor") else query["from"]), moment(query["to"]))
+  left = @readings.filter(reading => from <= reading.time < to).sorted_by(reading => reading.time)
+  positions = left.first_items(500).map(reading => {
+    fields = json.object().put("collar", "C1").put("time", "{reading.time}")
+    if reading.lat is some(lat) {
+      fields.put("lat", lat).put("lon", -96.2).finish()
+    } else {
+      fields.finish()
+    }
+  })
+
+  page = json.object().raw_list("positions", positions)
+  FakeResponse {
+    body: if left.get(500) is some(next) {
+      page.put("next", "{next.time}").finish()
+    } else {
+      page.finish()
+    },
+  }
+}
+
+OneCollar is Peers {
+  fn respond(edit self, request: PeerRequest) -> FakeResponse {
+    match request.route {
+      ["GET", "positions"] => @page(request.query)
+      ["GET", "fittings"] => FakeResponse {
+        body: json.object().raw_list("fittings", @entries).finish(),
+      }
+      else => FakeResponse { body: policy_body.replace(`"min_animals": 2`, `"min_animals": 1`) }
+    }
+  }
+}
+
+fn entry(animal: Str, fitted: Moment, removed: Moment? = none) -> Text {
+  fields = json.object()
+    .put("collar", "C1")
+    .put("animal", animal)
+    .put("herd", "Beverly")
+    .put("fitted", "{fitted}")
+  if removed is some(end) { fields.put("removed", "{end}").finish() } else { fields.finish() }
+}
+
+// A reading every `step` hours until July 2026. `north` takes the hours since `start`, and gives
+// the degrees north of 64°N.
+fn readings_from(start: Moment, step: Int, north: fn(Int) -> F64) -> List<Reading> {
+  hours = (in_2026("07-01 00:00") - start).seconds() / 3600
+  List.filled_by(hours.ceil_div(step), at => {
+    Reading { time: start + 1h * (at * step), lat: 64.0 + north(at * step) }
+  })
+}
+
+const may = "--from 2026-05-01 --to 2026-05-31 {outputs}"
+
+// The report from this heading to the next.
+fn section(heading: Str) -> Text {
+  rows = report_rows()
+  rest = rows.cut_text("<h2>{heading}</h2>").1 else panic("there's no such section")
+  rest.cut_text("<h2>").0
+}
+
+// It lies still from March 1, and is carried north from April 10.
+fn still_in_march() -> List<Reading> {
+  readings_from(in_2026("03-01 00:00"), 8, hours => 0.001 * F64(max(hours - 40 * 24, 0)))
+}
+
+test "a collar that lay still in March doesn't count in May" with Peers = OneCollar {} {
+  with_services(() => {
+    Peers.entries = [entry("A", in_2026("03-01 00:00"))]
+    Peers.readings = still_in_march()
+    expect run_command(may).exit_code == 0
+    expect section("Animals").contains("A | Beverly | C1 | 0 | 0 | 93 |")
+    expect section("Collars lying still").contains("A | C1 | 2026-03-01 00:00 | 64°N 96.2°W |")
+    expect saved_map().count(`class="square"`) == 0
   })
 }
