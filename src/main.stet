@@ -15,11 +15,13 @@ import ./season { Season }
 import ./sharing
 import ./summary { Summary }
 
-// The summary comes from the register and the positions that this run fetched.
+// The summary comes from the register and the positions that this run fetched. Those go back to the
+// start of each track's fitting, so nothing that happened under it is too old to be seen.
 spec fn is_fetched(summary: Summary) -> Bool {
   last Board.fittings returned fittings
-    and last Collars.download returned download
+    and last Collars.download(_, start, _) returned download
     and summary.is_from(fittings, download.positions)
+    and every track in summary.tracks { start <= track.fitting.fitted.latest() }
 }
 
 claim before report.render(summary, _, _) { is_fetched(summary) }

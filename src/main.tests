@@ -370,3 +370,26 @@ test "a collar that lay still in March doesn't count in May" with Peers = OneCol
     expect saved_map().count(`class="square"`) == 0
   })
 }
+
+type DaysAgo = Int where 3 <= it <= 900
+type WalkingDays = Int where 0 <= it <= 30
+
+test "a stop of any age is listed, and nothing since counts" (
+  days_ago: DaysAgo,
+  walking_days: WalkingDays,
+) with Peers = OneCollar {} {
+  with_services(() => {
+    stopped = in_2026("05-01 00:00") - 24h * days_ago
+    fitted = stopped - 24h * walking_days
+    Peers.entries = [entry("A", fitted)]
+    Peers.readings = readings_from(fitted, 24, hours => {
+      since_stop = hours - 24 * walking_days
+      0.0001 * F64(min(since_stop, 0) + max(since_stop - 72, 0))
+    })
+
+    expect run_command(may).exit_code == 0
+    expect section("Animals").contains("A | Beverly | C1 | 0 | 0 | 31 |")
+    expect section("Collars lying still").contains("{time.date(stopped)} 00:00 | 64°N 96.2°W |")
+    expect saved_map().count(`class="square"`) == 0
+  })
+}
