@@ -1,7 +1,6 @@
 # Notes
 
 ## Open questions for the board
-- **Should each collar's whole fitting be fetched, to find an old stop?** Only 7 days before the season are. So a collar that lay still in May and has been carried about since is set aside in May's summary, but counts as a caribou in July's, and on its map, until the register has its removal. Fetching it all could mean years of positions on every run, and would tell the collar service a date from the register.
 - **When a collar is flown away while it's still reporting, which side of the flight is wrong?** Positions are dropped as jumps until a caribou could have made the trip, which is four days' worth for 500 km. They may be the animal's last real ones, or the first from where the collar landed. If it doesn't lie still before or after, the rest counts as movement. A removal in the register settles it.
 - **Should the map wait until a stop could be recognized?** That takes 72 hours, and longer for a collar that reports seldom or late. With a shorter delay in the policy, a collar that has just dropped still counts as a caribou. So does one that falls silent sooner.
 - **May time in withheld squares lighten the squares that are shown?** It does, since an animal's weight is split among all its days. So a light square can hint that its animals spent long somewhere that isn't shown, but not where. Leaving those days out would give an animal's whole weight to a square that it only brushed, which frequent collars do most. A policy of `"presence"` has no shades.
@@ -20,6 +19,8 @@
 5. Without the current sharing policy, no public map is written.
 6. Impossible jumps and collars lying still are never counted as caribou movement.
 7. Every animal counts equally, however often its collar reports.
+8. Nothing that a collar sent after it lay still counts under that fitting, however long before the season that was.
+9. The collar service learns nothing from the register but the one time that positions are asked for from.
 
 ## Other rules
 - A register date with no time leaves out that day in every time zone, since the collar may not have been on yet, or any more.
@@ -35,7 +36,9 @@
 - The most positions that make a possible route are kept, and the shortest route settles a tie. That's done for each collar, and again for an animal's whole route if it changed collars in the season.
 - A collar is still once it has stayed within 100 m for 72 hours and 3 positions, with at most 2 strays in a row. Nothing counts from the start of that stop until the collar's next fitting.
 - Stops are looked for with the jumps removed, and also in the positions as they were sent, at any place that the animal could have reached.
-- Positions from 7 days before and after the season are used only to find jumps and stops. A stop that ended before then isn't seen.
+- Jumps and stops are looked for in all that a collar sent under a fitting, from its start until 7 days after the season, or until now if that's sooner. A stop from outside the season is listed with its own date and place, but figures and the map cover only the season.
+- Positions are asked for from the start of the earliest undisputed fitting that reaches into the season, or from 7 days before the season if that's earlier. A fitting with a bare date starts at noon UTC the next day, when that date has ended everywhere.
+- Readings without usable coordinates are counted for the season and 7 days either side.
 - A herd's figures average its animals' figures, which use each day's position nearest to noon UTC. A pace needs those to span 24 hours.
 - Weeks count from the season's first day, and have the animals that reported in them. If an animal's week is too short for a pace, its nearest days before and after are taken in.
 - The map uses positions from before the last UTC midnight that's at least the policy's delay ago. Newer ones still help to find the jumps and stops among them.

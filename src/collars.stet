@@ -1,4 +1,5 @@
-// The collar service. It's told only a range of times, and nothing from the board's register.
+// The collar service. It's told only a range of times, whose start is all that it may learn from
+// the board's register.
 import error
 import json { Json }
 import web
@@ -41,7 +42,7 @@ spec fn were_sent(positions: Positions) -> Bool {
   }
 }
 
-pub data Download { positions: Positions = Map(), failed_fixes: Int = 0 }
+pub data Download { positions: Positions = Map(), failed_at: List<Moment> = [] }
 
 fn Download.add(edit self, reading: Reading) {
   claim every collar, fixes in @positions {
@@ -53,7 +54,7 @@ fn Download.add(edit self, reading: Reading) {
   if reading.fix() is some(fix) {
     @positions.get_or_insert(reading.collar, []).push(fix)
   } else {
-    @failed_fixes += 1
+    @failed_at.push(reading.time)
   }
 }
 

@@ -41,7 +41,7 @@ test "each collar gets all of its own positions, however the pages mix them" (pa
 
 test "a failed fix is counted, and isn't a place" {
   expect download_pages([page(1, lat: each(none, 91.0, 0.0), lon: 0.0)])
-    == Download { failed_fixes: 1 }
+    == Download { failed_at: [hour(1)] }
 }
 
 test "a position from a time that wasn't asked for is ignored" {

@@ -11,9 +11,10 @@ import ./board { Board, Current }
 import ./collars { Collars }
 import ./public_map { PublicMap }
 import ./report
-import ./season { Season }
+import ./season { Season, margin }
 import ./sharing
 import ./summary { Summary }
+import ./tracks
 
 // The summary comes from the register and the positions that this run fetched. Those go back to the
 // start of each track's fitting, so nothing that happened under it is too old to be seen.
@@ -62,9 +63,6 @@ table Problem | exit_code: u8 {
 
 data Failure { problem: Problem, message: LogLine }
 
-// Positions from this long before and after the season reveal the jumps and stops at its edges.
-const margin: Duration = 24h * 7
-
 // Unlike `io.is_same_file`, this holds `first` open. Otherwise another run could replace it midway,
 // and save `second` under the inode that it freed.
 fn is_same_file(first: Path, second: Path) -> Bool {
@@ -102,7 +100,7 @@ fn fetch_summary(board_server: Board, collar_service: Collars, season: Season) -
   }
 
   download = collar_service.download(
-    season.start() - margin,
+    tracks.needed_from(fittings, season),
     min(season.end() + margin, now),
   ) catch e {
     fail Failure { problem: :no_data, message: "can't get positions from the collar service: {e}" }

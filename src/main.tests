@@ -99,11 +99,10 @@ test "a stop at either edge of the season is found from the days beyond it" {
   })
 }
 
-// NOTES.md asks the board whether this is right.
-test "a stop from before the days that are fetched isn't seen" {
+test "a stop is seen whether or not it's in the week before the season" {
   with_services(() => {
     Peers.walking_days = (9, 28)
-    (first, row) = each(("2027-02-14", "| 0 | 0 | 15 |"), ("2027-02-15", "| 14 | 0 | 0 |"))
+    (first, row) = each(("2027-02-14", "| 0 | 0 | 15 |"), ("2027-02-15", "| 0 | 0 | 14 |"))
     expect run_command("--from {first} --to 2027-02-28 {outputs}").exit_code == 0
     expect report_rows().contains("BV-1 | Beverly | C1 {row}")
   })
@@ -288,7 +287,12 @@ test "two runs at once leave a whole map" {
 data Reading { time: Moment, lat: F64? }
 
 // Serves collar C1 at 96.2°W, in pages, and only for the times that are asked for.
-shared type OneCollar { entries: List<Text> = [], readings: List<Reading> = [] }
+shared type OneCollar {
+  entries: List<Text> = [],
+  readings: List<Reading> = [],
+  good_pages: Int? = none,  // how many it sends before it fails
+  queries: List<Map<Text, Text>> = [],
+}
 
 fn moment(text: Str) -> Moment { time.parse(text) else panic("that's a time") }
 
@@ -319,7 +323,14 @@ fn OneCollar.page(self, query: Map<Text, Text>) -> FakeResponse {
 OneCollar is Peers {
   fn respond(edit self, request: PeerRequest) -> FakeResponse {
     match request.route {
-      ["GET", "positions"] => @page(request.query)
+      ["GET", "positions"] => {
+        @queries.push(request.query)
+        if @good_pages is some(count) and @queries.size > count {
+          return FakeResponse { status: 500 }
+        }
+
+        @page(request.query)
+      }
       ["GET", "fittings"] => FakeResponse {
         body: json.object().raw_list("fittings", @entries).finish(),
       }
@@ -368,6 +379,43 @@ test "a collar that lay still in March doesn't count in May" with Peers = OneCol
     expect section("Animals").contains("A | Beverly | C1 | 0 | 0 | 93 |")
     expect section("Collars lying still").contains("A | C1 | 2026-03-01 00:00 | 64°N 96.2°W |")
     expect saved_map().count(`class="square"`) == 0
+  })
+}
+
+test "a stop costs the collar's next fitting nothing" with Peers = OneCollar {} {
+  with_services(() => {
+    (next, refitted) = (each("A", "B"), in_2026("04-10 00:00"))
+    Peers.entries = [entry("A", in_2026("03-01 00:00"), refitted), entry(next, refitted)]
+    Peers.readings = still_in_march()
+    expect run_command(may).exit_code == 0
+    expect section("Animals").contains("{next} | Beverly | C1 | 93 | 0 | 0 |")
+    expect section("Collars lying still").contains("None.")
+  })
+}
+
+test "the collar service learns one time, and old failed fixes aren't counted"
+    with Peers = OneCollar {} {
+  with_services(() => {
+    Peers.entries = [
+      entry("Z", moment("2019-03-01T00:00:00Z"), moment("2020-03-01T00:00:00Z")),
+      entry("A", in_2026("03-01 00:00")),
+    ]
+    Peers.readings = still_in_march()
+      + ["03-15 01:00", "04-28 01:00"].map(at => Reading { time: in_2026(at), lat: none })
+    expect run_command(may).exit_code == 0
+    expect report_rows().contains("in or around the season: 1.")
+    expect Peers.queries
+      == [Map.of_pairs([("from", "2026-03-01T00:00:00.000Z"), ("to", "2026-06-08T00:00:00.000Z")])]
+  })
+}
+
+test "nothing is written if a page of old positions can't be had"
+    with Peers = OneCollar { good_pages: 1 } {
+  with_services(() => {
+    Peers.entries = [entry("A", in_2026("01-01 00:00"))]
+    Peers.readings = readings_from(in_2026("01-01 00:00"), 2, hours => 0.001 * F64(hours))
+    expect run_command(may).exit_code == 3
+    expect read_file("report.html") is none and read_file("map.svg") is none
   })
 }
 

@@ -45,6 +45,6 @@ pub fn Summary.new(season: Season, fittings: [Fitting], download: Download) -> S
     animals,
     disputed: tracks.disputed_entries(fittings, season),
     unassigned: tracks.unassigned(fittings, download.positions, season),
-    failed_fixes: download.failed_fixes,
+    failed_fixes: download.failed_at.count(time => season.is_near(time)),
   }
 }

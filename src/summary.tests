@@ -145,3 +145,8 @@ test "each animal gets just what its collars sent while it wore them" (entries: 
       + summary.unassigned.sum(collar => collar.unworn + collar.disputed)
     == 3 * 16
 }
+
+test "failed fixes are counted for the season and 7 days either side" {
+  failed_at = [-169, -168, 0, 744 + 167, 744 + 168].map(samples.hour)
+  expect Summary(may(), [], Download { failed_at }).failed_fixes == 3
+}

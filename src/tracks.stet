@@ -2,11 +2,11 @@
 import ./geo { Fix }
 import ./jumps { has_no_jump }
 import ./register { Fitting, says_worn }
-import ./season { Season }
+import ./season { Season, margin }
 import ./stillness { never_lies_still, stops_at }
 
 // The fixes of each collar, in any order and perhaps repeated. Those outside the season are never
-// reported, but help to find jumps and stops at its edges.
+// reported, but help to find jumps and stops.
 pub type Positions = Map<Text, List<Fix>>
 
 pub data Stop { since: Fix, last_heard: Fix }
@@ -142,10 +142,40 @@ fn sent_while_worn(fitting: Fitting, fittings: [Fitting], positions: Positions) 
   distinct_in_order(worn)
 }
 
+fn reaches_into(season: Season, fitting: Fitting) -> Bool {
+  fitting.fitted.latest() < season.end()
+    and not (fitting.removed is some(end) and end.earliest() <= season.start())
+}
+
+fn gets_track(fitting: Fitting, fittings: [Fitting], season: Season) -> Bool {
+  reaches_into(season, fitting) and not register.is_disputed(fittings, fitting)
+}
+
+// When the positions have to begin, for each track to have all that was sent under its fitting.
+pub fn needed_from(fittings: [Fitting], season: Season) -> Moment {
+  claim result <= season.start() - 24h * 7
+  claim every fitting in fittings {
+    if gets_track(fitting, fittings, season) { result <= fitting.fitted.latest() }
+  }
+
+  // The collar service is told this time, so it mustn't come from any other entry.
+  claim result == season.start() - 24h * 7 or any fitting in fittings {
+    gets_track(fitting, fittings, season) and result == fitting.fitted.latest()
+  }
+
+  var start = season.start() - margin
+  for fitting in fittings {
+    if gets_track(fitting, fittings, season) { start = min(start, fitting.fitted.latest()) }
+  }
+
+  start
+}
+
 // The track is for an undisputed entry of the register. It has only its wearer's fixes, and those
 // that count as movement are from the season and before the collar stopped.
 pub spec fn Track.is_from(self, fittings: [Fitting], positions: Positions, season: Season) -> Bool {
   fittings.has(@fitting)
+    and gets_track(@fitting, fittings, season)
     and register.stands_alone(@fitting, fittings)
     and sent_while_worn(@fitting, fittings, positions) returns _
     and (if @stop is some(stop) {
@@ -160,7 +190,7 @@ pub spec fn Track.is_from(self, fittings: [Fitting], positions: Positions, seaso
 }
 
 fn track_of(fitting: Fitting, fittings: [Fitting], positions: Positions, season: Season) -> Track {
-  proved require fittings.has(fitting) and register.stands_alone(fitting, fittings)
+  proved require fittings.has(fitting) and gets_track(fitting, fittings, season)
   claim result.is_from(fittings, positions, season)
   claim has_no_jump(result.moving) and never_lies_still(result.moving)
 
@@ -169,13 +199,9 @@ fn track_of(fitting: Fitting, fittings: [Fitting], positions: Positions, season:
 
 // The register's entries for the season, each once, by animal and then by date.
 fn entries_for(season: Season, fittings: [Fitting]) -> List<Fitting> {
-  claim every fitting in result { fittings.has(fitting) }
+  claim every fitting in result { fittings.has(fitting) and reaches_into(season, fitting) }
 
-  current = fittings.filter(fitting => {
-    fitting.fitted.latest() < season.end()
-      and not (fitting.removed is some(end) and end.earliest() <= season.start())
-  })
-
+  current = fittings.filter(fitting => reaches_into(season, fitting))
   Set.of(current).keys().sorted_by(fitting => (fitting.animal[..], fitting.fitted.latest()))
 }
 

@@ -1,4 +1,4 @@
-import ./samples { fitting, fix, may }
+import ./samples { fitting, fix, hour, may }
 
 fn sent_by_c1(fixes: [Fix]) -> Positions { Map.of_pairs([("C1", copy fixes)]) }
 
@@ -86,4 +86,15 @@ test "a collar that's flown straight off its animal can cost that animal's last 
   walk = List.filled_by(240, hours => fix(hours, 0.4 * F64(hours)))
   track = only_track(walk + List.filled_by(400, hours => fix(240 + hours, -400.0)))
   expect track.moving == walk[..151] and track.jump_count == 89
+}
+
+test "positions are needed from the season's earliest undisputed fitting, or else a week before" {
+  disputed = [fitting("C1", "A", -9000), fitting("C1", "B", -8000)]
+  others = disputed[..] + [fitting("C2", "C", -7000, 0), fitting("C2", "D", 5)]
+  expect needed_from(each([], others), may()) == hour(-168)
+  expect needed_from(others + [fitting("C3", "E", -200), fitting("C4", "F", -300, 1)], may())
+    == hour(-300)
+
+  dated = Fitting { ..fitting("C1", "A", 0), fitted: :on(samples.date("2026-04-01")) }
+  expect needed_from([dated], may()) == hour(-30 * 24 + 36)
 }

@@ -2,6 +2,7 @@
 # Runs the built program, $PROGRAM, over real sockets against the demo's services.
 import os
 import sys
+from datetime import datetime, timedelta, timezone
 from pathlib import Path
 from xml.etree import ElementTree
 
@@ -12,8 +13,8 @@ import services
 report, public_map = Path("report.html"), Path("map.svg")
 
 
-def summarize(last_day, herd, policy):
-    options = ["--from", "2026-04-01", "--to", last_day, "--report", report, "--map", public_map]
+def summarize(last_day, herd, policy, first_day="2026-04-01"):
+    options = ["--from", first_day, "--to", last_day, "--report", report, "--map", public_map]
     return services.run([os.environ["PROGRAM"], *options], *herd, policy)
 
 
@@ -39,3 +40,15 @@ assert square_count() == 0
 large = services.invent_herd(collars=200, days=214, report_hours=[1])
 assert summarize("2026-10-31", large, services.POLICY) == 0
 assert "<td>Whole season</td><td>201</td>" in report.read_text("utf-8")
+
+# A long study: 100 collars that have reported every 4 hours for four years, or 900,000 positions.
+fitted = datetime(2022, 5, 15, tzinfo=timezone.utc)
+times = [(fitted + timedelta(hours=4 * step)).isoformat() for step in range(9048)]
+fittings = [{"collar": f"C{n}", "animal": f"A{n}", "herd": "Beverly", "fitted": times[0]} for n in range(100)]
+positions = [
+    {"collar": f"C{n}", "time": time, "lat": 62 + 0.01 * n + 0.004 * abs(step % 2190 - 1095), "lon": -96.2}
+    for step, time in enumerate(times)
+    for n in range(100)
+]
+assert summarize("2026-05-31", (fittings, positions), services.POLICY, first_day="2026-05-01") == 0
+assert report.read_text("utf-8").count("<td>186</td><td>0</td><td>0</td>") == 100
