@@ -441,3 +441,26 @@ test "a stop of any age is listed, and nothing since counts" (
     expect saved_map().count(`class="square"`) == 0
   })
 }
+
+// Hourly from May 1. Each pace is in degrees north an hour, and `during` is for the 24 hours from
+// May 10 at 12:00.
+fn fast_day(before: F64 = 0.004, during: F64 = 0.17, after: F64 = 0.004) -> List<Reading> {
+  readings_from(in_2026("05-01 00:00"), 1, hours => {
+    before * F64(min(hours, 228))
+      + during * F64((hours - 228).clamp(0, 24))
+      + after * F64(max(hours - 252, 0))
+  })
+}
+
+fn fitted_in_may(take readings: List<Reading>) -> OneCollar {
+  OneCollar { entries: [entry("A", in_2026("05-01 00:00"))], readings }
+}
+
+test "a long ride isn't travel, and nor is what follows it" with Peers = fitted_in_may(fast_day()) {
+  with_services(() => {
+    expect run_command(may).exit_code == 0
+    expect section("Animals")
+      .contains("C1 | 229 | 515 | 0 | 64.912°N 96.2°W on 2026-05-10 12:00 | 10.7 |")
+    expect saved_map().count(`class="square"`) == 2
+  })
+}
