@@ -13,7 +13,7 @@ fn reach_km(elapsed: Duration) -> F64 {
   gps_error_km + min(sprint_km_per_hour * hours, longest_sprint_km + trek_km_per_hour * hours)
 }
 
-fn is_possible(from: Fix, to: Fix) -> Bool {
+pub fn is_possible(from: Fix, to: Fix) -> Bool {
   from.time < to.time and from.point.km_to(to.point) <= reach_km(to.time - from.time)
 }
 

@@ -100,6 +100,71 @@ test "a stop stays found, however far the collar is then flown and whatever it d
   expect summary.animals[0].fixes.all(each => walk.has(each))
 }
 
+// Some hours at one speed, in quarters of the most that isn't a jump from one report to the next.
+type LegHours = Int where 1 <= it <= 200
+type Quarters = Int where -4 <= it <= 4
+type Legs = List<(LegHours, Quarters)> where it.size <= 6
+type AnyHours = Int where 1 <= it <= 30
+type StartHour = Int where -400 <= it <= 800
+
+// Where a collar was, in hours from the start of May and in kilometres north.
+data Spot { hour: Int, km: Int }
+
+fn journey(start: Int, step: Int, legs: Legs) -> List<Spot> {
+  var spots = List<Spot>(), hour = start, km = 0
+  for (hours, quarters) in legs {
+    var stride = (15 + 5 * step) * quarters / 4
+    for _ in 0..hours.ceil_div(step) {
+      spots.push(Spot { hour, km })
+      if (km + stride).abs() > 2500 { stride = -stride }  // It turns back short of the pole.
+      hour += step
+      km += stride
+    }
+  }
+
+  spots
+}
+
+// The board's rule for a ride, in whole hours and kilometres.
+fn carried_after(spots: [Spot]) -> Spot? {
+  var previous: Spot? = none
+  for day in Set.of(spots.map(spot => spot.hour.floor_div(24))) {
+    that_day = spots.filter(spot => spot.hour.floor_div(24) == day)
+    noon = that_day.sorted_by(spot => (spot.hour - day * 24 - 12).abs())[0]
+    if previous is some(from) and (noon.km - from.km).abs() > 15 + 5 * (noon.hour - from.hour) {
+      return from
+    }
+
+    previous = noon
+  }
+
+  none
+}
+
+test "a track has all that came before its first ride or stop, and counts the rest" (
+  start: StartHour,
+  step: AnyHours,
+  legs: Legs,
+) {
+  spots = journey(start, step, legs)
+  route = spots.map(spot => fix(spot.hour, F64(spot.km)))
+  track = summarize([fitting("C1", "A", -1000)], [("C1", route)]).tracks[0]
+
+  ride = carried_after(spots).map(spot => fix(spot.hour, F64(spot.km)))
+  var used = List<Fix>(), carried = 0, still = 0
+  for sent in route.filter(each => may().has(each.time)) {
+    if track.stop is some(stop) and stop.since.time <= sent.time {
+      still += 1
+    } else if ride is some(from) and from.time < sent.time {
+      carried += 1
+    } else {
+      used.push(sent)
+    }
+  }
+
+  expect (track.moving, track.jump_count, track.still_count) == (used, carried, still)
+}
+
 // A world small enough that entries often meet, repeat and overlap.
 type Name = Int where 0 <= it < 3
 type Hour = Int where 0 <= it < 8

@@ -2,6 +2,7 @@
 import ./geo { Fix }
 import ./jumps { has_no_jump }
 import ./register { Fitting, says_worn }
+import ./rides { is_before_any_ride }
 import ./season { Season, margin }
 import ./stillness { never_lies_still, stops_at }
 
@@ -83,6 +84,7 @@ fn clean(fitting: Fitting, worn: [Fix], season: Season) -> Track {
   claim every fix in result.moving { worn.has(fix) and season.has(fix.time) }
   claim has_no_jump(result.moving) and never_lies_still(result.moving)
   claim every fix in result.moving { is_before_any_stop(fix, worn) }
+  claim every fix in result.moving { is_before_any_ride(fix, worn) }
   claim if result.stop is some(stop) { worn.has(stop.since) and worn.has(stop.last_heard) }
 
   possible = jumps.without_jumps(worn)
@@ -172,7 +174,7 @@ pub fn needed_from(fittings: [Fitting], season: Season) -> Moment {
 }
 
 // The track is for an undisputed entry of the register. It has only its wearer's fixes, and those
-// that count as movement are from the season and before the collar stopped.
+// that count as movement are from the season and before the collar stopped or was carried.
 pub spec fn Track.is_from(self, fittings: [Fitting], positions: Positions, season: Season) -> Bool {
   fittings.has(@fitting)
     and gets_track(@fitting, fittings, season)
@@ -186,6 +188,7 @@ pub spec fn Track.is_from(self, fittings: [Fitting], positions: Positions, seaso
       is_own(fix, @fitting, fittings, positions)
         and season.has(fix.time)
         and is_before_any_stop(fix, sent_while_worn(@fitting, fittings, positions))
+        and is_before_any_ride(fix, sent_while_worn(@fitting, fittings, positions))
     }
 }
 
