@@ -4,7 +4,6 @@
 - **When a collar is flown away while it's still reporting, which side of the flight is wrong?** Positions are dropped as jumps until a caribou could have made the trip, which is four days' worth for 500 km. They may be the animal's last real ones, or the first from where the collar landed. If it doesn't lie still before or after, the rest counts as movement. A removal in the register settles it.
 - **Should the map wait until a stop could be recognized?** That takes 72 hours, and longer for a collar that reports seldom or late. With a shorter delay in the policy, a collar that has just dropped still counts as a caribou. So does one that falls silent sooner.
 - **May time in withheld squares lighten the squares that are shown?** It does, since an animal's weight is split among all its days. So a light square can hint that its animals spent long somewhere that isn't shown, but not where. Leaving those days out would give an animal's whole weight to a square that it only brushed, which frequent collars do most. A policy of `"presence"` has no shades.
-- **Should a long, fast ride be set aside like a jump?** It isn't, since the speed limits apply from one position to the next. An hourly collar that's carried at 19 km an hour counts as 456 km in a day, where a daily collar's step would be removed.
 - **What do the two services really send?** SPEC.md gives no formats, so README.md defines them.
 - **Should an earlier map be taken down when the policy can't be had?** It's left as it is, since the policy of its day allowed it. It may show ground that has been protected since.
 - **Do the limits for jumps and still collars suit these herds?** They're a programmer's estimates, and someone who knows the animals should check them.
@@ -19,7 +18,7 @@
 5. Without the current sharing policy, no public map is written.
 6. Impossible jumps and collars lying still are never counted as caribou movement.
 7. Every animal counts equally, however often its collar reports.
-8. Nothing that a collar sent after it lay still counts under that fitting, however long before the season that was.
+8. Nothing that a collar sent after it lay still or was found carried counts under that fitting, however long before the season that was.
 9. The collar service learns nothing from the register but the one time that positions are asked for from.
 
 ## Other rules
@@ -36,12 +35,14 @@
 - The most positions that make a possible route are kept, and the shortest route settles a tie. That's done for each collar, and again for an animal's whole route if it changed collars in the season.
 - A collar is still once it has stayed within 100 m for 72 hours and 3 positions, with at most 2 strays in a row. Nothing counts from the start of that stop until the collar's next fitting.
 - Stops are looked for with the jumps removed, and also in the positions as they were sent, at any place that the animal could have reached.
-- Jumps and stops are looked for in all that a collar sent under a fitting, from its start until 7 days after the season, or until now if that's sooner. A stop from outside the season is listed with its own date and place, but figures and the map cover only the season.
+- With the jumps removed, the first step that breaks the speed limit, from one day's position nearest noon UTC to the next such position, is a ride. Of two that are equally near noon, the earlier is taken.
+- Nothing after a ride's first position counts until the collar's next fitting. Those positions go under "Jumps removed", but any that a stop sets aside stay under "After stopping".
+- Jumps, stops and rides are looked for in all that a collar sent under a fitting, from its start until 7 days after the season, or until now if that's sooner. A stop from outside the season is listed with its own date and place, but figures and the map cover only the season.
 - Positions are asked for from the start of the earliest undisputed fitting that reaches into the season, or from 7 days before the season if that's earlier. A fitting with a bare date starts at noon UTC the next day, when that date has ended everywhere.
 - Readings without usable coordinates are counted for the season and 7 days either side.
 - A herd's figures average its animals' figures, which use each day's position nearest to noon UTC. A pace needs those to span 24 hours.
 - Weeks count from the season's first day, and have the animals that reported in them. If an animal's week is too short for a pace, its nearest days before and after are taken in.
-- The map uses positions from before the last UTC midnight that's at least the policy's delay ago. Newer ones still help to find the jumps and stops among them.
+- The map uses positions from before the last UTC midnight that's at least the policy's delay ago. Newer ones still help to find the jumps, stops and rides among them.
 - Grid lines count from the equator and Greenwich. A position on a line is in the square to its north or east.
 - A square that only touches a protected area's edge or corner is withheld too, even across the 180th meridian or at a pole.
 - A protected area with backward bounds makes the policy unusable. One that crosses the 180th meridian has to be given as two.

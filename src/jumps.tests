@@ -25,7 +25,7 @@ test "of two places at one time, the one that's on the way is kept" {
   expect without_jumps(fixes) == [fix(0, 0.0), fix(1, 1.0), fix(2, 2.0)]
 }
 
-// NOTES.md asks the board whether this is right.
+// rides.stet finds these.
 test "the limits apply to each step, so frequent fixes can add up to more than a day's reach" {
   ride = List.filled_by(25, hours => fix(hours, 19.0 * F64(hours)))
   expect without_jumps(ride) == ride

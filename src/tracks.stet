@@ -2,7 +2,7 @@
 import ./geo { Fix }
 import ./jumps { has_no_jump }
 import ./register { Fitting, says_worn }
-import ./rides { is_before_any_ride }
+import ./rides
 import ./season { Season, margin }
 import ./stillness { never_lies_still, stops_at }
 
@@ -16,12 +16,13 @@ pub data Stop { since: Fix, last_heard: Fix }
 pub data Track {
   fitting: Fitting,
   moving: List<Fix>,  // in order of time
-  jump_count: Int,
+  jump_count: Int,    // includes what came after a ride, until any stop
   still_count: Int,
   stop: Stop?,
+  carried_after: Fix?,
 }
 
-spec fn is_in_order(fixes: [Fix]) -> Bool {
+pub spec fn is_in_order(fixes: [Fix]) -> Bool {
   every later in 0..fixes.size {
     every earlier in 0..later { fixes[earlier].time <= fixes[later].time }
   }
@@ -76,8 +77,20 @@ fn first_stop(worn: [Fix], route: [Fix]) -> Fix? {
   on_route
 }
 
+spec fn is_before_any_ride(fix: Fix, worn: [Fix]) -> Bool {
+  jumps.without_jumps(worn) returns _ and rides.none_before(fix, jumps.without_jumps(worn))
+}
+
+// A collar that had already stopped when its ride began is only lying still.
+fn ride_before(stopped: Fix?, route: [Fix]) -> Fix? {
+  proved require has_no_jump(route)
+
+  start = try rides.find_ride(route)
+  if stopped is some(since) and since.time <= start.time { none } else { start }
+}
+
 // Nothing after a stop counts as movement, because a collar that moves again is probably being
-// carried home by whoever found it.
+// carried home by whoever found it. Nor does anything after the start of a ride.
 fn clean(fitting: Fitting, worn: [Fix], season: Season) -> Track {
   proved require is_in_order(worn)
   claim result.fitting == fitting
@@ -86,11 +99,16 @@ fn clean(fitting: Fitting, worn: [Fix], season: Season) -> Track {
   claim every fix in result.moving { is_before_any_stop(fix, worn) }
   claim every fix in result.moving { is_before_any_ride(fix, worn) }
   claim if result.stop is some(stop) { worn.has(stop.since) and worn.has(stop.last_heard) }
+  claim if result.carried_after is some(start) { worn.has(start) }
 
   possible = jumps.without_jumps(worn)
   stopped = first_stop(worn, possible)
-  moving_count =
+  carried_after = ride_before(stopped, possible)
+  still_from =
     possible.find_where(fix => stopped is some(since) and since.time <= fix.time) else possible.size
+  moving_count = possible[..still_from].find_where(
+    fix => carried_after is some(start) and start.time < fix.time
+  ) else still_from
   prove never_lies_still(possible[..moving_count]) by {
     stillness.lying_still_is_a_stop(possible, moving_count)
   }
@@ -98,9 +116,12 @@ fn clean(fitting: Fitting, worn: [Fix], season: Season) -> Track {
   Track {
     fitting,
     moving: part_in(season, possible[..moving_count]),
-    jump_count: count_in(season, worn) - count_in(season, possible),
-    still_count: count_in(season, possible[moving_count..]),
+    jump_count: count_in(season, worn)
+      - count_in(season, possible)
+      + count_in(season, possible[moving_count..still_from]),
+    still_count: count_in(season, possible[still_from..]),
     stop: stopped.map(since => Stop { since, last_heard: possible[possible.size - 1] }),
+    carried_after,
   }
 }
 
@@ -184,6 +205,7 @@ pub spec fn Track.is_from(self, fittings: [Fitting], positions: Positions, seaso
       is_own(stop.since, @fitting, fittings, positions)
         and is_own(stop.last_heard, @fitting, fittings, positions)
     })
+    and (if @carried_after is some(start) { is_own(start, @fitting, fittings, positions) })
     and every fix in @moving {
       is_own(fix, @fitting, fittings, positions)
         and season.has(fix.time)
@@ -278,6 +300,7 @@ fn join(tracks: [Track]) -> List<Fix> {
 // loses nothing by keeping all that's between them.
 pub fn Track.trimmed_to(self, animals: [Animal]) -> Track {
   claim result.fitting == @fitting and result.stop == @stop
+  claim result.carried_after == @carried_after
   claim every fix in result.moving { @moving.has(fix) }
   claim every fix in @moving {
     if @is_kept(fix, animals) { result.moving.has(fix) }

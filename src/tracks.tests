@@ -53,8 +53,16 @@ test "disputed entries get no track, and are listed" {
 test "a silent collar has one empty track, and entries of other seasons have none" {
   silent = fitting("C2", "B", 0)
   fittings = [fitting("C1", "A", -50, 0), silent, fitting("C1", "C", 744), silent]
-  expect assemble(fittings, sent_by_c1([]), may())
-    == [Track { fitting: silent, moving: [], jump_count: 0, still_count: 0, stop: none }]
+  expect assemble(fittings, sent_by_c1([]), may()) == [
+    Track {
+      fitting: silent,
+      moving: [],
+      jump_count: 0,
+      still_count: 0,
+      stop: none,
+      carried_after: none,
+    },
+  ]
 }
 
 test "an animal that changed collars is still one animal" {
@@ -86,6 +94,31 @@ test "a collar that's flown straight off its animal can cost that animal's last 
   walk = List.filled_by(240, hours => fix(hours, 0.4 * F64(hours)))
   track = only_track(walk + List.filled_by(400, hours => fix(240 + hours, -400.0)))
   expect track.moving == walk[..151] and track.jump_count == 89
+}
+
+// It walks until noon on May 2, is carried 456 km in a day, and goes on at a walk.
+fn with_a_ride(hours: Int) -> List<Fix> {
+  List.filled_by(hours, at => fix(at, F64(at + 18 * (at - 36).clamp(0, 24))))
+}
+
+test "a wild fix at noon neither makes a ride nor hides one" {
+  var sent = with_a_ride(100)
+  sent[12] = fix(12, 900.0)
+  sent[60] = fix(60, 37.0)
+  track = only_track(sent)
+  expect track.carried_after == sent[36]
+  expect track.moving == sent[..12] + sent[13..37] and track.jump_count == 64
+}
+
+test "a ride that begins on the season's last day is found from the days after it" {
+  sent = with_a_ride(100).map(each => Fix { ..each, time: each.time + 24h * 29 })
+  track = only_track(sent)
+  expect track.moving == sent[..37] and track.jump_count == 11
+}
+
+test "a collar that stopped at the very start of a ride is only still" {
+  track = only_track([fix(12, 0.0), fix(24, 74.0), fix(36, 148.0), fix(72, 0.0), fix(84, 0.0)])
+  expect track.stop?.since == fix(12, 0.0) and track.carried_after is none
 }
 
 test "positions are needed from the season's earliest undisputed fitting, or else a week before" {
