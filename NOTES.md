@@ -37,7 +37,8 @@
 - Stops are looked for with the jumps removed, and also in the positions as they were sent, at any place that the animal could have reached.
 - With the jumps removed, the first step that breaks the speed limit, from one day's position nearest noon UTC to the next such position, is a ride. Of two that are equally near noon, the earlier is taken.
 - Nothing after a ride's first position counts until the collar's next fitting. Those positions go under "Jumps removed", but any that a stop sets aside stay under "After stopping".
-- Jumps, stops and rides are looked for in all that a collar sent under a fitting, from its start until 7 days after the season, or until now if that's sooner. A stop from outside the season is listed with its own date and place, but figures and the map cover only the season.
+- "Collars carried" follows "Collars lying still", and both are ordered by animal and then by date. It gives the time and place of each ride's first position. A collar that had stopped by then is listed only as lying still.
+- Jumps, stops and rides are looked for in all that a collar sent under a fitting, from its start until 7 days after the season, or until now if that's sooner. A stop or a ride from outside the season is listed with its own date and place, but figures and the map cover only the season.
 - Positions are asked for from the start of the earliest undisputed fitting that reaches into the season, or from 7 days before the season if that's earlier. A fitting with a bare date starts at noon UTC the next day, when that date has ended everywhere.
 - Readings without usable coordinates are counted for the season and 7 days either side.
 - A herd's figures average its animals' figures, which use each day's position nearest to noon UTC. A pace needs those to span 24 hours.

@@ -456,11 +456,14 @@ fn fitted_in_may(take readings: List<Reading>) -> OneCollar {
   OneCollar { entries: [entry("A", in_2026("05-01 00:00"))], readings }
 }
 
+const ride_on_may_10 = "<td>A | C1 | 2026-05-10 12:00 | 64.912°N 96.2°W</td>"
+
 test "a long ride isn't travel, and nor is what follows it" with Peers = fitted_in_may(fast_day()) {
   with_services(() => {
     expect run_command(may).exit_code == 0
     expect section("Animals")
       .contains("C1 | 229 | 515 | 0 | 64.912°N 96.2°W on 2026-05-10 12:00 | 10.7 |")
+    expect section("Collars carried").contains(ride_on_may_10)
 
     // It walked through two squares, and one is protected.
     expect saved_map().count(`class="square"`) == 1
@@ -475,6 +478,7 @@ test "what a stop sets aside after a ride stays under that heading"
     expect section("Animals")
       .contains("C1 | 229 | 23 | 492 | 64.912°N 96.2°W on 2026-05-10 12:00 | 10.7 |")
     expect section("Collars lying still").contains("A | C1 | 2026-05-11 12:00 |")
+    expect section("Collars carried").contains(ride_on_may_10)
   })
 }
 
@@ -482,6 +486,7 @@ test "a day of 133 km isn't a ride" with Peers = fitted_in_may(fast_day(during: 
   with_services(() => {
     expect run_command(may).exit_code == 0
     expect section("Animals").contains("C1 | 744 | 0 | 0 |")
+    expect section("Collars carried").contains("<p>None.</p>")
   })
 }
 
@@ -490,6 +495,7 @@ test "a collar that lay still before its ride is only still"
   with_services(() => {
     expect run_command(may).exit_code == 0
     expect section("Animals").contains("C1 | 0 | 0 | 744 |")
+    expect section("Collars carried").contains("<p>None.</p>")
     expect section("Collars lying still").contains("A | C1 | 2026-05-01 00:00 |")
   })
 }
@@ -498,6 +504,7 @@ test "a ride in May sets aside all of June" with Peers = fitted_in_may(fast_day(
   with_services(() => {
     expect run_command("--from 2026-06-01 --to 2026-06-30 {outputs}").exit_code == 0
     expect section("Animals").contains("C1 | 0 | 720 | 0 |")
+    expect section("Collars carried").contains(ride_on_may_10)
     expect saved_map().count(`class="square"`) == 0
   })
 }

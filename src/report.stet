@@ -1,6 +1,7 @@
 // The board's detailed report: one HTML page that loads nothing from elsewhere.
 import markup
 import time
+import ./geo { Fix }
 import ./movement { Herd, Movement, Pace }
 import ./policy { Policy }
 import ./register { Fitting, When }
@@ -28,6 +29,7 @@ pub fn render(summary: Summary, release: Release, now: Moment) -> Html {
     <p>{release_text(release)}</p>
     {herds_section(summary)}
     {stops_section(summary.tracks)}
+    {rides_section(summary.tracks)}
     {animals_section(summary.tracks)}
     {register_section(summary)}
     </body>
@@ -119,6 +121,21 @@ fn stops_section(tracks: [Track]) -> Html {
     <p>The collar may have dropped off, or the animal may have died. Nothing that it sent after it
     stopped is counted as movement.</p>
     {table_html(headings, rows)}
+    """
+}
+
+fn ride_row(fitting: Fitting, start: Fix) -> Row {
+  [fitting.animal, fitting.collar, minute_text(start.time), start.point.describe(places: 4)]
+}
+
+fn rides_section(tracks: [Track]) -> Html {
+  rows =
+    tracks.filter_map(track => track.carried_after.map(start => ride_row(track.fitting, start)))
+  """
+    <h2>Collars carried</h2>
+    <p>The collar went further from one day to the next than a caribou can. Nothing that it sent after
+    the time shown is counted as movement.</p>
+    {table_html(["Animal", "Collar", "Carried after", "Place"], rows)}
     """
 }
 

@@ -33,3 +33,19 @@ test "an entry to correct has its dates as the register gives them" {
   dated = Fitting { ..fitting("C1", "A", 0), fitted: :on(samples.date("2026-05-10")) }
   expect report_of([dated, fitting("C1", "B", 24)], []).contains("A | 2026-05-10 | not recorded")
 }
+
+test "carried collars follow the still ones, by animal and then by date" {
+  fittings = [fitting("C1", "A", 96), fitting("C1", "B", 0, 48), fitting("C1", "A", 48, 96)]
+  page = report_of(fittings, List.filled_by(144, hours => fix(hours, 11.1195 * F64(hours))))
+  sections = page.split_text("<h2>").list()
+  at = sections.find_where(section => section.starts_with("Collars carried"))
+    else panic("it's missing")
+  expect sections[at - 1].starts_with("Collars lying still")
+  expect sections[at].contains("""
+    <table><tr><th>Animal</th><th>Collar</th><th>Carried after</th><th>Place</th></tr>
+    <tr><td>A | C1 | 2026-05-03 12:00 | 70°N 96.1°W</td></tr>
+    <tr><td>A | C1 | 2026-05-05 12:00 | 74.8°N 96.1°W</td></tr>
+    <tr><td>B | C1 | 2026-05-01 12:00 | 65.2°N 96.1°W</td></tr>
+    </table>
+    """)
+}
