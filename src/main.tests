@@ -508,3 +508,16 @@ test "a ride in May sets aside all of June" with Peers = fitted_in_may(fast_day(
     expect saved_map().count(`class="square"`) == 0
   })
 }
+
+test "an animal that the board restores after a ride has all its positions since"
+    with Peers = OneCollar {} {
+  with_services(() => {
+    restored = in_2026("05-11 12:00")
+    Peers.entries = [entry("A", in_2026("05-01 00:00"), restored), entry("A", restored)]
+    Peers.readings = fast_day(after: each(0.004, -0.004))
+    (last, count) = each(("05-31", 492), ("05-12", 36))
+    expect run_command("--from 2026-05-01 --to 2026-{last} {outputs}").exit_code == 0
+    expect section("Animals").contains("C1 | {count} | 0 | 0 |")
+    expect section("Collars carried").contains(ride_on_may_10)
+  })
+}

@@ -35,6 +35,13 @@ test "a collar that lay still doesn't outvote the one that replaced it" {
   expect changes_collars(dropped, [fix(10, 300.0)]).animals[0].fixes == [fix(10, 300.0)]
 }
 
+test "a stop costs nothing to the collar's next fitting, on the same animal far away" {
+  sent = List.filled_by(340, hours => fix(hours, 0.4 * F64(min(hours, 240))))
+  next = List.filled_by(20, hours => fix(340 + hours, 900.0 + F64(hours)))
+  summary = summarize([fitting("C1", "A", 0, 340), fitting("C1", "A", 340)], [("C1", sent + next)])
+  expect summary.tracks[1].moving == next
+}
+
 type Place = Int where 0 <= it < 7
 type Reports = List<Place?> where it.size <= 12
 
