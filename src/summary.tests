@@ -172,6 +172,39 @@ test "a track has all that came before its first ride or stop, and counts the re
   expect (track.moving, track.jump_count, track.still_count) == (used, carried, still)
 }
 
+type Mishap = lay_still | carried
+
+test "after a stop or a ride, the next entries get just what they would without the old one" (
+  mishap: Mishap,
+  flight_km: FlightKm,
+  step: AnyHours,
+  legs: Legs,
+  next_hours: LegHours,
+) {
+  km_an_hour = match mishap {
+    :lay_still => 0
+    :carried => 19
+  }
+
+  before = List.filled_by(
+    280,
+    at => fix(at, F64(min(at, 200) + km_an_hour * max(at - 200, 0) - 2000 + flight_km / 2)),
+  )
+  sent = before + journey(280, step, legs).map(spot => fix(spot.hour, F64(spot.km)))
+
+  animal = each("A", "B")
+  later: List<Fitting> = [
+    fitting("C1", animal, 280, 280 + next_hours),
+    fitting("C1", animal, 280 + next_hours),
+  ]
+  found = summarize(later + [fitting("C1", "A", 0, 280)], [("C1", sent)])
+  expect found.tracks[1..] == summarize(later, [("C1", sent)]).tracks
+  expect found.tracks.flat_map(track => track.moving) == found.animals.flat_map(one => one.fixes)
+
+  first = found.tracks[0]
+  expect first.moving.size + first.jump_count + first.still_count == 280
+}
+
 // A world small enough that entries often meet, repeat and overlap.
 type Name = Int where 0 <= it < 3
 type Hour = Int where 0 <= it < 8

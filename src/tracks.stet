@@ -285,11 +285,23 @@ pub fn by_animal(tracks: [Track]) -> List<Animal> {
   })
 }
 
+// Whether this track's collar lay still or was carried the last time that the animal wore it.
+fn is_restored(tracks: [Track], at: Int) -> Bool {
+  collar = tracks[at].fitting.collar
+  previous = tracks[..at].last_where(track => track.fitting.collar == collar) else return false
+  previous.stop is not none or previous.carried_after is not none
+}
+
 // The step from one collar's last fix to the next one's first can be a jump too.
 fn join(tracks: [Track]) -> List<Fix> {
-  claim if every track in tracks { has_no_jump(track.moving) } { has_no_jump(result) }
+  proved require every track in tracks { has_no_jump(track.moving) }
+  claim has_no_jump(result)
   claim every fix in result {
     any track in tracks { track.moving.has(fix) }
+  }
+
+  claim if tracks.last() is some(latest) and is_restored(tracks, tracks.size - 1) {
+    every fix in latest.moving { result.has(fix) }
   }
 
   if tracks is [only] { return only.moving }
