@@ -19,7 +19,8 @@
 6. Impossible jumps and collars lying still are never counted as caribou movement.
 7. Every animal counts equally, however often its collar reports.
 8. Nothing that a collar sent after it lay still or was found carried counts under that fitting, however long before the season that was.
-9. The collar service learns nothing from the register but the one time that positions are asked for from.
+9. A stop or a ride under one fitting never costs the collar's next fitting a position.
+10. The collar service learns nothing from the register but the one time that positions are asked for from.
 
 ## Other rules
 - A register date with no time leaves out that day in every time zone, since the collar may not have been on yet, or any more.
@@ -33,6 +34,7 @@
 - If any page of positions can't be had, none is used.
 - From one position to the next, a caribou can go 60 km an hour, but no further than 15 km plus 5 km an hour, and 100 m is allowed for GPS error. That's about 20 km in an hour, or 135 km in a day.
 - The most positions that make a possible route are kept, and the shortest route settles a tie. That's done for each collar, and again for an animal's whole route if it changed collars in the season.
+- If an animal gets the same collar again after a stop or a ride, any jump between those entries is removed from the end of the earlier one.
 - A collar is still once it has stayed within 100 m for 72 hours and 3 positions, with at most 2 strays in a row. Nothing counts from the start of that stop until the collar's next fitting.
 - Stops are looked for with the jumps removed, and also in the positions as they were sent, at any place that the animal could have reached.
 - With the jumps removed, the first step that breaks the speed limit, from one day's position nearest noon UTC to the next such position, is a ride. Of two that are equally near noon, the earlier is taken.

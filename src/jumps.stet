@@ -92,3 +92,16 @@ pub fn without_jumps(fixes: [Fix]) -> List<Fix> {
 
   kept.reversed()
 }
+
+// Joins two routes. It keeps all of `later`, and as much of `earlier` as could have led to it.
+pub fn lead_into(earlier: [Fix], later: [Fix]) -> List<Fix> {
+  proved require has_no_jump(earlier) and has_no_jump(later)
+  claim has_no_jump(result)
+  claim every fix in later { result.has(fix) }
+  claim every fix in result { earlier.has(fix) or later.has(fix) }
+  claim if later.is_empty() { result == earlier }
+
+  next = later.first() else return earlier
+  last = earlier.find_last_where(fix => is_possible(fix, next)) else return later
+  earlier[..=last] + later
+}

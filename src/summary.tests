@@ -40,6 +40,9 @@ test "a stop costs nothing to the collar's next fitting, on the same animal far 
   next = List.filled_by(20, hours => fix(340 + hours, 900.0 + F64(hours)))
   summary = summarize([fitting("C1", "A", 0, 340), fitting("C1", "A", 340)], [("C1", sent + next)])
   expect summary.tracks[1].moving == next
+
+  // The old entry keeps what could have led there: 829.2 km in the 163 hours from hour 177.
+  expect summary.tracks[0].moving == sent[..=177]
 }
 
 type Place = Int where 0 <= it < 7

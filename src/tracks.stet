@@ -292,7 +292,8 @@ fn is_restored(tracks: [Track], at: Int) -> Bool {
   previous.stop is not none or previous.carried_after is not none
 }
 
-// The step from one collar's last fix to the next one's first can be a jump too.
+// The step from one track's last fix to the next one's first can be a jump too. Before a restored
+// track, the gap that a stop or a ride left may be the cause, so only earlier fixes are dropped.
 fn join(tracks: [Track]) -> List<Fix> {
   proved require every track in tracks { has_no_jump(track.moving) }
   claim has_no_jump(result)
@@ -303,6 +304,36 @@ fn join(tracks: [Track]) -> List<Fix> {
   claim if tracks.last() is some(latest) and is_restored(tracks, tracks.size - 1) {
     every fix in latest.moving { result.has(fix) }
   }
+
+  var route = List<Fix>(), end = tracks.size
+  for start in reverse 0..tracks.size {
+    invariant has_no_jump(route)
+    invariant every fix in route {
+      any track in tracks { track.moving.has(fix) }
+    }
+
+    invariant if start == tracks.size { route.is_empty() and end == start }
+    invariant if start < tracks.size and is_restored(tracks, tracks.size - 1) {
+      every fix in tracks[tracks.size - 1].moving { route.has(fix) }
+    }
+
+    if start == 0 or is_restored(tracks, start) {
+      route = jumps.lead_into(fullest_route(tracks[start..end]), route)
+      end = start
+    }
+  }
+
+  route
+}
+
+fn fullest_route(tracks: [Track]) -> List<Fix> {
+  proved require every track in tracks { has_no_jump(track.moving) }
+  claim has_no_jump(result)
+  claim every fix in result {
+    any track in tracks { track.moving.has(fix) }
+  }
+
+  claim if tracks is [only] { result == only.moving }
 
   if tracks is [only] { return only.moving }
   jumps.without_jumps(tracks.flat_map(track => track.moving))
