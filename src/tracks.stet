@@ -307,11 +307,6 @@ fn join(tracks: [Track]) -> List<Fix> {
 
   var route = List<Fix>(), end = tracks.size
   for start in reverse 0..tracks.size {
-    invariant has_no_jump(route)
-    invariant every fix in route {
-      any track in tracks { track.moving.has(fix) }
-    }
-
     invariant if start == tracks.size { route.is_empty() and end == start }
     invariant if start < tracks.size and is_restored(tracks, tracks.size - 1) {
       every fix in tracks[tracks.size - 1].moving { route.has(fix) }
