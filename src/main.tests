@@ -409,6 +409,13 @@ test "the collar service learns one time, and old failed fixes aren't counted"
   })
 }
 
+test "no positions are asked for beyond now" with Peers = OneCollar {} {
+  with_services(() => {
+    expect run_command(february).exit_code == 0
+    expect Peers.queries[0]["to"].starts_with("2027-03-01T09:00")
+  })
+}
+
 test "nothing is written if a page of old positions can't be had"
     with Peers = OneCollar { good_pages: 1 } {
   with_services(() => {
@@ -518,6 +525,9 @@ test "an animal that the board restores after a ride has all its positions since
     (last, count) = each(("05-31", 492), ("05-12", 36))
     expect run_command("--from 2026-05-01 --to 2026-{last} {outputs}").exit_code == 0
     expect section("Animals").contains("C1 | {count} | 0 | 0 |")
+
+    // NOTES.md asks the board whether the old entry should lose these 70 hours.
+    expect section("Animals").contains("C1 | 159 | 93 | 0 |")
     expect section("Collars carried").contains(ride_on_may_10)
   })
 }
