@@ -1,14 +1,7 @@
 # Notes
 
 ## Open questions for the board
-- **When a collar is flown away while it's still reporting, which side of the flight is wrong?** Positions are dropped as jumps until a caribou could have made the trip, which is four days' worth for 500 km. They may be the animal's last real ones, or the first from where the collar landed. If it doesn't lie still before or after, the rest counts as movement. A removal in the register settles it.
-- **Should the map wait until a stop could be recognized?** That takes 72 hours, and longer for a collar that reports seldom or late. With a shorter delay in the policy, a collar that has just dropped still counts as a caribou. So does one that falls silent sooner.
-- **May time in withheld squares lighten the squares that are shown?** It does, since an animal's weight is split among all its days. So a light square can hint that its animals spent long somewhere that isn't shown, but not where. Leaving those days out would give an animal's whole weight to a square that it only brushed, which frequent collars do most. A policy of `"presence"` has no shades.
-- **What do the two services really send?** SPEC.md gives no formats, so README.md defines them.
-- **Should an earlier map be taken down when the policy can't be had?** It's left as it is, since the policy of its day allowed it. It may show ground that has been protected since.
-- **Do the limits for jumps and still collars suit these herds?** They're a programmer's estimates, and someone who knows the animals should check them.
-- **Can a collar that lay still be trusted if it moves again?** It isn't, since someone may be carrying it.
-- **Is it enough that each map obeys the policy by itself?** Comparing maps of overlapping dates can show on which day a square reached the minimum of animals, and a gap among busy squares can hint at protected ground.
+- **May restoring an animal cost its old entry's last days?** It does if the new entry begins further off than a caribou could have gone, as is usual after a supposed ride. Rule 6 forbids that jump and rule 9 protects the new entry, so the old one gives way, even to a lone wild position. After a day of 454 km, it loses the 70 hours before the ride, and the herd's travel then includes the distance. The other choice is to keep both sides, and leave the step between them out of the routes and figures.
 
 ## Rules that must always hold
 1. A position belongs only to the animal that was wearing the collar at that time.

@@ -1,7 +1,7 @@
 # Caribou Season Summary
 
 A command for an Inuit wildlife board. It fetches collar positions and the board's register of
-fittings, sets aside impossible jumps and collars lying still, and writes two files:
+fittings, sets aside impossible jumps and collars that lay still or were carried, and writes two files:
 
 - **The board's report** (HTML, readable only by the account that ran the command) has each herd's
   routes and weekly movement, each animal's figures, and what was set aside or withheld.
@@ -26,13 +26,46 @@ by itself with the same options. Days are in UTC, and the season includes both d
 | 4 | There's no current sharing policy. Only the report was written, and any earlier map is left as it was. |
 | 5 | A file couldn't be saved. |
 
+## What's set aside
+
+- **A jump** is a step that no caribou could make: more than about 20 km in an hour, or 135 km in a
+  day. As few positions as possible are removed.
+- **A collar is lying still** once it has stayed within 100 m for 72 hours and 3 positions. It isn't
+  trusted when it moves again.
+- **A collar was carried** if, with the jumps removed, it breaks the speed limit from one day's
+  position nearest noon UTC to the next. What follows goes under "Jumps removed", until any stop.
+
+After a stop or a ride, nothing counts until the collar's next fitting, even years later. The report
+lists each under "Collars lying still" or "Collars carried".
+
+**To restore an animal that was set aside wrongly,** such as a cow that only rested, end her entry in
+the register once the rest or supposed ride is over, and begin another at that moment for the same
+collar and animal. Give a time, since a bare date leaves out about two days. If she's then further
+from her last counted position than a caribou could have gone, the old entry's last positions are
+removed as jumps, and never the new one's.
+
+## Limits
+
+- A flight may cost an animal's last days, which are removed as jumps: about four days for 500 km. A
+  ride or a flight that the rules miss still counts. A removal in the register settles both.
+- The map doesn't wait for a stop to become recognizable. If the policy's delay is short, a collar
+  that has just dropped can count as a caribou. So does one that falls silent within the 72 hours.
+- An earlier map stays when there's no current policy. It may show ground that has been protected since.
+- Each map obeys the policy by itself, but comparing maps can tell more, such as the day on which a
+  square reached the minimum of animals. A gap among busy squares can hint at protected ground.
+- Time in withheld squares may lighten those that are shown. That can hint that the animals spent
+  long somewhere else, but not where. A policy of `"presence"` has no shades.
+
 ## What the services send
 
 Each service gets its own bearer token, and answers in JSON. Times follow RFC 3339. One answer
-can be up to 16 MiB, so a large season has to come in pages.
+can be up to 16 MiB, so positions have to come in pages.
 
 **The collar service: `GET /positions?from=TIME&to=TIME`.** Any `next` is sent back as `&cursor=`
-to get the next page.
+to get the next page. `from` is the start of the earliest undisputed fitting that reaches into the
+season, or 7 days before the season if that's earlier, so a run may fetch years of positions. That
+time is all that the service learns from the register. `to` is 7 days after the season, or now if
+that's sooner.
 
     {"positions": [{"collar": "C1", "time": "2026-05-01T12:00:00Z", "lat": 64.05, "lon": -96.1}],
      "next": null}
@@ -53,8 +86,8 @@ height must divide 90, and its width 180. `detail` is `"presence"`, or `"intensi
 
 ## What's proved, and what's only tested
 
-The rules are those of [NOTES.md](NOTES.md), which also has the open questions and the limits for
-jumps and still collars. The proofs run from the services' decoded JSON to the summary and the
+The rules are those of [NOTES.md](NOTES.md), which also has an open question and the exact rules for
+jumps, stops and rides. The proofs run from the services' decoded JSON to the summary and the
 squares that are handed over for drawing, and show that the report is saved to `--report` and the
 map to `--map`. That those are different files is only tested, as are the requests, the names of the
 JSON's fields, the reading of dates and the drawings themselves. No rule relies on a check at run
@@ -67,8 +100,11 @@ time, apart from those that refuse a bad answer from a service.
 | 3. Enough animals | At least the number of distinct animals that the board sent have a position in each public square or on its edge, counting only positions that are old enough. Animals are told apart by their names in the register. | That every square which the policy allows is shown, and that a stray space can't make one name into two. |
 | 4. Nothing too new or too fine | The positions that qualify or shade a square are older than the board's delay. Each square is a whole one of the board's grid, and is shaded only if the board allows it. A square's weight takes from a position only its day and whether it's in that square, and its shade compares that with the busiest square that's shown. The squares are in the grid's order. | Where the three shades begin, and the dates in the map's heading. |
 | 5. No policy, no map | A map is saved only after the same run has asked the board for its policy, and got one that was in force by the clock. | That the clock is read after the answer arrives, and what happens when a service or the disk fails, or two runs overlap. |
-| 6. No jumps or still collars | No track or animal's route has a step that the speed rule rejects, even from one collar to the next. Nothing counts under a fitting from its first stop in the days that were fetched. That goes for a stop that shows once the jumps are removed, and for one in the positions as they were sent, at a place that the animal could have reached. No track has three or more positions in a row that stay within 100 m of the first for 72 hours. | The speed rule and its distances, that as many positions as possible are kept, that the days around the season are fetched, and the report's counts of what was set aside. |
+| 6. No jumps or still collars | No track or animal's route has a step that the speed rule rejects, even from one collar to the next. Nothing counts under a fitting from its first stop in the days that were fetched. That goes for a stop that shows once the jumps are removed, and for one in the positions as they were sent, at a place that the animal could have reached. No track has three or more positions in a row that stay within 100 m of the first for 72 hours. | The speed rule and its distances, that as many positions as possible are kept, and the report's counts of what was set aside. |
 | 7. Animals count equally | What an animal adds to a herd's figures depends only on the positions that are picked for its days. On the map, each animal's weight is split equally among its days, and then among each day's positions. | That one position is picked for each day, the averaging over a herd and its weeks, and that rounding changes no shade. |
+| 8. Nothing after a stop or a ride | The download starts no later than the fitting of any track. Nothing counts under a fitting after the start of a stop, as in rule 6, or of a step between its days' positions that the speed rule rejects once the jumps are removed. | That the requests carry those times and every position in the answers is kept, where the download ends, which position is picked for each day, that nothing before a ride is lost, and the report's lists. |
+| 9. The next fitting loses nothing | When an animal's tracks are joined, and the last follows a stop or a ride of the same collar, all of its positions stay in the route. | The rest: fittings that aren't the animal's last, a next fitting on another animal, and that those positions reach the report. |
+| 10. The collar service learns one time | The time that's worked out from the register is 7 days before the season, or the start of an undisputed fitting that reaches into it. | Which fittings reach into the season, and that the requests have that time and nothing else from the register. |
 
-Two things do reach the map from what it doesn't show. Newer positions help to find the jumps and
-stops among older ones, and an animal's days in withheld squares take their part of its weight.
+Two things do reach the map from what it doesn't show. Newer positions help to find the jumps, stops
+and rides among older ones, and an animal's days in withheld squares take their part of its weight.

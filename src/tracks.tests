@@ -89,7 +89,6 @@ test "wild fixes that keep naming one far place aren't a stop" {
   expect track.moving == walk and track.stop is none
 }
 
-// NOTES.md asks the board whether this is right.
 test "a collar that's flown straight off its animal can cost that animal's last days" {
   walk = List.filled_by(240, hours => fix(hours, 0.4 * F64(hours)))
   track = only_track(walk + List.filled_by(400, hours => fix(240 + hours, -400.0)))
