@@ -7,7 +7,7 @@ import ./season { Season, margin }
 import ./stillness { never_lies_still, stops_at }
 
 // The fixes of each collar, in any order and perhaps repeated. Those outside the season are never
-// reported, but help to find jumps and stops.
+// counted, but help to find jumps, stops and rides.
 pub type Positions = Map<Text, List<Fix>>
 
 pub data Stop { since: Fix, last_heard: Fix }
