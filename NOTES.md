@@ -1,7 +1,7 @@
 # Notes
 
 ## Open questions for the board
-- **May restoring an animal cost its old entry's last days?** It does if the new entry begins further off than a caribou could have gone, as is usual after a supposed ride. Rule 6 forbids that jump and rule 9 protects the new entry, so the old one gives way, even to a lone wild position. After a day of 454 km, it loses the 70 hours before the ride, and the herd's travel then includes the distance. The other choice is to keep both sides, and leave the step between them out of the routes and figures.
+- **May a place cross the 180th meridian?** Edges run the short way round, but none may span over 180° of longitude, which could then never happen. So the span is taken from the longitudes as written: an edge from 179°E to 179°W is refused, and such a place has to be given as two, as a protected area is. Animals' steps, distances and the maps do cross that meridian.
 
 ## Rules that must always hold
 1. A position belongs only to the animal that was wearing the collar at that time.
@@ -14,6 +14,9 @@
 8. Nothing that a collar sent after it lay still or was found carried counts under that fitting, however long before the season that was.
 9. A stop or a ride under one fitting never costs the collar's next fitting a position.
 10. The collar service learns nothing from the register but the one time that positions are asked for from.
+11. A place that the current policy doesn't name leaves no trace on the public map.
+12. Places never change which squares are shown, their shades, or any figure that the report has without them.
+13. A position that was set aside never puts an animal at a place.
 
 ## Other rules
 - A register date with no time leaves out that day in every time zone, since the collar may not have been on yet, or any more.
@@ -27,7 +30,7 @@
 - If any page of positions can't be had, none is used.
 - From one position to the next, a caribou can go 60 km an hour, but no further than 15 km plus 5 km an hour, and 100 m is allowed for GPS error. That's about 20 km in an hour, or 135 km in a day.
 - The most positions that make a possible route are kept, and the shortest route settles a tie. That's done for each collar, and again for an animal's whole route if it changed collars in the season.
-- If an animal gets the same collar again after a stop or a ride, any jump between those entries is removed from the end of the earlier one.
+- If an animal gets the same collar again after a stop or a ride, any jump between those entries is removed from the end of the earlier one, even if that costs its last days.
 - A collar is still once it has stayed within 100 m for 72 hours and 3 positions, with at most 2 strays in a row. Nothing counts from the start of that stop until the collar's next fitting.
 - Stops are looked for with the jumps removed, and also in the positions as they were sent, at any place that the animal could have reached.
 - With the jumps removed, the first step that breaks the speed limit, from one day's position nearest noon UTC to the next such position, is a ride. Of two that are equally near noon, the earlier is taken.
@@ -45,3 +48,12 @@
 - For shading, each animal's weight is split equally among its days, and then among each day's positions. The shades are thirds of the busiest square that's shown, and a square on the line gets the lighter one.
 - If the policy allows no square, a map is still written, and says so.
 - A season that hasn't started is refused, and so is one file for both the report and the map, even by way of a link.
+- An area's closing edge may not span over 180° either. An edge or a step of exactly 180° doesn't cross the 180th meridian.
+- Coming within a millimetre of a place counts as touching it, so a `near_km` of 0 doesn't depend on rounding.
+- A step counts for the day on which it ends. Both of its positions have to be in the season.
+- Place names are ordered by their Unicode code points, as herds are. The first in that order wins a tie for the nearest spot, and distances are compared before they're rounded.
+- Halves round up, in "Time there" and in "Nearest spot".
+- A `public_places` of null names no place. A name that matches no place is listed once, in the policy's order, and only with `--places`.
+- A place is in view if any part of it is inside the frame, even just an area's inside. Its `near_km` plays no part in that.
+- A map that widens still shows all the ground that it did. The spot nearest its middle is found along the ground.
+- A name goes where it covers no other, if there's such room beside its place, and spots choose first. One that's too long for the frame is set smaller.

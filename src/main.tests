@@ -526,7 +526,7 @@ test "an animal that the board restores after a ride has all its positions since
     expect run_command("--from 2026-05-01 --to 2026-{last} {outputs}").exit_code == 0
     expect section("Animals").contains("C1 | {count} | 0 | 0 |")
 
-    // NOTES.md asks the board whether the old entry should lose these 70 hours.
+    // The board has accepted that the old entry loses these 70 hours.
     expect section("Animals").contains("C1 | 159 | 93 | 0 |")
     expect section("Collars carried").contains(ride_on_may_10)
   })
