@@ -1,10 +1,10 @@
 // The wildlife board's own server.
 import json { Json }
 import time
-import unicode
 import web
+import ./places { Place }
 import ./policy { Policy }
-import ./register { Fitting, When }
+import ./register { Fitting, Name, When }
 
 pub type Board { api: web.Client }
 
@@ -12,12 +12,6 @@ pub fn configured() -> Board {
   api = web.from_env(url: "BOARD_URL", bearer: "BOARD_TOKEN")
   Board { api: web.Client { ..api, timeout: 30s, retry: web.Retry {} } }
 }
-
-// Unlike `unicode.trim`, this also takes off spaces that have no width.
-fn trim(text: Str) -> Str { unicode.trim_where(text, char => "{char}".is_blank()) }
-
-type Name = Text
-  where not it.is_blank() and it == trim(it), "can't be blank, or start or end with a space"
 
 type DateOrTime = Text where read_when(it) is not none, "must be a date or an RFC 3339 time"
 
@@ -70,6 +64,8 @@ pub fn Board.fittings(self) -> List<Fitting> {
 
   @get_fresh("/fittings").parse_json<Register>().fittings.map(entry => entry.fitting())
 }
+
+pub fn Board.places(self) -> List<Place> { places.read(@get_fresh("/places").body) }
 
 // A policy that was in force at `now`, when the board's answer arrived.
 pub data Current { policy: Policy, now: Moment }

@@ -1,4 +1,4 @@
-// caribou --from DATE --to DATE --report FILE --map FILE
+// caribou --from DATE --to DATE --report FILE --map FILE [--places]
 //
 // BOARD_URL and COLLARS_URL say where the two services are, and BOARD_TOKEN and COLLARS_TOKEN are
 // their tokens.
@@ -9,6 +9,7 @@ import markup
 import time
 import ./board { Board, Current }
 import ./collars { Collars }
+import ./places { Place }
 import ./public_map { PublicMap }
 import ./report
 import ./season { Season, margin }
@@ -50,6 +51,7 @@ data Options {
   last: time.Date,   // the season's last day
   report: cli.File,  // where to write the board's report, as HTML
   map: cli.File,     // where to write the public map, as SVG
+  places: Bool,      // also fetch the board's places, and name them in the report and on the maps
 } where first <= last, "--from is after --to"
 
 Options is cli.Cli { first as "--from DATE", last as "--to DATE" }
@@ -109,6 +111,12 @@ fn fetch_summary(board_server: Board, collar_service: Collars, season: Season) -
   Summary(season, fittings, download)
 }
 
+fn fetch_places(board_server: Board) -> List<Place> {
+  board_server.places() catch e {
+    fail Failure { problem: :no_data, message: "can't get the board's places: {e}" }
+  }
+}
+
 fn save_report(file: Path, page: Html) {
   claim never uses files except [io.save_private]
   claim before io.save_private(to, contents) { to == file and contents == page.text() }
@@ -143,6 +151,7 @@ fn run(options: Options) {
 
   season = Season { first: options.first, last: options.last }
   summary = fetch_summary(board_server, collar_service, season)
+  if options.places { _ = fetch_places(board_server) }
 
   // The policy is fetched last, since the board may change it during a long download.
   Current { policy, now } = board_server.current_policy() catch e {

@@ -531,3 +531,105 @@ test "an animal that the board restores after a ride has all its positions since
     expect section("Collars carried").contains(ride_on_may_10)
   })
 }
+
+// ## Places
+
+fn place_json(name: Str, kind: Str, near_km: Int, points: [(F64, F64)]) -> Text {
+  listed = points.map(((lat, lon)) => json.object().put("lat", lat).put("lon", lon).finish())
+  json.object()
+    .put("name", name)
+    .put("kind", kind)
+    .put("near_km", near_km)
+    .raw_list("points", listed)
+    .finish()
+}
+
+fn camp() -> Text { place_json("Camp", "spot", 30, [(64.0, -96.2)]) }
+
+// Goes north at 0.2° a day through May. It's at `lat` at noon on May 1, and reports every noon.
+fn walk_north(lat: F64, report_hours: Int) -> List<Reading> {
+  List.filled_by(31 * 24 / report_hours, at => {
+    hours = at * report_hours + 12 % report_hours
+    Reading { time: samples.hour(hours), lat: lat + 0.2 * F64(hours - 12) / 24.0 }
+  })
+}
+
+// Serves a herd that walks along 96.2°W. Each collar has its animal's name.
+shared type Walkers {
+  places: List<Text> = [],
+  walks: Map<Text, List<Reading>> = Map.of_pairs([
+    ("A", walk_north(62.0, 1)),
+    ("B", walk_north(61.6, 24)),
+    ("C", walk_north(61.2, 24)),
+  ]),
+  policy: Text = policy_body.replace(`"min_animals": 2`, `"min_animals": 1`),
+  asked: List<Text> = [],
+}
+
+fn Walkers.fittings(self) -> List<Text> {
+  @walks.map((id, _) => entry(id, samples.hour(0)).replace("C1", id))
+}
+
+fn Walkers.positions(self) -> List<Text> {
+  @walks.keys().flat_map(id => @walks[id].map(reading => {
+    json.object()
+      .put("collar", id)
+      .put("time", "{reading.time}")
+      .put("lat", reading.lat)
+      .put("lon", -96.2)
+      .finish()
+  }))
+}
+
+Walkers is Peers {
+  fn respond(edit self, request: PeerRequest) -> FakeResponse {
+    name = request.route[1]
+    @asked.push(name)
+    items = match name {
+      "fittings" => @fittings()
+      "positions" => @positions()
+      "places" if request.peer == "board" => @places
+      else => return FakeResponse { body: @policy }
+    }
+
+    FakeResponse { body: json.object().raw_list(name, items).finish() }
+  }
+}
+
+const may_with_places = "{may} --places"
+
+test "places are asked for only with --places, and before the policy" with Peers = Walkers {} {
+  with_services(() => {
+    (command, asked) = each<(Str, Str)>(
+      (may, "fittings positions sharing-policy"),
+      (may_with_places, "fittings positions places sharing-policy"),
+    )
+    expect run_command(command).exit_code == 0
+    expect Peers.asked.join(" ") == asked
+  })
+}
+
+test "nothing is written if the places can't be had" with Peers = Walkers {} {
+  with_services(() => {
+    response = each<scenarios.PeerResponse>(:status(404), :status(204), :stall, :drop)
+    set_peer_behavior("board", Behavior { path: "/places", response })
+    run = run_command(may_with_places)
+    expect run.exit_code == 3 and run.stderr.contains("can't get the board's places")
+    expect read_file("report.html") is none and read_file("map.svg") is none
+    expect run_command(may).exit_code == 0
+  })
+}
+
+test "nothing is written if a place breaks a rule" with Peers = Walkers {} {
+  with_services(() => {
+    (listed, reason) = each<(List<Text>, Str)>(
+      ([camp(), camp()], "two places are named Camp"),
+      ([camp().replace("spot", "line")], "the line Camp must have two or more points"),
+      ([camp().replace(`"kind"`, `"public": true, "kind"`)], "isn't allowed here"),
+    )
+    Peers.places = listed
+    run = run_command(may_with_places)
+    expect run.exit_code == 3 and run.stderr.contains(reason)
+    expect read_file("report.html") is none and read_file("map.svg") is none
+  })
+}

@@ -1,5 +1,12 @@
 // The board's register of which animal wore which collar, and when.
 import time { Date }
+import unicode
+
+// Unlike `unicode.trim`, this also takes off spaces that have no width.
+fn trim(text: Str) -> Str { unicode.trim_where(text, char => "{char}".is_blank()) }
+
+pub type Name = Text
+  where not it.is_blank() and it == trim(it), "can't be blank, or start or end with a space"
 
 // A bare date gives no hour or time zone, so it may be any time of that day from UTC+14 to UTC-12.
 pub type When = at(Moment) | on(Date)

@@ -2,6 +2,7 @@
 import time
 import ./geo { Fix, Point }
 import ./grid { Area }
+import ./places { Kind, NearKm, Place }
 import ./policy { Policy }
 import ./register { Fitting, When }
 import ./season { Season }
@@ -35,6 +36,10 @@ pub fn caribou(id: Str, fixes: [Fix]) -> Animal { Animal { id, herd: "Beverly", 
 pub fn area(south: F64, west: F64, north: F64, east: F64) -> Area {
   (low, high) = (point(south, west), point(north, east))
   Area { south: low.lat, west: low.lon, north: high.lat, east: high.lon }
+}
+
+pub fn place(name: Str, kind: Kind, near_km: NearKm, points: [(F64, F64)]) -> Place {
+  Place { name, kind, near_km, points: points.map(((lat, lon)) => point(lat, lon)) }
 }
 
 pub const policy_body = `{"version": "2026-A", `
