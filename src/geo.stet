@@ -2,7 +2,7 @@
 // whether a square touches protected ground never depends on rounding.
 
 pub const degree = 1_000_000
-const earth_radius_km = 6371.0088
+pub const earth_radius_km = 6371.0088
 
 pub type Latitude = Int where -90 * degree <= it <= 90 * degree
 pub type Longitude = Int where -180 * degree <= it <= 180 * degree
@@ -19,7 +19,7 @@ pub data Fix { time: Moment, point: Point }
 
 pub fn to_degrees(angle: Int) -> F64 { F64(angle) / F64(degree) }
 
-fn to_radians(angle: Int) -> F64 { to_degrees(angle).to_radians() }
+pub fn to_radians(angle: Int) -> F64 { to_degrees(angle).to_radians() }
 
 fn from_degrees(degrees: F64) -> Int? { (degrees * F64(degree)).round().to_int() }
 
