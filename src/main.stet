@@ -26,7 +26,7 @@ spec fn is_fetched(summary: Summary) -> Bool {
     and every track in summary.tracks { start <= track.fitting.fitted.latest() }
 }
 
-claim before report.render(summary, _, _) { is_fetched(summary) }
+claim before report.render(summary, _, _, _) { is_fetched(summary) }
 claim before save_report(_, page) { last report.render returned rendered and page == rendered }
 
 // A map is saved only if this run got the board's current policy, and that allows each square.
@@ -151,11 +151,14 @@ fn run(options: Options) {
 
   season = Season { first: options.first, last: options.last }
   summary = fetch_summary(board_server, collar_service, season)
-  if options.places { _ = fetch_places(board_server) }
+  all_places = if options.places { fetch_places(board_server) } else { none }
 
   // The policy is fetched last, since the board may change it during a long download.
   Current { policy, now } = board_server.current_policy() catch e {
-    save_report(report_file, report.render(summary, :no_policy(e.operator_message()), Clock.now()))
+    save_report(
+      report_file,
+      report.render(summary, all_places, :no_policy(e.operator_message()), Clock.now()),
+    )
     fail Failure {
       problem: :no_policy,
       message: "no public map was written, because there's no current sharing policy: {e}",
@@ -163,7 +166,7 @@ fn run(options: Options) {
   }
 
   decision = sharing.decide(summary.animals, policy, now)
-  save_report(report_file, report.render(summary, :decided(policy, decision), now))
+  save_report(report_file, report.render(summary, all_places, :decided(policy, decision), now))
   save_map(map_file, PublicMap {
     season,
     cutoff: policy.cutoff(now),

@@ -633,3 +633,97 @@ test "nothing is written if a place breaks a rule" with Peers = Walkers {} {
     expect read_file("report.html") is none and read_file("map.svg") is none
   })
 }
+
+// ## Places reached
+
+fn ford(near_km: Int = 3) -> Text { place_json("Ford", "spot", near_km, [(64.1, -96.25)]) }
+
+fn river() -> Text {
+  place_json("River", "line", 0, [(64.1, -120.0), (64.1, -70.0)])
+}
+
+fn calving(first_lat: F64 = 67.7) -> Text {
+  place_json("Calving", "area", 0, [(first_lat, -97.0), (67.7, -95.0), (69.5, -96.0)])
+}
+
+fn places_reached() -> List<Text> {
+  expect run_command(may_with_places).exit_code == 0
+  section("Places reached").split_text("<td>").list()[1..].map(row => copy row.cut('<').0)
+}
+
+test "the places reached follow the herds, and only with --places"
+    with Peers = Walkers { places: [camp()] } {
+  with_services(() => {
+    expect places_reached()
+      == ["Camp | Beverly | 3 of 3 | 2026-05-10 | 2026-05-12 | 2026-05-16 | 9.7%"]
+    expect section("Places reached")
+      .replace("</th><th>", " | ")
+      .contains("<th>Place | Herd | Animals | First | Half by | Last | Time there</th>")
+    headings = report_rows().split_text("<h2>").map(rest => copy rest.cut('<').0)
+    expect headings[2..5].join(", ") == "Herds, Places reached, Collars lying still"
+
+    expect run_command(may).exit_code == 0
+    expect not report_rows().contains("Places reached")
+  })
+}
+
+test "a place that's passed between two noons is reached"
+    with Peers = Walkers { places: [river(), ford()] } {
+  with_services(() => {
+    row = "Beverly | 3 of 3 | 2026-05-12 | 2026-05-14 | 2026-05-16 | 3.2%"
+    expect places_reached() == ["Ford | {row}", "River | {row}"]
+    Peers.places = [river(), ford(near_km: 2)]
+    expect places_reached() == ["River | {row}"]
+  })
+}
+
+test "an area includes its inside" with Peers = Walkers { places: [calving()] } {
+  with_services(() => {
+    expect places_reached() == ["Calving | Beverly | 1 of 3 | 2026-05-30 | – | 2026-05-31 | 2.2%"]
+    Peers.places = [calving(first_lat: 69.5)]
+    expect places_reached().is_empty() and section("Places reached").contains("<p>None.</p>")
+  })
+}
+
+test "a step counts for up to 72 hours" with Peers = Walkers { places: [river()] } {
+  with_services(() => {
+    (first_missed, row) = each(
+      (13, "3 of 3 | 2026-05-12 | 2026-05-15 | 2026-05-16 | 3.3%"),
+      (12, "2 of 3 | 2026-05-12 | 2026-05-16 | 2026-05-16 | 2.2%"),
+    )
+    walk = walk_north(61.6, 24)
+    Peers.walks["B"] = walk[..first_missed - 1] + walk[14..]
+    expect places_reached() == ["River | Beverly | {row}"]
+  })
+}
+
+test "a collar reaches no place after lying still" with Peers = Walkers { places: [camp()] } {
+  with_services(() => {
+    Peers.walks["C"] = readings_from(in_2026("05-01 12:00"), 24, hours => {
+      -2.8 + 0.2 * F64(min(hours / 24, 2) + max(hours / 24 - 6, 0))
+    })
+
+    expect places_reached()
+      == ["Camp | Beverly | 2 of 3 | 2026-05-10 | 2026-05-12 | 2026-05-14 | 6.5%"]
+  })
+}
+
+test "nor does it by a jump or a ride, or outside the season" with Peers = Walkers {} {
+  with_services(() => {
+    var wild = walk_north(61.6, 24)
+    wild[5].lat = 69.0
+    in_june = readings_from(in_2026("05-01 12:00"), 24, hours => 5.0 * F64(hours) / F64(31 * 24))
+    Peers.walks = Map.of_pairs([("A", each(wild, fast_day(), in_june))])
+    Peers.places = [place_json("North", "spot", 10, [(69.0, -96.2)])]
+    expect places_reached().is_empty()
+  })
+}
+
+test "without a policy, the report still has its places" with Peers = Walkers { places: [camp()] } {
+  with_services(() => {
+    Peers.policy = policy_body.replace("2027-05-01", "2027-01-01")
+    expect run_command(may_with_places).exit_code == 4
+    expect section("Places reached").contains("Camp | Beverly | 3 of 3 |")
+    expect read_file("map.svg") is none
+  })
+}

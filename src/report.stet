@@ -3,18 +3,21 @@ import markup
 import time
 import ./geo { Fix }
 import ./movement { Herd, Movement, Pace }
+import ./places { Place }
 import ./policy { Policy }
 import ./register { Fitting, When }
 import ./route_map
 import ./sharing { Decision }
 import ./summary { Summary }
 import ./tracks { Animal, Stop, Track }
+import ./visits { Visit }
 
 const style: Html = embed "report_style.html"
 
 pub type Release = decided(Policy, Decision) | no_policy(reason: Text)
 
-pub fn render(summary: Summary, release: Release, now: Moment) -> Html {
+// `places` is none if they weren't asked for.
+pub fn render(summary: Summary, places: List<Place>?, release: Release, now: Moment) -> Html {
   title = "Caribou season summary, {summary.season.first} to {summary.season.last}"
   """
     <!doctype html>
@@ -27,7 +30,7 @@ pub fn render(summary: Summary, release: Release, now: Moment) -> Html {
     days may be incomplete.</p>
     <h2>Public map</h2>
     <p>{release_text(release)}</p>
-    {herds_section(summary)}
+    {herds_section(summary)}{visits_section(summary.animals, places)}
     {stops_section(summary.tracks)}
     {rides_section(summary.tracks)}
     {animals_section(summary.tracks)}
@@ -99,6 +102,31 @@ fn herds_section(summary: Summary) -> Html {
     <p>Each animal counts equally. Travel follows one position a day. Net movement is the straight
     line from start to end, so animals that go opposite ways cancel out.</p>
     {herds.map(herd => herd_html(herd, summary.animals))}
+    """
+}
+
+fn visit_row(visit: Visit) -> Row {
+  // Adding up shares can leave an exact half just short, and it would then round down.
+  percent = 100.0 * visit.time_share + 1e-9
+  [
+    visit.place,
+    visit.herd,
+    "{visit.visitor_count} of {visit.animal_count}",
+    "{visit.first}",
+    visit.half_by.map(day => "{day}") else "–",
+    "{visit.last}",
+    "{percent.to_fixed(1)}%",
+  ]
+}
+
+fn visits_section(animals: [Animal], places: List<Place>?) -> Html {
+  known = places else return ""
+  headings: Row = ["Place", "Herd", "Animals", "First", "Half by", "Last", "Time there"]
+  """
+    <h2>Places reached</h2>
+    <p>An animal is at a place on a day when its position nearest noon is close to it, or when it passed
+    close by on the way to that position. Each of the herd's animals counts equally.</p>
+    {table_html(headings, visits.find(animals, known).map(visit_row))}
     """
 }
 

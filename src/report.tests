@@ -4,7 +4,7 @@ import ./samples { fitting, fix, hour, may }
 
 fn report_of(fittings: [Fitting], sent_by_c1: [Fix]) -> Text {
   download = Download { positions: Map.of_pairs([("C1", copy sent_by_c1)]) }
-  render(Summary(may(), fittings, download), :no_policy("it expired"), hour(800))
+  render(Summary(may(), fittings, download), none, :no_policy("it expired"), hour(800))
     .text()
     .replace("</td><td>", " | ")
 }
@@ -48,4 +48,22 @@ test "carried collars follow the still ones, by animal and then by date" {
     <tr><td>B | C1 | 2026-05-01 12:00 | 65.2°N 96.1°W</td></tr>
     </table>
     """)
+}
+
+test "time there is rounded as its exact fraction is" {
+  (days_there, days) = (each(1..=80), each(80, 400))
+  day = samples.date("2026-05-01")
+  visit = Visit {
+    place: "Camp",
+    herd: "Beverly",
+    visitor_count: 1,
+    animal_count: 1,
+    first: day,
+    half_by: day,
+    last: day,
+    time_share: F64(days_there) / F64(days),
+  }
+
+  tenths = (2000 * days_there + days) / (2 * days)
+  expect visit_row(visit)[6] == "{tenths / 10}.{tenths % 10}%"
 }
