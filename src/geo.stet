@@ -1,5 +1,6 @@
 // Places on the earth. Coordinates are whole millionths of a degree (11 cm at most), so that
 // whether a square touches protected ground never depends on rounding.
+import math { tau }
 
 pub const degree = 1_000_000
 pub const earth_radius_km = 6371.0088
@@ -64,6 +65,13 @@ pub fn center(points: [Point]) -> Point {
 pub fn Point.bearing_to(self, other: Point) -> F64 {
   (from, to, turn) = (to_radians(@lat), to_radians(other.lat), to_radians(other.lon - @lon))
   (turn.sin() * to.cos()).atan2(from.cos() * to.sin() - from.sin() * to.cos() * turn.cos())
+}
+
+const compass: [Str; 8] = ["N", "NE", "E", "SE", "S", "SW", "W", "NW"]
+
+pub fn compass_point(bearing: F64) -> Text {
+  eighths = (bearing / tau * 8.0).round().to_int() else panic("a bearing is finite")
+  compass[eighths.floor_mod(8)]
 }
 
 // Writes an angle as 96.25°W, with just the decimal places that it needs.

@@ -727,3 +727,20 @@ test "without a policy, the report still has its places" with Peers = Walkers { 
     expect read_file("map.svg") is none
   })
 }
+
+test "each herd's table ends with the nearest spot" with Peers = Walkers {} {
+  with_services(() => {
+    (listed, first_week, season) =
+      each<(Text, Str, Str)>((camp(), "200 km S of Camp", "67 km N of Camp"), (calving(), "–", "–"))
+    Peers.places = [listed]
+    expect run_command(may_with_places).exit_code == 0
+    expect section("Herds").contains("<th>Nearest spot</th></tr>")
+    expect section("Herds")
+      .contains("Week of 2026-05-01 | 3 | 62.2°N 96.2°W | 22.2 | 22.2 N | {first_week}</td></tr>")
+    expect section("Herds")
+      .contains("Whole season | 3 | 64.6°N 96.2°W | 22.2 | 22.2 N | {season}</td></tr>")
+
+    expect run_command(may).exit_code == 0
+    expect not report_rows().contains("Nearest spot") and not section("Herds").contains("22.2 N |")
+  })
+}

@@ -1,6 +1,5 @@
 // Summarizes how herds moved. Every figure is worked out for each animal first, from one fix a day,
 // and then averaged over the animals, so a collar gains no weight by reporting more often.
-import math { tau }
 import time { Date }
 import ./geo { Fix, Point }
 import ./season { Season }
@@ -11,12 +10,7 @@ pub data Pace { travel: F64, east: F64, north: F64 }
 
 pub fn Pace.net(self) -> F64 { @east.hypot(@north) }
 
-const compass: [Str; 8] = ["N", "NE", "E", "SE", "S", "SW", "W", "NW"]
-
-pub fn Pace.heading(self) -> Text {
-  eighths = (@east.atan2(@north) / tau * 8.0).round().to_int() else panic("a pace is finite")
-  compass[eighths.floor_mod(8)]
-}
+pub fn Pace.heading(self) -> Text { geo.compass_point(@east.atan2(@north)) }
 
 pub data Movement { animal_count: Int, center: Point, pace: Pace? }
 pub data Week { start: Date, movement: Movement }

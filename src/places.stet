@@ -14,6 +14,13 @@ pub fn Place.path(self) -> List<Point> {
   if @kind is :area { @points + [@points[0]] } else { @points }
 }
 
+// The first name wins a tie.
+pub fn nearest_spot(places: [Place], to: Point) -> Place? {
+  nearest =
+    try places.min_by(place => (place.kind is not :spot, place.points[0].km_to(to), place.name[..]))
+  if nearest.kind is :spot { nearest } else { none }
+}
+
 data Coordinates { lat: F64, lon: F64 }
 data Entry { name: Name, kind: Kind, near_km: NearKm, points: List<Coordinates> }
 data Document is Json { places: List<Entry> }

@@ -1,9 +1,9 @@
 // The board's detailed report: one HTML page that loads nothing from elsewhere.
 import markup
 import time
-import ./geo { Fix }
+import ./geo { Fix, Point }
 import ./movement { Herd, Movement, Pace }
-import ./places { Place }
+import ./places { Place, nearest_spot }
 import ./policy { Policy }
 import ./register { Fitting, When }
 import ./route_map
@@ -30,7 +30,7 @@ pub fn render(summary: Summary, places: List<Place>?, release: Release, now: Mom
     days may be incomplete.</p>
     <h2>Public map</h2>
     <p>{release_text(release)}</p>
-    {herds_section(summary)}{visits_section(summary.animals, places)}
+    {herds_section(summary, places)}{visits_section(summary.animals, places)}
     {stops_section(summary.tracks)}
     {rides_section(summary.tracks)}
     {animals_section(summary.tracks)}
@@ -78,20 +78,31 @@ fn pace_cells(pace: Pace?) -> Row {
   [known.travel.to_fixed(1), if net == "0.0" { net } else { "{net} {known.heading()}" }]
 }
 
-fn movement_row(period: Str, moved: Movement) -> Row {
-  row: Row = [period, "{moved.animal_count}", moved.center.describe(places: 2)]
-  row + pace_cells(moved.pace)
+fn nearest_spot_text(center: Point, places: [Place]) -> Text {
+  spot = nearest_spot(places, center) else return "–"
+  km = spot.points[0].km_to(center).to_fixed(0)
+  if km == "0" { return "at {spot.name}" }
+  "{km} km {geo.compass_point(spot.points[0].bearing_to(center))} of {spot.name}"
 }
 
-fn herd_html(herd: Herd, animals: [Animal]) -> Html {
-  var rows = herd.weeks.map(week => movement_row("Week of {week.start}", week.movement))
-  rows.push(movement_row("Whole season", herd.whole_season))
-  headings: Row = ["Period", "Animals", "Center"]
+fn movement_row(period: Str, moved: Movement, places: List<Place>?) -> Row {
+  var row: Row = [period, "{moved.animal_count}", moved.center.describe(places: 2)]
+  row += pace_cells(moved.pace)
+  if places is some(known) { row.push(nearest_spot_text(moved.center, known)) }
+  row
+}
+
+fn herd_html(herd: Herd, animals: [Animal], places: List<Place>?) -> Html {
+  var rows = herd.weeks.map(week => movement_row("Week of {week.start}", week.movement, places))
+  rows.push(movement_row("Whole season", herd.whole_season, places))
+  var headings: Row = ["Period", "Animals", "Center"]
+  headings += pace_headings
+  if places is not none { headings.push("Nearest spot") }
   routes = route_map.draw(animals.filter(animal => animal.herd == herd.name))
-  "<h3>{herd.name}</h3>{routes}{table_html(headings + pace_headings, rows)}"
+  "<h3>{herd.name}</h3>{routes}{table_html(headings, rows)}"
 }
 
-fn herds_section(summary: Summary) -> Html {
+fn herds_section(summary: Summary, places: List<Place>?) -> Html {
   herds = movement.herds(summary.animals, summary.season)
   if herds.is_empty() {
     return "<h2>Herds</h2><p>No animal has a usable position in this season.</p>"
@@ -101,7 +112,7 @@ fn herds_section(summary: Summary) -> Html {
     <h2>Herds</h2>
     <p>Each animal counts equally. Travel follows one position a day. Net movement is the straight
     line from start to end, so animals that go opposite ways cancel out.</p>
-    {herds.map(herd => herd_html(herd, summary.animals))}
+    {herds.map(herd => herd_html(herd, summary.animals, places))}
     """
 }
 

@@ -1,6 +1,6 @@
 import ./collars { Download }
 import ./geo { Fix }
-import ./samples { fitting, fix, hour, may }
+import ./samples { fitting, fix, hour, may, place, point }
 
 fn report_of(fittings: [Fitting], sent_by_c1: [Fix]) -> Text {
   download = Download { positions: Map.of_pairs([("C1", copy sent_by_c1)]) }
@@ -66,4 +66,25 @@ test "time there is rounded as its exact fraction is" {
 
   tenths = (2000 * days_there + days) / (2 * days)
   expect visit_row(visit)[6] == "{tenths / 10}.{tenths % 10}%"
+}
+
+test "a center is given as seen from the nearest spot, however near a line is" {
+  known = [
+    place("Arviat", :spot, 200.0, [(61.11, -94.06)]),
+    place("Baker Lake", :spot, 0.0, [(64.32, -96.02)]),
+    place("Thelon", :line, 0.0, [(64.59, -96.63), (64.0, -99.0)]),
+  ]
+  expect nearest_spot_text(point(64.59, -96.63), known) == "42 km NW of Baker Lake"
+  expect nearest_spot_text(point(64.324, -96.02), known) == "at Baker Lake"
+  expect nearest_spot_text(point(64.325, -96.02), known) == "1 km N of Baker Lake"
+
+  // Across the pole, each is north of the other.
+  expect nearest_spot_text(point(89.0, 83.98), known) == "2967 km N of Baker Lake"
+}
+
+test "the first name wins a tie for the nearest spot" {
+  (lat, lon) = each((0.5, 0.0), (-0.5, 0.0), (0.0, 0.3), (0.0, -0.3))
+  a = place("A", :spot, 0.0, [(64.0 + lat, -96.0 + lon)])
+  b = place("B", :spot, 0.0, [(64.0 - lat, -96.0 - lon)])
+  expect nearest_spot_text(point(64.0, -96.0), each([a, b], [b, a])).ends_with(" of A")
 }
