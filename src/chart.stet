@@ -1,7 +1,8 @@
 // Fits a part of the earth into an SVG picture, with north at the top.
 import markup
-import ./geo { degree, to_degrees }
+import ./geo { Point, degree, to_degrees }
 import ./grid { Area }
+import ./pixels { Pixel, Rectangle, Shape }
 
 // The picture's size, which includes margins for the labels.
 pub const width = 900
@@ -9,6 +10,7 @@ pub const height = 630
 const left = 70.0
 const plot_width = 800.0
 const plot_height = 600.0
+pub const plot = Rectangle { left, top: 0.0, right: left + plot_width, bottom: plot_height }
 
 const km_per_degree = 111.195
 
@@ -65,6 +67,15 @@ pub fn Chart.x(self, lon: Int) -> F64 {
 }
 
 pub fn Chart.y(self, lat: Int) -> F64 { rounded((@north - to_degrees(lat)) * @y_scale) }
+
+// Where a path lies, and where it lies a turn of the earth to the west and the east. Unlike squares
+// and routes, a place may cross the seam, or be in view beyond it.
+pub fn Chart.copies_of(self, path: [Point]) -> List<Shape> {
+  [-360.0, 0.0, 360.0].map(turn => path.map(point => Pixel {
+    x: left + (to_degrees(point.lon) + turn - @west) * @x_scale,
+    y: (@north - to_degrees(point.lat)) * @y_scale,
+  }))
+}
 
 // The width and height of an area, in pixels.
 pub fn Chart.size_of(self, area: Area) -> (F64, F64) {

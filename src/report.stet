@@ -98,7 +98,7 @@ fn herd_html(herd: Herd, animals: [Animal], places: List<Place>?) -> Html {
   var headings: Row = ["Period", "Animals", "Center"]
   headings += pace_headings
   if places is not none { headings.push("Nearest spot") }
-  routes = route_map.draw(animals.filter(animal => animal.herd == herd.name))
+  routes = route_map.draw(animals.filter(animal => animal.herd == herd.name), places else [])
   "<h3>{herd.name}</h3>{routes}{table_html(headings, rows)}"
 }
 

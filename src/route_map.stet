@@ -4,6 +4,8 @@ import ./chart { Chart }
 import ./geo { Point }
 import ./grid { Area }
 import ./movement
+import ./place_layers
+import ./places { Place }
 import ./tracks { Animal }
 
 const colors: [Str; 6] = ["#1f6f8b", "#b4531a", "#4c7d3a", "#7a4c9a", "#a83258", "#6b5d3a"]
@@ -21,14 +23,15 @@ fn route_svg(frame: Chart, animal: Animal, color: Str) -> Html {
     """
 }
 
-pub fn draw(animals: [Animal]) -> Html {
+pub fn draw(animals: [Animal], places: [Place]) -> Html {
   spots = animals.flat_map(route)
     .map(point => Area { south: point.lat, west: point.lon, north: point.lat, east: point.lon })
   frame = chart.around(spots) else return ""
   routes =
     List.filled_by(animals.size, at => route_svg(frame, animals[at], colors[at % colors.size]))
+  layers = place_layers.draw(frame, places)
   """
-    <figure><svg viewBox="0 0 {chart.width} {chart.height}">{frame.background()}{routes}</svg>
+    <figure><svg viewBox="0 0 {chart.width} {chart.height}">{frame.background()}{layers.under}{routes}{layers.over}</svg>
     <figcaption>Each line is one animal, and ends at a dot. Point at it to see which.</figcaption></figure>
     """
 }

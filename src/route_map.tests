@@ -1,11 +1,11 @@
 import ./geo { Fix }
-import ./samples { caribou, fix }
+import ./samples { caribou, fix, place }
 
 test "a route has one point a day, and a silent animal has none" {
   walker = caribou("A", [fix(12, 0.0), fix(13, 9.0), fix(36, 50.0)])
-  svg = draw([walker, caribou("B", [])]).text()
+  svg = draw([walker, caribou("B", [])], []).text()
   expect svg.contains(`points="470,555 470,45"`) and svg.count("<polyline") == 1
-  expect draw([caribou("B", [])]).text() == ""
+  expect draw([caribou("B", [])], []).text() == ""
 }
 
 test "a route that crosses the 180th meridian doesn't go round the world" {
@@ -14,5 +14,19 @@ test "a route that crosses the 180th meridian doesn't go round the world" {
     point: samples.point(0.0, [179.0, 180.0, -179.0][day]),
   })
 
-  expect draw([caribou("A", fixes)]).text().contains(`points="130,300 470,300 810,300"`)
+  expect draw([caribou("A", fixes)], []).text().contains(`points="130,300 470,300 810,300"`)
+}
+
+test "areas lie under the routes, and lines and spots over them" {
+  corners = [(64.1, -96.1), (64.2, -96.0), (64.3, -96.2)]
+  svg = draw(
+    [caribou("A", [fix(12, 0.0), fix(36, 50.0)])],
+    [
+      place("Camp", :spot, 0.0, corners[..1]),
+      place("Esker", :line, 0.0, corners),
+      place("Lake", :area, 0.0, corners),
+    ],
+  )
+  classes = svg.text().split_text(`class="`).map(rest => copy rest.cut('"').0)
+  expect classes[1..].join(" ") == "area route line spot"
 }

@@ -1,0 +1,43 @@
+import ./samples { area, place }
+
+// Its middle is at (470, 300), and a degree is 85 pixels.
+fn frame_at(lon: F64) -> Chart {
+  chart.around([area(-3.0, lon, 3.0, lon)]) else panic("there's an area")
+}
+
+test "lines, areas and even spots are cut off at the frame" {
+  layers = draw(frame_at(0.0), [
+    place("Bay", :area, 0.0, [(0.0, 0.0), (0.0, 50.0), (50.0, 0.0)]),
+    place("Cape", :spot, 0.0, [(3.5, 0.0)]),
+    place("River", :line, 0.0, [(1.0, -90.0), (1.0, 90.0)]),
+  ])
+  expect layers.under.text().contains(`<polygon points="470,300 870,300 870,0 470,0 470,300"`)
+  expect layers.under.text().contains(`<polyline points="470,300 870,300"`)
+  expect layers.over.text().contains(`<polyline points="70,215 870,215"`)
+  expect layers.over.text()
+    .contains(`<polygon points="473.5,0 476,2.5 470,8.5 464,2.5 466.5,0 473.5,0"`)
+}
+
+test "a place that's out of view leaves nothing, however far it reaches" {
+  hook = [(9.0, -9.0), (9.0, 9.0), (-9.0, 9.0), (8.0, 8.0)]
+  layers = draw(frame_at(0.0), [
+    place("Cape", :spot, 200.0, [(3.54, 0.0)]),
+    place("Hook", each(:line, :area), 200.0, hook),
+  ])
+  expect layers.under.text() == "" and layers.over.text() == ""
+}
+
+test "an area that surrounds the frame fills it, with no outline" {
+  corners = [(-40.0, -40.0), (40.0, 0.0), (-40.0, 40.0)]
+  under = draw(frame_at(0.0), [place("Range", :area, 0.0, corners)]).under
+  expect under.text().count("<polygon") == 1 and not under.text().contains("<polyline")
+}
+
+test "places are drawn on both sides of the 180th meridian" {
+  over = draw(frame_at(each(180.0, -180.0)), [
+    place("East", :line, 0.0, [(0.0, -179.0), (0.0, -10.0), (0.0, 10.0)]),
+    place("West", :line, 0.0, [(1.0, 178.0), (1.0, 180.0)]),
+  ]).over
+  expect over.text().count("<polyline") == 2
+  expect over.text().contains(each(`"555,300 870,300"`, `"300,215 470,215"`))
+}
