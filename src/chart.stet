@@ -136,6 +136,9 @@ pub fn Chart.background(self) -> Html {
     """
 }
 
+// The most that the scale bar and its text can cover.
+pub const scale_bar_room = Rectangle { ..plot, top: plot_height - 28.0, right: left + 240.0 }
+
 // It's exact at the chart's middle latitude.
 fn Chart.scale_bar(self) -> Html {
   pixels_per_km = @y_scale / km_per_degree

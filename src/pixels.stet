@@ -3,8 +3,11 @@
 pub data Pixel { x: F64, y: F64 }
 pub type Shape = List<Pixel>
 
-// It includes its edges.
 pub data Rectangle { left: F64, top: F64, right: F64, bottom: F64 }
+
+pub fn Rectangle.overlaps(self, other: Rectangle) -> Bool {
+  @left < other.right and other.left < @right and @top < other.bottom and other.top < @bottom
+}
 
 type Side = left | top | right | bottom
 
@@ -48,7 +51,7 @@ fn Rectangle.cut_at(self, side: Side, line: [Pixel]) -> List<Shape> {
   runs
 }
 
-// The runs of `line` that are inside.
+// The runs of `line` that are inside, or on a side.
 pub fn Rectangle.cut_line(self, line: [Pixel]) -> List<Shape> {
   var runs: List<Shape> = [line]
   for side in Side.all { runs = runs.flat_map(run => @cut_at(side, run)) }
@@ -82,4 +85,27 @@ pub fn middle_of(ring: [Pixel]) -> Pixel? {
   parts = crossings.chunks(2).map(pair => (pair[0], pair[1]))
   (left, right) = try parts.max_by(part => part.1 - part.0)
   if left < right { Pixel { x: (left + right) / 2.0, y } } else { none }
+}
+
+fn Pixel.distance_to(self, other: Pixel) -> F64 { (other.x - @x).hypot(other.y - @y) }
+
+pub fn length_of(line: [Pixel]) -> F64 {
+  List.filled_by(line.size - 1, at => line[at].distance_to(line[at + 1])).sum()
+}
+
+// The pixel that's this share of the way along a line.
+pub fn along(line: [Pixel], share: F64) -> Pixel {
+  var left = share * length_of(line)
+  for at in 1..line.size {
+    (from, to) = (line[at - 1], line[at])
+    length = from.distance_to(to)
+    if left < length {
+      part = left / length
+      return Pixel { x: from.x + part * (to.x - from.x), y: from.y + part * (to.y - from.y) }
+    }
+
+    left -= length
+  }
+
+  line[line.size - 1]
 }

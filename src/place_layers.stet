@@ -1,6 +1,8 @@
-// Draws places on a chart. Shapes are cut off at the frame, so what's beyond it isn't in the file.
+// Draws and names places on a chart. Shapes are cut off at the frame, so what's beyond it isn't in
+// the file.
 import markup
 import ./chart { Chart, rounded }
+import ./labels { Label, Position }
 import ./pixels { Pixel, Shape }
 import ./places { Kind, Place }
 
@@ -56,6 +58,25 @@ fn View.svg(self) -> Html {
   "<g class=\"{@kind.name}\">{shapes}</g>\n"
 }
 
+// An area's name goes inside it if it can, and otherwise along its outline, as a line's does.
+fn View.label(self) -> Label {
+  if @kind is :spot {
+    beside = Position.all.filter(position => position is not :centered)
+    return Label { name: @name, choices: beside.map(position => (@runs[0][0], position)) }
+  }
+
+  var choices =
+    @fills.filter_map(ring => pixels.middle_of(ring)).map(middle => (middle, Position.centered))
+  if @runs.max_by(run => pixels.length_of(run)) is some(longest) {
+    for share in [0.5, 0.3, 0.7, 0.1, 0.9] {
+      pixel = pixels.along(longest, share)
+      choices += [(pixel, :north), (pixel, :south)]
+    }
+  }
+
+  Label { name: @name, choices }
+}
+
 // What goes under a map's squares or routes, and what goes over them.
 pub data Layers { under: Html, over: Html }
 
@@ -65,5 +86,11 @@ fn layer(views: [View], kind: Kind) -> List<Html> {
 
 pub fn draw(frame: Chart, places: [Place]) -> Layers {
   views = places.filter_map(place => view(frame, place))
-  Layers { under: "{layer(views, :area)}", over: "{layer(views, :line)}{layer(views, :spot)}" }
+
+  // Spots have the least room for their names, so they choose first.
+  names = labels.draw(views.sorted_by(each => each.kind is not :spot).map(each => each.label()))
+  Layers {
+    under: "{layer(views, :area)}",
+    over: "{layer(views, :line)}{layer(views, :spot)}{names}",
+  }
 }

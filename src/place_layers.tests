@@ -1,4 +1,4 @@
-import ./samples { area, place }
+import ./samples { area, names_on, place }
 
 // Its middle is at (470, 300), and a degree is 85 pixels.
 fn frame_at(lon: F64) -> Chart {
@@ -40,4 +40,28 @@ test "places are drawn on both sides of the 180th meridian" {
   ]).over
   expect over.text().count("<polyline") == 2
   expect over.text().contains(each(`"555,300 870,300"`, `"300,215 470,215"`))
+}
+
+test "a name is beside its spot, along its line or inside its area, and in view" {
+  bent = [(-2.0, 0.0), (2.0, 0.0), (2.0, 3.0), (1.0, 1.0), (-1.0, 1.0), (-2.0, 3.0)]
+  (named, tag) = each(
+    (place("P", :spot, 0.0, [(0.0, 0.0)]), `x="479" y="305" text-anchor="start"`),
+    (place("P", :line, 0.0, [(0.0, 0.0), (0.0, 90.0)]), `x="670" y="291" text-anchor="middle"`),
+    (place("P", :area, 0.0, bent), `x="512.5" y="305" text-anchor="middle"`),
+    (place("P", :area, 0.0, [(-40.0, -40.0), (40.0, 0.0), (-40.0, 40.0)]), `x="470" y="305"`),
+  )
+  expect draw(frame_at(0.0), [named]).over.text().contains("<text {tag}")
+}
+
+type Degrees = Int where -8 <= it <= 8
+
+test "a place of any shape is named once if it's drawn, and is drawn if a point is in view" (
+  kind: Kind,
+  corners: [(Degrees, Degrees); 5],
+) {
+  points = corners[..if kind is :spot { 1 } else { 5 }].map(((lat, lon)) => (F64(lat), F64(lon)))
+  layers = draw(frame_at(0.0), [place("P", kind, 0.0, points)])
+  is_drawn = "{layers.under.text()}{layers.over.text()}".contains("points=")
+  expect names_on(layers.over.text()).size == if is_drawn { 1 } else { 0 }
+  expect is_drawn or points.all(((lat, lon)) => lat.abs() > 3.0 or lon.abs() > 4.0)
 }

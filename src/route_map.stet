@@ -30,8 +30,9 @@ pub fn draw(animals: [Animal], places: [Place]) -> Html {
   routes =
     List.filled_by(animals.size, at => route_svg(frame, animals[at], colors[at % colors.size]))
   layers = place_layers.draw(frame, places)
+  key = if layers.over.text().is_empty() { "" } else { " Marks and lines with names are places." }
   """
     <figure><svg viewBox="0 0 {chart.width} {chart.height}">{frame.background()}{layers.under}{routes}{layers.over}</svg>
-    <figcaption>Each line is one animal, and ends at a dot. Point at it to see which.</figcaption></figure>
+    <figcaption>Each line is one animal, and ends at a dot. Point at it to see which.{key}</figcaption></figure>
     """
 }

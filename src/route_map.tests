@@ -17,7 +17,7 @@ test "a route that crosses the 180th meridian doesn't go round the world" {
   expect draw([caribou("A", fixes)], []).text().contains(`points="130,300 470,300 810,300"`)
 }
 
-test "areas lie under the routes, and lines and spots over them" {
+test "areas lie under the routes, and lines, spots and names over them" {
   corners = [(64.1, -96.1), (64.2, -96.0), (64.3, -96.2)]
   svg = draw(
     [caribou("A", [fix(12, 0.0), fix(36, 50.0)])],
@@ -28,5 +28,5 @@ test "areas lie under the routes, and lines and spots over them" {
     ],
   )
   classes = svg.text().split_text(`class="`).map(rest => copy rest.cut('"').0)
-  expect classes[1..].join(" ") == "area route line spot"
+  expect classes[1..].join(" ") == "area route line spot names"
 }

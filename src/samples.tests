@@ -53,3 +53,21 @@ pub const policy_body = `{"version": "2026-A", `
 pub fn sample_policy() -> Policy {
   policy.read_current(policy_body, hour(0)) catch _ { panic("that's a valid policy") }
 }
+
+// The first attribute of this name in some markup.
+pub fn attribute(tag: Str, name: Str) -> Text {
+  (tag.cut_text(" {name}=\"").1 else panic("there's no such attribute")).cut('"').0
+}
+
+pub fn number_in(tag: Str, name: Str) -> F64 {
+  attribute(tag, name).to_float() else panic("that's a number")
+}
+
+// The names of the places on a map.
+pub fn names_on(svg: Str) -> List<Text> {
+  group = svg.cut_text(`class="names"`).1 else return []
+  group.cut_text("</g>").0
+    .split_text("<text")
+    .list()[1..]
+    .map(tag => { copy (tag.cut('>').1 else panic("a tag ends")).cut('<').0 })
+}
