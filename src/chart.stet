@@ -12,6 +12,9 @@ const plot_width = 800.0
 const plot_height = 600.0
 pub const plot = Rectangle { left, top: 0.0, right: left + plot_width, bottom: plot_height }
 
+// The share of the frame's width or height that a chart's areas may fill.
+const filled = 0.85
+
 const km_per_degree = 111.195
 
 // Longitudes are counted east from this, for one turn of the earth. So a chart can cross Greenwich
@@ -48,7 +51,7 @@ pub fn around(areas: [Area]) -> Chart? {
   // The lower limits keep the scales finite at a pole, and for a single point.
   narrowing = max(middle.to_radians().cos(), 0.01)
   fit = min(plot_height / max(north - south, 0.1), plot_width / max((east - west) * narrowing, 0.1))
-  y_scale = 0.85 * fit
+  y_scale = filled * fit
   x_scale = y_scale * narrowing
   Chart {
     north: middle + plot_height / 2.0 / y_scale,
@@ -56,6 +59,33 @@ pub fn around(areas: [Area]) -> Chart? {
     x_scale,
     y_scale,
     seam,
+  }
+}
+
+fn millionths(degrees: F64) -> Int { geo.from_degrees(degrees) else panic("a chart is finite") }
+
+fn longitude(degrees: F64) -> geo.Longitude {
+  (millionths(degrees) + 180 * degree).floor_mod(360 * degree) - 180 * degree
+}
+
+pub fn Chart.middle(self) -> Point {
+  Point {
+    lat: millionths(@north - plot_height / 2.0 / @y_scale),
+    lon: longitude(@west + plot_width / 2.0 / @x_scale),
+  }
+}
+
+// The largest area that gives this chart. So a chart around this and more shows all that it does.
+pub fn Chart.largest_area(self) -> Area {
+  middle = @middle()
+  half_height = millionths(filled * plot_height / 2.0 / @y_scale)
+  half_width = millionths(filled * plot_width / 2.0 / @x_scale)
+  west = longitude(to_degrees(middle.lon - half_width))
+  Area {
+    south: middle.lat - half_height,
+    west,
+    north: middle.lat + half_height,
+    east: west + 2 * half_width,
   }
 }
 

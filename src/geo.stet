@@ -22,7 +22,7 @@ pub fn to_degrees(angle: Int) -> F64 { F64(angle) / F64(degree) }
 
 pub fn to_radians(angle: Int) -> F64 { to_degrees(angle).to_radians() }
 
-fn from_degrees(degrees: F64) -> Int? { (degrees * F64(degree)).round().to_int() }
+pub fn from_degrees(degrees: F64) -> Int? { (degrees * F64(degree)).round().to_int() }
 
 // Whether `angle` is the whole number of millionths that's nearest to `degrees`.
 pub spec fn is_rounded(degrees: F64, angle: Int) -> Bool {

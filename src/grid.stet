@@ -5,6 +5,10 @@ import ./geo { Point, degree }
 // edges.
 pub data Area { south: Int, west: Int, north: Int, east: Int }
 
+pub fn Area.at(point: Point) -> Area {
+  Area { south: point.lat, west: point.lon, north: point.lat, east: point.lon }
+}
+
 pub spec fn Area.contains(self, point: Point) -> Bool {
   @south <= point.lat <= @north and @west <= point.lon <= @east
 }

@@ -2,9 +2,10 @@
 // the file.
 import markup
 import ./chart { Chart, rounded }
+import ./grid { Area }
 import ./labels { Label, Position }
 import ./pixels { Pixel, Shape }
-import ./places { Kind, Place }
+import ./places { Kind, Place, nearest_spot }
 
 // The part of a place that's in view. A spot's run is one pixel, and only an area has fills.
 data View { name: Text, kind: Kind, runs: List<Shape>, fills: List<Shape> }
@@ -18,6 +19,14 @@ fn view(frame: Chart, place: Place) -> View? {
   // With none of its outline in view, an area fills the whole frame or none of it.
   if runs.is_empty() and fills.all(ring => pixels.middle_of(ring) is none) { return none }
   View { name: place.name, kind: place.kind, runs, fills }
+}
+
+// A chart around these areas. If no spot would be in view, it's widened to take in the nearest.
+pub fn chart_around(areas: [Area], places: [Place]) -> Chart? {
+  frame = try chart.around(areas)
+  if places.any(place => place.kind is :spot and view(frame, place) is not none) { return frame }
+  spot = nearest_spot(places, frame.middle()) else return frame
+  chart.around(areas + [frame.largest_area(), Area.at(spot.points[0])])
 }
 
 fn points_text(shape: [Pixel]) -> Text {

@@ -1,3 +1,4 @@
+import ./geo { Point }
 import ./samples { area, names_on, place }
 
 // Its middle is at (470, 300), and a degree is 85 pixels.
@@ -64,4 +65,51 @@ test "a place of any shape is named once if it's drawn, and is drawn if a point 
   is_drawn = "{layers.under.text()}{layers.over.text()}".contains("points=")
   expect names_on(layers.over.text()).size == if is_drawn { 1 } else { 0 }
   expect is_drawn or points.all(((lat, lon)) => lat.abs() > 3.0 or lon.abs() > 4.0)
+}
+
+// ## The frame
+
+fn frame_with(places: [Place]) -> Chart {
+  chart_around([area(-3.0, 0.0, 3.0, 0.0)], places) else panic("there's an area")
+}
+
+test "the frame is kept if a spot is in view, or there are no spots" {
+  far_line = place("River", :line, 0.0, [(20.0, 0.0), (21.0, 0.0)])
+  expect frame_with([far_line]) == frame_at(0.0)
+
+  // The one that's out of view is nearer to the middle.
+  spots = [place("Above", :spot, 0.0, [(3.6, 0.0)]), place("Corner", :spot, 0.0, [(3.5, 4.7)])]
+  expect frame_with(spots) == frame_at(0.0)
+}
+
+test "otherwise it widens to take in the nearest spot, even if a line is in view" {
+  known = [
+    place("Far", :spot, 0.0, [(0.0, -21.0)]),
+    place("Near", :spot, 0.0, [(0.0, 20.0)]),
+    place("River", :line, 0.0, [(0.0, -4.7), (1.0, -4.7)]),
+  ]
+  expect names_on(draw(frame_with(known), known).over.text()) == ["Near", "River"]
+}
+
+test "anywhere on earth, the frame has its spot and its areas, and loses nothing from view" (
+  first: Point,
+  others: List<Point>,
+  spot: Point,
+  offset: (Degrees, Degrees),
+) {
+  points = others.first_items(each(0, 1, 9)) + [first]
+  areas = points.map(Area.at)
+  camp = Place { name: "Camp", kind: :spot, near_km: 0.0, points: [spot] }
+  (some(usual), some(frame)) =
+    (chart.around(areas), chart_around(areas, [camp])) else panic("there's an area")
+  expect view(frame, camp) is not none and frame.background().text().count("<line") <= 20
+  for point in points {
+    expect 70.0 < frame.x(point.lon) < 870.0 and 0.0 < frame.y(point.lat) < 600.0
+  }
+
+  step = each(8_000, 8_000_000)
+  lat = geo.Latitude.of(first.lat + step * offset.0) else return
+  lon = geo.Longitude.of(first.lon + step * offset.1) else return
+  beside = Place { ..camp, points: [Point { lat, lon }] }
+  expect view(usual, beside) is none or view(frame, beside) is not none
 }

@@ -24,9 +24,8 @@ fn route_svg(frame: Chart, animal: Animal, color: Str) -> Html {
 }
 
 pub fn draw(animals: [Animal], places: [Place]) -> Html {
-  spots = animals.flat_map(route)
-    .map(point => Area { south: point.lat, west: point.lon, north: point.lat, east: point.lon })
-  frame = chart.around(spots) else return ""
+  visited = animals.flat_map(route).map(Area.at)
+  frame = place_layers.chart_around(visited, places) else return ""
   routes =
     List.filled_by(animals.size, at => route_svg(frame, animals[at], colors[at % colors.size]))
   layers = place_layers.draw(frame, places)
