@@ -172,6 +172,7 @@ fn run(options: Options) {
     cutoff: policy.cutoff(now),
     policy_version: policy.version,
     squares: decision.shown,
+    places: sharing.public_places(all_places else [], policy),
   })
 }
 

@@ -16,6 +16,7 @@ pub data Policy {
   grid: Grid,
   detail: Detail,
   protected: List<Area>,
+  public_places: List<Text>,
 }
 
 pub type MinAnimals = Int where it >= 1
@@ -31,6 +32,7 @@ data Document is Json {
   square_width_degrees: Degrees,
   detail: Detail,
   protected_areas: List<Bounds>,
+  public_places: List<Text>?,  // without it, no place is public
 }
 
 type Degrees = Decimal(6)  // Its units are millionths, as a Point's are.
@@ -103,6 +105,7 @@ pub fn read_current(body: [u8], now: Moment) -> Policy {
     protected: document.protected_areas.map(bounds => {
       bounds.area() else fail error.other("a protected area's bounds are backward or off the earth")
     }),
+    public_places: document.public_places else [],
   }
 }
 

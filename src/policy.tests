@@ -10,7 +10,15 @@ test "every part of a policy is read" {
     grid: Grid { height: 500_000, width: 1_000_000 },
     detail: :intensity,
     protected: [area(64.6, -96.9, 64.7, -96.8)],
+    public_places: [],
   }
+}
+
+test "the public places are read, and null names none" {
+  (listed, names) =
+    each<(Str, List<Text>)>((`["River", "ᐃᖃᓗᐃᑦ"]`, ["River", "ᐃᖃᓗᐃᑦ"]), ("[]", []), ("null", []))
+  body = policy_body.replace(`"detail"`, `"public_places": ` + listed + `, "detail"`)
+  expect read_current(body, hour(0)).public_places == names
 }
 
 type Tenths = Int where -900 <= it <= 900
@@ -47,6 +55,8 @@ test "a policy that's incomplete, senseless or not understood is refused" {
     (`"min_animals": 2`, `"min_animals": 0`),
     (`"min_animals": 2`, `"min_animals": 9, "min_animals": 2`),
     (`"min_animals": 2`, `"min_animals": 2, "hidden_herds": ["Beverly"]`),
+    (`"min_animals": 2`, `"min_animals": 2, "public_places": "all"`),
+    (`"min_animals": 2`, `"min_animals": 2, "public_places": [1]`),
     (`0.5`, `0`),
     (`0.5`, `0.7`),
     (`"intensity"`, `"everything"`),

@@ -1,8 +1,10 @@
-// Draws the public map, as SVG. It's given no position, animal or protected area, so it can't show
-// one.
+// Draws the public map, as SVG. It's given no position, animal, protected area or private place, so
+// it can't show one.
 import markup
 import time
 import ./chart { Chart }
+import ./place_layers
+import ./places { Place }
 import ./season { Season }
 import ./sharing { PublicSquare, Shade }
 
@@ -11,6 +13,7 @@ pub data PublicMap {
   cutoff: Moment,
   policy_version: Text,
   squares: List<PublicSquare>,
+  places: List<Place>,
 }
 
 table color(shade: Shade) -> Str {
@@ -38,7 +41,7 @@ pub fn PublicMap.svg(self) -> Html {
     <rect width="{chart.width}" height="{height}" fill="white"/>
     <text x="70" y="42" font-size="26" font-weight="bold">Where collared caribou were</text>
     <text x="70" y="70" font-size="16">{@period()}</text>
-    <g transform="translate(0 {header_height})">{plot(@squares)}</g>
+    <g transform="translate(0 {header_height})">{plot(@squares, @places)}</g>
     <g transform="translate(70 {header_height + chart.height})" font-size="14">
     {legend(@squares)}
     <text y="44">Caribou may have been in blank areas too. Not every place is shown, and few animals wear collars.</text>
@@ -68,10 +71,12 @@ fn square_svg(frame: Chart, square: PublicSquare) -> Html {
     """
 }
 
-fn plot(squares: [PublicSquare]) -> Html {
-  frame = chart.around(squares.map(square => square.area))
+fn plot(squares: [PublicSquare], places: [Place]) -> Html {
+  frame = place_layers.chart_around(squares.map(square => square.area), places)
     else return "<text x='450' y='300' text-anchor='middle'>There are no squares to show.</text>"
-  "{frame.background()}<g stroke='white'>{squares.map(square => square_svg(frame, square))}</g>"
+  drawn = squares.map(square => square_svg(frame, square))
+  layers = place_layers.draw(frame, places)
+  "{frame.background()}{layers.under}<g stroke='white'>{drawn}</g>{layers.over}"
 }
 
 fn legend(squares: [PublicSquare]) -> List<Html> {

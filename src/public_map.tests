@@ -1,8 +1,14 @@
 import ./grid { Area }
-import ./samples { area, hour, may }
+import ./samples { area, hour, may, place }
 
 fn map_of(squares: [PublicSquare], cutoff_day: Int) -> PublicMap {
-  PublicMap { season: may(), cutoff: hour(cutoff_day * 24), policy_version: "A & B", squares }
+  PublicMap {
+    season: may(),
+    cutoff: hour(cutoff_day * 24),
+    policy_version: "A & B",
+    squares,
+    places: [],
+  }
 }
 
 test "the map names just the days that it covers" {
@@ -50,6 +56,26 @@ test "the picture has each square once, in its own place and shade" (
 
 test "an empty map says so" {
   expect map_of([], 99).svg().text().contains("no squares to show")
+}
+
+fn with_places(squares: [PublicSquare]) -> Text {
+  corners = [(60.1, -95.0), (60.2, -94.5), (60.3, -95.5)]
+  known = [
+    place("Camp", :spot, 0.0, corners[..1]),
+    place("Esker", :line, 0.0, corners),
+    place("Lake", :area, 0.0, corners),
+  ]
+  PublicMap { ..map_of(squares, 99), places: known }.svg().text()
+}
+
+test "areas lie under the squares, and lines, spots and names over them" {
+  svg = with_places([PublicSquare { area: area(60.0, -96.0, 61.0, -94.0), shade: :heavy }])
+  classes = svg.split_text(`class="`).map(rest => copy rest.cut('"').0)
+  expect classes[1..].join(" ") == "area square line spot names"
+}
+
+test "a map with no squares shows no places" {
+  expect with_places([]) == map_of([], 99).svg().text()
 }
 
 // ## Small squares

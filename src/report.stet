@@ -29,7 +29,7 @@ pub fn render(summary: Summary, places: List<Place>?, release: Release, now: Mom
     <p>Made on {minute_text(now)}. All dates and times are UTC. Collars report late, so the last few
     days may be incomplete.</p>
     <h2>Public map</h2>
-    <p>{release_text(release)}</p>
+    <p>{release_text(release)}</p>{unmatched_names(release, places)}
     {herds_section(summary, places)}{visits_section(summary.animals, places)}
     {stops_section(summary.tracks)}
     {rides_section(summary.tracks)}
@@ -50,6 +50,17 @@ fn release_text(release: Release) -> Text {
       and {decision.too_few_count} more for having fewer animals than {policy.min_animals}.
       """
   }
+}
+
+fn unmatched_names(release: Release, places: List<Place>?) -> Html {
+  :decided(policy, _) = release else return ""
+  known = Set.of((places else return "").map(place => place.name))
+  unmatched = Set.of(policy.public_places).keys().filter(name => not known.has(name))
+  if unmatched.is_empty() { return "" }
+
+  // The quotes show any space at a name's end.
+  items: List<Html> = unmatched.map(name => "<li><q>{name}</q></li>")
+  "<p>These names in the policy's public places match no place, and were ignored:</p><ul>{items}</ul>"
 }
 
 fn minute_text(moment: Moment) -> Text {

@@ -1,7 +1,8 @@
-// Decides which squares the public may see.
+// Decides which squares and places the public may see.
 import time
 import ./geo { Fix }
 import ./grid { Area, Grid }
+import ./places { Place }
 import ./policy { Policy }
 import ./tracks { Animal }
 import ./weights { sightings }
@@ -189,4 +190,9 @@ pub fn decide(animals: [Animal], policy: Policy, now: Moment) -> Decision {
     protected_count: visited.size - open.size,
     too_few_count: open.size - allowed.size,
   }
+}
+
+pub fn public_places(places: [Place], policy: Policy) -> List<Place> {
+  named = Set.of(policy.public_places)
+  places.filter(place => named.has(place.name))
 }
