@@ -2,7 +2,8 @@
 
     python3 demo/services.py COMMAND...
 
-The herd is invented. It migrates northeast from April to June 2026, and then drifts back.
+The herd and its places are invented. It migrates northeast from April to June 2026, and then
+drifts back.
 """
 import http.server
 import json
@@ -30,7 +31,37 @@ POLICY = {
     "protected_areas": [
         {"name": "Calving ground", "south": 64.3, "west": -96.4, "north": 65.4, "east": -93.6}
     ],
+    "public_places": ["Demo Harbour", "ᑐᒃᑐ ᓄᓇ", "Winding River", "Round Lake"],
 }
+
+
+def place(name, kind, near_km, points):
+    return {"name": name, "kind": kind, "near_km": near_km, "points": [{"lat": lat, "lon": lon} for lat, lon in points]}
+
+
+def river(lat, lon, count):
+    """Yields the points of a river that winds southeast from here."""
+    for at in range(count):
+        share = at / count
+        yield lat - 4 * share + 0.12 * math.sin(30 * share), lon + 9 * share
+
+
+def shore(lat, lon, count):
+    """Yields the points of a lake's shore."""
+    for at in range(count):
+        angle = math.tau * at / count
+        reach = 0.35 + 0.06 * math.sin(5 * angle)
+        yield lat + reach * math.sin(angle), lon + 2.5 * reach * math.cos(angle)
+
+
+PLACES = [
+    place("Demo Harbour", "spot", 50, [(63.7, -94.6)]),
+    place("ᑐᒃᑐ ᓄᓇ", "spot", 30, [(61.7, -103.2)]),
+    place("Old Crossing", "spot", 5, [(63.08, -98.5)]),
+    place("Winding River", "line", 0, river(65, -103, 120)),
+    place("Round Lake", "area", 2, shore(62.8, -101.2, 60)),
+    place("Calving ground", "area", 0, [(64.3, -96.4), (64.3, -93.6), (65.4, -93.6), (65.4, -96.4)]),
+]
 
 
 def walk(number, days, report_hours):
@@ -65,7 +96,7 @@ def invent_herd(collars=24, days=100, report_hours=(1, 4, 8, 24)):
     return fittings, positions
 
 
-def run(command, fittings, positions, policy):
+def run(command, fittings, positions, policy, places=PLACES):
     """Serves until the command ends, and returns its exit code. A policy of None is a 404."""
 
     class Services(http.server.BaseHTTPRequestHandler):
@@ -75,6 +106,7 @@ def run(command, fittings, positions, policy):
             end = start + PAGE_SIZE
             answer = {
                 "/fittings": {"fittings": fittings},
+                "/places": {"places": places},
                 "/sharing-policy": policy,
                 "/positions": {"positions": positions[start:end], "next": str(end) if end < len(positions) else None},
             }.get(url.path)
