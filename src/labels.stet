@@ -77,6 +77,6 @@ pub fn draw(labels: [Label]) -> Html {
   var taken: List<Rectangle> = [chart.scale_bar_room]
   names = labels.map(label => label.svg(edit taken))
   """
-    <g class="names" fill="#1d2b36" stroke="white" stroke-width="3" stroke-linejoin="round" paint-order="stroke">{names}</g>
+    <g class="names" fill="#1d2b36" stroke="white" stroke-width="5" stroke-linejoin="round" paint-order="stroke">{names}</g>
     """
 }
