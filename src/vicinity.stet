@@ -98,6 +98,10 @@ pub fn Vicinity.new(place: Place) -> Vicinity {
 
 // Whether any part of the step is in it.
 pub fn Vicinity.meets(self, from: Point, to: Point) -> Bool {
+  // Latitude alone rules out most steps, and costs little.
+  apart = max(@outline.south - max(from.lat, to.lat), min(from.lat, to.lat) - @outline.north)
+  if to_radians(apart) * geo.earth_radius_km > @km { return false }
+
   (@has_inside and @outline.crossings(to) % 2 == 1)
     or @outline.comes_within(@km, short_way(from, to))
 }
