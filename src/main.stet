@@ -16,6 +16,7 @@ import ./season { Season, margin }
 import ./sharing
 import ./summary { Summary }
 import ./tracks
+import ./visits
 
 // The summary comes from the register and the positions that this run fetched. Those go back to the
 // start of each track's fitting, so nothing that happened under it is too old to be seen.
@@ -41,6 +42,25 @@ claim before save_map(_, map) {
     and every square in map.squares {
       sharing.may_show(square, summary.animals, current.policy, current.now)
     }
+}
+
+// The map's places are those that this run fetched and the current policy names, if it has any.
+claim before save_map(_, map) {
+  last Board.current_policy returned current
+    and (every place in map.places { current.policy.public_places.has(place.name) })
+    and (map.places.is_empty()
+      or (last Board.places returned all
+        and sharing.are_the_named(map.places, all, current.policy)))
+}
+
+// The squares are just those that were decided on, by a function that's given no places.
+claim before save_map(_, map) {
+  last sharing.decide returned decision and map.squares == decision.shown
+}
+
+// Places are reached only by the summary's animals, which have no fix that was set aside.
+claim before visits.find(animals, _) {
+  last fetch_summary returned summary and is_fetched(summary) and animals == summary.animals
 }
 
 claim never uses files except [is_same_file, is_saved_within, save_report, save_map]
@@ -92,6 +112,8 @@ fn check_outputs(report_file: Path, map_file: Path) {
 }
 
 fn fetch_summary(board_server: Board, collar_service: Collars, season: Season) -> Summary {
+  claim if succeeds { is_fetched(result) and result.season == season }
+
   now = Clock.now()
   if season.start() > now {
     fail Failure { problem: :bad_usage, message: "the season hasn't started yet" }
@@ -142,6 +164,7 @@ fn save_map(file: Path, map: PublicMap) {
 fn run(options: Options) {
   claim before save_report(file, _) { file == options.report.path() }
   claim before save_map(file, _) { file == options.map.path() }
+  claim if not options.places { Board.places never called }
 
   (report_file, map_file) = (options.report.path(), options.map.path())
   check_outputs(report_file, map_file)

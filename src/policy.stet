@@ -65,6 +65,7 @@ spec fn Document.says(self, policy: Policy) -> Bool {
     and policy.grid.height == @square_height_degrees.units
     and policy.grid.width == @square_width_degrees.units
     and policy.detail == @detail
+    and policy.public_places == (@public_places else [])
     and policy.protected.size == @protected_areas.size
     and every at, bounds in @protected_areas { bounds.is_rounded_to(policy.protected[at]) }
 }

@@ -192,7 +192,14 @@ pub fn decide(animals: [Animal], policy: Policy, now: Moment) -> Decision {
   }
 }
 
+// They're just the places that the policy names, unchanged and in their order.
+pub spec fn are_the_named(shown: [Place], places: [Place], policy: Policy) -> Bool {
+  identical(shown, places.filter(place => policy.public_places.has(place.name)))
+}
+
 pub fn public_places(places: [Place], policy: Policy) -> List<Place> {
+  claim are_the_named(result, places, policy)
+
   named = Set.of(policy.public_places)
   places.filter(place => named.has(place.name))
 }

@@ -1,5 +1,5 @@
 // Decides whether a position or a step comes within `near_km` of a place.
-import ./geo { Point, degree, to_radians }
+import ./geo { Latitude, Point, degree, to_radians }
 import ./places { Place }
 import ./tube { Angles, Tube }
 
@@ -39,7 +39,7 @@ fn Edge.comes_within(self, km: F64, other: Edge) -> Bool {
 }
 
 // A run of edges, as a tree, so that those which are far from an animal are passed over together.
-type Outline { tube: Tube, south: Int, north: Int, parts: Parts }
+type Outline { tube: Tube, south: Latitude, north: Latitude, parts: Parts }
 type Parts = edge(Point, Point) | halves(Outline, Outline)
 
 fn Outline.new(path: [Point]) -> Outline {

@@ -10,19 +10,37 @@ import ./vicinity { Vicinity }
 // After a longer silence, nobody knows which way the animal went.
 const longest_step: Duration = 72h
 
-// The days on which an animal with this daily route was at a place.
-fn days_at(route: [Fix], near: Vicinity) -> List<Date> {
-  var days = List<Date>(), was_away = false
-  for at, fix in route {
-    is_near = near.has(fix.point)
-    if is_near
-        or (was_away
-          and fix.time - route[at - 1].time <= longest_step
-          and near.meets(route[at - 1].point, fix.point)) {
-      days.push(time.date(fix.time))
-    }
+// The day of `route[at]`, if an animal with this daily route was at the place then.
+fn day_there(route: [Fix], at: Int, near: Vicinity) -> Date? {
+  require 0 <= at < route.size
+  claim if result is some(day) { day == time.date(route[at].time) }
+  claim if near.has(route[at].point) {
+    result is not none
+  } else if at == 0 or route[at].time - route[at - 1].time > 72h or near.has(route[at - 1].point) {
+    result is none
+  } else {
+    (result is not none) == near.meets(route[at - 1].point, route[at].point)
+  }
 
-    was_away = not is_near
+  fix = route[at]
+  is_there = near.has(fix.point) or (at > 0 and passes_by(route[at - 1], fix, near))
+  if is_there { time.date(fix.time) } else { none }
+}
+
+fn passes_by(from: Fix, to: Fix, near: Vicinity) -> Bool {
+  to.time - from.time <= longest_step
+    and near.meets(from.point, to.point)
+    and not near.has(from.point)
+}
+
+fn days_at(route: [Fix], near: Vicinity) -> List<Date> {
+  claim every day in result {
+    any fix in route { day == time.date(fix.time) }
+  }
+
+  var days = List<Date>()
+  for at in 0..route.size {
+    if day_there(route, at, near) is some(day) { days.push(day) }
   }
 
   days
