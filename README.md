@@ -13,7 +13,7 @@ Try it on an invented herd, with stand-ins for both services:
 
     stet build
     python3 demo/services.py tmp/main --from 2026-04-01 --to 2026-06-30 \
-      --report tmp/report.html --map tmp/map.svg
+      --report tmp/report.html --map tmp/map.svg --places
 
 For real data, set `BOARD_URL`, `BOARD_TOKEN`, `COLLARS_URL` and `COLLARS_TOKEN`, and run `tmp/main`
 by itself with the same options. Days are in UTC, and the season includes both dates.
@@ -22,7 +22,7 @@ by itself with the same options. Days are in UTC, and the season includes both d
 |---|---|
 | 0 | Both files were written. |
 | 2 | An option or a setting is wrong. Nothing was written. |
-| 3 | The register or the positions couldn't be had. Nothing was written. |
+| 3 | The register, the positions or the places couldn't be had, or broke a rule. Nothing was written. |
 | 4 | There's no current sharing policy. Only the report was written, and any earlier map is left as it was. |
 | 5 | A file couldn't be saved. |
 
@@ -44,6 +44,31 @@ collar and animal. Give a time, since a bare date leaves out about two days. If 
 from her last counted position than a caribou could have gone, the old entry's last positions are
 removed as jumps, and never the new one's.
 
+## Places
+
+With `--places`, the command also fetches the board's spots, lines and areas, such as communities,
+rivers and calving grounds. Without it, neither file has any.
+
+An animal is at a place on a day if its position nearest noon UTC is within the place's `near_km`. It's
+also there if its previous such position was further off and at most 72 hours earlier, and the step
+between them comes that close. Edges and steps run straight in latitude and longitude, the short way
+round. Distances are along the ground, to within 1%.
+
+"Places reached" has a row for each place and each herd that was there:
+
+| Column | Meaning |
+|---|---|
+| Animals | How many were there, out of the herd's animals with positions used. |
+| First, Last | The earliest and the latest day on which any was there. |
+| Half by | The day by which at least half of all those animals had been there. |
+| Time there | Each animal's days there as a share of its days with a position, averaged over them all. |
+
+Each herd's table gives the nearest spot to its center, as in "42 km NW of Baker Lake", and its route
+map draws and names the places in view. **The public map shows only those that the policy names in
+`public_places`,** even on protected ground, and none if it has no squares. Names that match no place
+are listed in the report, under "Public map". If none of the spots that a map may show is in view, it
+widens to take in the one nearest its middle.
+
 ## Limits
 
 - A flight may cost an animal's last days, which are removed as jumps: about four days for 500 km. A
@@ -55,6 +80,8 @@ removed as jumps, and never the new one's.
   square reached the minimum of animals. A gap among busy squares can hint at protected ground.
 - Time in withheld squares may lighten those that are shown. That can hint that the animals spent
   long somewhere else, but not where. A policy of `"presence"` has no shades.
+- Where many places crowd together, their names can overlap. Names use the reader's fonts, so
+  syllabics need a font that has them, and the room for each name is a generous estimate.
 
 ## What the services send
 
@@ -76,19 +103,29 @@ has no `removed`.
     {"fittings": [{"collar": "C1", "animal": "BV-1", "herd": "Beverly",
                    "fitted": "2026-03-20T18:30:00Z", "removed": "2026-11-02"}]}
 
-**The board: `GET /sharing-policy`.** Every field is required, and no other is allowed. A square's
-height must divide 90, and its width 180. `detail` is `"presence"`, or `"intensity"` for three shades.
+**The board: `GET /places`,** only with `--places`. Every field is required, and no other is allowed.
+A `"spot"` has one point, and a `"line"` two or more. An `"area"` has three or more, closes itself and
+includes its inside, by the even-odd rule. `near_km` is from 0 to 200. Names are distinct, aren't
+blank, and have no space at either end. An edge's longitudes may differ by at most 180°, so a place
+that crosses the 180th meridian has to be given as two.
+
+    {"places": [{"name": "Baker Lake", "kind": "spot", "near_km": 50,
+                 "points": [{"lat": 64.32, "lon": -96.02}]}]}
+
+**The board: `GET /sharing-policy`.** Every field but `public_places` is required, and no other is
+allowed. Without that one, no place is public. A square's height must divide 90, and its width 180.
+`detail` is `"presence"`, or `"intensity"` for three shades.
 
     {"version": "2027-1", "valid_from": "2027-01-01T00:00:00Z", "valid_until": "2028-01-01T00:00:00Z",
      "delay_days": 14, "min_animals": 3, "detail": "intensity",
-     "square_height_degrees": 0.25, "square_width_degrees": 0.5,
+     "square_height_degrees": 0.25, "square_width_degrees": 0.5, "public_places": ["Baker Lake"],
      "protected_areas": [{"name": "Calving ground", "south": 64.3, "west": -96.4, "north": 65.4, "east": -93.6}]}
 
 ## What's proved, and what's only tested
 
 The rules are those of [NOTES.md](NOTES.md), which also has an open question and the exact rules for
-jumps, stops and rides. The proofs run from the services' decoded JSON to the summary and the
-squares that are handed over for drawing, and show that the report is saved to `--report` and the
+jumps, stops and rides. The proofs run from the services' decoded JSON to the summary, squares and
+places that are handed over for drawing, and show that the report is saved to `--report` and the
 map to `--map`. That those are different files is only tested, as are the requests, the names of the
 JSON's fields, the reading of dates and the drawings themselves. No rule relies on a check at run
 time, apart from those that refuse a bad answer from a service.
@@ -105,6 +142,9 @@ time, apart from those that refuse a bad answer from a service.
 | 8. Nothing after a stop or a ride | The download starts no later than the fitting of any track. Nothing counts under a fitting after the start of a stop, as in rule 6, or of a step between its days' positions that the speed rule rejects once the jumps are removed. | That the requests carry those times and every position in the answers is kept, where the download ends, which position is picked for each day, that nothing before a ride is lost, and the report's lists. |
 | 9. The next fitting loses nothing | When an animal's tracks are joined, and the last follows a stop or a ride of the same collar, all of its positions stay in the route. | The rest: fittings that aren't the animal's last, a next fitting on another animal, and that those positions reach the report. |
 | 10. The collar service learns one time | The time that's worked out from the register is 7 days before the season, or the start of an undisputed fitting that reaches into it. | Which fittings reach into the season, and that the requests have that time and nothing else from the register. |
+| 11. No trace of a private place | Each place that's handed over for the public map is named in the `public_places` that the board sent. If there are any, they're just this run's places with those names, unchanged. | That places are read as they were sent and put in order of name, that public ones are shown, and that the file is byte for byte the same without the private ones. |
+| 12. Places change nothing else | The map's squares and shades are just those that were decided on, by a function that's given no places. Rules 1 to 10 hold with or without them, and they're fetched only with `--places`. | That the report's other figures stay the same. |
+| 13. Only used positions reach a place | Visits are worked out from the summary's animals, whose positions meet rules 1, 6 and 8. Given the days' positions and what's near a place, a day counts just when the rule under "Places" says. | The distances and an area's inside, which position is picked for each day, and each row's figures. |
 
 Two things do reach the map from what it doesn't show. Newer positions help to find the jumps, stops
 and rides among older ones, and an animal's days in withheld squares take their part of its weight.
