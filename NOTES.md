@@ -1,7 +1,7 @@
 # Notes
 
 ## Open questions for the board
-- **May a place cross the 180th meridian?** Edges run the short way round, but none may span over 180° of longitude, which could then never happen. So the span is taken from the longitudes as written: an edge from 179°E to 179°W is refused, and such a place has to be given as two, as a protected area is. Animals' steps, distances and the maps do cross that meridian.
+- **With `--herd`, which entry gives way if an animal leaves the herd and comes back too far away?** From the herd's entries alone, the longer track would win, so a ride while the animal was away could cost the next entry its positions, against rule 9. Looking for that ride would let another herd's positions change the map, against rule 14. To keep both, an entry is always treated as following a stop or a ride if the animal last wore that collar under another herd's entry in the season. Any jump then comes off the end of the herd's earlier entries.
 
 ## Rules that must always hold
 1. A position belongs only to the animal that was wearing the collar at that time.
@@ -17,6 +17,7 @@
 11. A place that the current policy doesn't name leaves no trace on the public map.
 12. Places never change which squares are shown, their shades, or any figure that the report has without them.
 13. A position that was set aside never puts an animal at a place.
+14. Another herd's positions never add a square or change a shade on a herd's map.
 
 ## Other rules
 - A register date with no time leaves out that day in every time zone, since the collar may not have been on yet, or any more.
@@ -25,7 +26,7 @@
 - Two dates are compared by the calendar, so a collar can change animals on one day. A date and a time overlap only if they would in every time zone.
 - An entry that was removed before it was fitted gets no positions.
 - Names are compared exactly. A blank name, a name with any kind of space at either end or a date that can't be read makes the whole register unusable.
-- An animal that changed collars counts once, in the herd of its latest fitting in the season.
+- An animal that changed collars counts once, in the herd of its latest fitting in the season. With `--herd`, it counts for its time under that herd's entries.
 - A position with missing or impossible coordinates, or at 0°, 0°, counts as a failed fix. A repeated position counts once.
 - If any page of positions can't be had, none is used.
 - From one position to the next, a caribou can go 60 km an hour, but no further than 15 km plus 5 km an hour, and 100 m is allowed for GPS error. That's about 20 km in an hour, or 135 km in a day.
@@ -48,7 +49,7 @@
 - For shading, each animal's weight is split equally among its days, and then among each day's positions. The shades are thirds of the busiest square that's shown, and a square on the line gets the lighter one.
 - If the policy allows no square, a map is still written, and says so.
 - A season that hasn't started is refused, and so is one file for both the report and the map, even by way of a link.
-- An area's closing edge may not span over 180° either. An edge or a step of exactly 180° doesn't cross the 180th meridian.
+- A place that crosses the 180th meridian has to be given as two, though animals' steps, distances and the maps do cross it. An edge's longitudes, as written, may differ by at most 180°, even for an area's closing edge. An edge or a step of exactly 180° doesn't cross that meridian.
 - Coming within a millimetre of a place counts as touching it, so a `near_km` of 0 doesn't depend on rounding.
 - A step counts for the day on which it ends. Both of its positions have to be in the season.
 - Place names are ordered by their Unicode code points, as herds are. The first in that order wins a tie for the nearest spot, and distances are compared before they're rounded.
@@ -57,3 +58,7 @@
 - A place is in view if any part of it is inside the frame, even just an area's inside. Its `near_km` plays no part in that.
 - A map that widens still shows all the ground that it did. The spot nearest its middle is found along the ground.
 - A name goes where it covers no other, if there's such room beside its place, and spots choose first. One that's too long for the frame is set smaller.
+- With `--herd`, only the entries whose herd is exactly that name count, and both files name the herd. Positions given to no animal, unusable readings and the requests for positions still go by the whole register.
+- An entry that overlaps another herd's is still disputed with `--herd`. Each herd's report lists only its own entry of the two.
+- With `--herd`, an animal's route has only that herd's tracks. So a position that's a jump only from another herd's track is used.
+- A herd that no entry has is refused before any positions are asked for. One whose entries are all disputed or outside the season has no animals and no squares.
