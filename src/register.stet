@@ -39,6 +39,9 @@ pub data Fitting {
   removed: When?,  // none while the collar is still on
 }
 
+// If no herd was chosen, every entry counts.
+pub fn Fitting.counts_for(self, herd: Text?) -> Bool { herd is none or herd == @herd }
+
 // Whether the collar was surely on the animal. It can be fitted at the very moment that it was
 // removed, and is then the new animal's.
 fn Fitting.covers(self, time: Moment) -> Bool {

@@ -1,4 +1,4 @@
-// All that's known of a season. Only the board may see it.
+// All that's known of a season, for one herd or for all. Only the board may see it.
 import ./collars { Download }
 import ./jumps { has_no_jump }
 import ./register { Fitting }
@@ -8,6 +8,7 @@ import ./tracks { Animal, Positions, Track, Unassigned }
 
 pub type Summary {
   pub readonly season: Season,
+  pub readonly herd: Text?,  // none for all herds
   pub readonly tracks: List<Track>,
   pub readonly animals: List<Animal>,
   pub readonly disputed: List<Fitting>,
@@ -33,17 +34,23 @@ pub spec fn Summary.is_from(self, fittings: [Fitting], positions: Positions) -> 
   every track in @tracks { track.is_from(fittings, positions, @season) }
 }
 
-pub fn Summary.new(season: Season, fittings: [Fitting], download: Download) -> Summary {
+pub fn Summary.new(
+  season: Season,
+  fittings: [Fitting],
+  download: Download,
+  herd: Text? = none,
+) -> Summary {
   claim result.season == season and result.is_from(fittings, download.positions)
 
-  var assembled = tracks.assemble(fittings, download.positions, season)
+  var assembled = tracks.assemble(fittings, download.positions, season, herd)
   animals = tracks.by_animal(assembled)
   for edit track in assembled { track = track.trimmed_to(animals) }
   Summary {
     season,
+    herd,
     tracks: assembled,
     animals,
-    disputed: tracks.disputed_entries(fittings, season),
+    disputed: tracks.disputed_entries(fittings, season).filter(entry => entry.counts_for(herd)),
     unassigned: tracks.unassigned(fittings, download.positions, season),
     failed_fixes: download.failed_at.count(time => season.is_near(time)),
   }

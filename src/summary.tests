@@ -1,8 +1,8 @@
 import ./geo { Fix }
 import ./samples { fitting, fix, may }
 
-fn summarize(fittings: [Fitting], sent: [(Text, List<Fix>)]) -> Summary {
-  Summary(may(), fittings, Download { positions: Map.of_pairs(copy sent) })
+fn summarize(fittings: [Fitting], sent: [(Text, List<Fix>)], herd: Text? = none) -> Summary {
+  Summary(may(), fittings, Download { positions: Map.of_pairs(copy sent) }, herd)
 }
 
 test "an open entry doesn't get the positions of a later wearer whose removal was recorded" {
@@ -257,4 +257,56 @@ test "each animal gets just what its collars sent while it wore them" (entries: 
 test "failed fixes are counted for the season and 7 days either side" {
   failed_at = [-169, -168, 0, 744 + 167, 744 + 168].map(samples.hour)
   expect Summary(may(), [], Download { failed_at }).failed_fixes == 3
+}
+
+// ## One herd
+
+fn in_ahiak(entry: Fitting) -> Fitting { Fitting { ..entry, herd: "Ahiak" } }
+
+test "an entry that another herd's contradicts is still disputed" {
+  own = fitting("C1", "A", 0)
+  other = in_ahiak(each(fitting("C1", "B", 20), fitting("C2", "A", 20)))
+  summary = summarize([own, other], [("C1", [fix(5, 0.0), fix(25, 1.0)])], "Beverly")
+  expect summary.animals.is_empty() and summary.disputed == [own]
+  expect summary.unassigned == [Unassigned { collar: "C1", unworn: 0, disputed: 2 }]
+}
+
+test "an animal's track in another herd doesn't outvote its track in this one" {
+  fittings = [in_ahiak(fitting("C1", "A", 0, 10)), fitting("C1", "A", 10)]
+  sent: List<Fix> = [fix(8, 0.0), fix(9, 1.0), fix(10, 900.0)]
+  expect summarize(fittings, [("C1", sent)]).animals[0].fixes == sent[..2]
+  expect summarize(fittings, [("C1", sent)], "Beverly").animals[0].fixes == sent[2..]
+}
+
+type HerdEntries = List<(Entry, Bool)> where it.size <= 5
+
+test "a herd gets just what was sent under its own undisputed entries" (entries: HerdEntries) {
+  fittings = entries.map(((entry, is_beverly)) => {
+    removed = entry.hours.map(hours => entry.from + hours + 1)
+    listed = fitting("C{entry.collar}", "A{entry.animal}", entry.from, removed)
+    if is_beverly { listed } else { in_ahiak(listed) }
+  })
+
+  sent = List.filled_by(3, collar => ("C{collar}", sent_by(collar)))
+  summary = summarize(fittings, sent, "Beverly")
+  trusted = entries.filter(((entry, _)) => {
+    not entries.has((entry, false)) and not entries.any(((other, _)) => entry.clashes_with(other))
+  })
+
+  for id in 0..3 {
+    var expected = List<Fix>()
+    for hour in 0..16 {
+      for (entry, _) in Set.of(trusted) {
+        if entry.animal == id and entry.worn_hours().has(hour) {
+          expected.push(sent_by(entry.collar)[hour])
+        }
+      }
+    }
+
+    found = summary.animals.filter(animal => animal.id == "A{id}")
+    expect found.flat_map(animal => animal.fixes) == expected
+    expect found.is_empty() == trusted.all(((entry, _)) => entry.animal != id)
+  }
+
+  expect summary.unassigned == summarize(fittings, sent).unassigned
 }

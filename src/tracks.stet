@@ -230,13 +230,19 @@ fn entries_for(season: Season, fittings: [Fitting]) -> List<Fitting> {
   Set.of(current).keys().sorted_by(fitting => (fitting.animal[..], fitting.fitted.latest()))
 }
 
-// Returns a track for each undisputed entry, even if its collar was silent.
-pub fn assemble(fittings: [Fitting], positions: Positions, season: Season) -> List<Track> {
+// Returns a track for each of the herd's undisputed entries, even if its collar was silent.
+// `fittings` has to be the whole register, since another herd's entry can dispute one.
+pub fn assemble(
+  fittings: [Fitting],
+  positions: Positions,
+  season: Season,
+  herd: Text? = none,
+) -> List<Track> {
   claim every track in result { track.is_from(fittings, positions, season) }
   claim every track in result { has_no_jump(track.moving) and never_lies_still(track.moving) }
 
   entries_for(season, fittings)
-    .filter(fitting => not register.is_disputed(fittings, fitting))
+    .filter(fitting => fitting.counts_for(herd) and not register.is_disputed(fittings, fitting))
     .map(fitting => track_of(fitting, fittings, positions, season))
 }
 
