@@ -43,7 +43,7 @@ pub fn Summary.new(
   claim result.season == season and result.is_from(fittings, download.positions)
 
   var assembled = tracks.assemble(fittings, download.positions, season, herd)
-  animals = tracks.by_animal(assembled)
+  animals = tracks.by_animal(assembled, tracks.after_other_herds(fittings, season, herd))
   for edit track in assembled { track = track.trimmed_to(animals) }
   Summary {
     season,

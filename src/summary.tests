@@ -310,3 +310,52 @@ test "a herd gets just what was sent under its own undisputed entries" (entries:
 
   expect summary.unassigned == summarize(fittings, sent).unassigned
 }
+
+test "an animal that returns to the herd loses nothing since, whatever it did while away" {
+  fittings = [
+    fitting("C1", "A", 0, 200),
+    in_ahiak(fitting("C1", "A", 200, 280)),
+    fitting("C1", "A", 280),
+  ]
+  before = List.filled_by(200, at => fix(at, F64(at)))
+  after = List.filled_by(20, at => fix(280 + at, F64(1200 + at)))
+
+  // It lies still, walks, is carried or is silent.
+  (hours, km_an_hour) = each((80, 0), (80, 1), (80, 19), (0, 0))
+  away = List.filled_by(hours, at => fix(200 + at, F64(200 + km_an_hour * at)))
+
+  // The first entry keeps what could have led there: 1,147 km in the 227 hours from hour 53.
+  summary = summarize(fittings, [("C1", before + away + after)], "Beverly")
+  expect summary.animals[0].fixes == before[..=53] + after
+}
+
+test "a return on a new collar is joined like any change of collars" {
+  fittings = [
+    fitting("C1", "A", 0, 10),
+    in_ahiak(fitting("C1", "A", 10, 20)),
+    fitting("C2", "A", 20),
+  ]
+  walk: List<Fix> = [fix(8, 0.0), fix(9, 1.0)]
+  summary = summarize(fittings, [("C1", walk), ("C2", [fix(20, 900.0)])], "Beverly")
+  expect summary.animals[0].fixes == walk
+}
+
+// One animal's entries, which follow each other. What's sent under each has its own start.
+data Spell { is_beverly: Bool, collar: Name, start_km: FlightKm, legs: Legs }
+type Spells = List<Spell> where it.size <= 5
+
+test "another herd's positions change nothing in a herd's tracks and routes" (spells: Spells) {
+  var fittings = List<Fitting>(), all = Download {}, own = Download {}
+  for at, spell in spells {
+    (collar, from, to) = ("C{spell.collar}", at * 140, (at + 1) * 140)
+    sent = journey(from, 6, spell.legs)
+      .filter(spot => spot.hour < to)
+      .map(spot => fix(spot.hour, F64(spell.start_km / 2 + spot.km)))
+    entry = fitting(collar, "A", from, to)
+    fittings.push(if spell.is_beverly { entry } else { in_ahiak(entry) })
+    all.positions.get_or_insert(collar, []).extend(sent)
+    if spell.is_beverly { own.positions.get_or_insert(collar, []).extend(sent) }
+  }
+
+  expect Summary(may(), fittings, all, "Beverly") == Summary(may(), fittings, own, "Beverly")
+}

@@ -230,6 +230,10 @@ fn entries_for(season: Season, fittings: [Fitting]) -> List<Fitting> {
   Set.of(current).keys().sorted_by(fitting => (fitting.animal[..], fitting.fitted.latest()))
 }
 
+fn trusted_entries(fittings: [Fitting], season: Season) -> List<Fitting> {
+  entries_for(season, fittings).filter(fitting => not register.is_disputed(fittings, fitting))
+}
+
 // Returns a track for each of the herd's undisputed entries, even if its collar was silent.
 // `fittings` has to be the whole register, since another herd's entry can dispute one.
 pub fn assemble(
@@ -241,13 +245,25 @@ pub fn assemble(
   claim every track in result { track.is_from(fittings, positions, season) }
   claim every track in result { has_no_jump(track.moving) and never_lies_still(track.moving) }
 
-  entries_for(season, fittings)
-    .filter(fitting => fitting.counts_for(herd) and not register.is_disputed(fittings, fitting))
+  trusted_entries(fittings, season)
+    .filter(fitting => fitting.counts_for(herd))
     .map(fitting => track_of(fitting, fittings, positions, season))
 }
 
 pub fn disputed_entries(fittings: [Fitting], season: Season) -> List<Fitting> {
   entries_for(season, fittings).filter(fitting => register.is_disputed(fittings, fitting))
+}
+
+// The entries whose animal last wore that collar under another herd's entry, in the season.
+pub fn after_other_herds(fittings: [Fitting], season: Season, herd: Text?) -> List<Fitting> {
+  var found = List<Fitting>(), was_away = Map<(Text, Text), Bool>()
+  for entry in trusted_entries(fittings, season) {
+    wearing = (entry.animal, entry.collar)
+    if was_away.get(wearing) == true { found.push(entry) }
+    was_away[wearing] = not entry.counts_for(herd)
+  }
+
+  found
 }
 
 // How many of a collar's fixes in the season went to no animal.
@@ -270,7 +286,7 @@ pub data Animal { id: Text, herd: Text, fixes: List<Fix> }
 
 // Joins the tracks of an animal that changed collars, so that it counts once. They have to be in
 // order of date, as `assemble` leaves them, and the last one says which herd it's in.
-pub fn by_animal(tracks: [Track]) -> List<Animal> {
+pub fn by_animal(tracks: [Track], returning: [Fitting] = []) -> List<Animal> {
   proved require every track in tracks { has_no_jump(track.moving) }
   claim every i in 0..result.size {
     every j in 0..i { result[i].id != result[j].id }
@@ -287,12 +303,15 @@ pub fn by_animal(tracks: [Track]) -> List<Animal> {
   // `group_by` would hold a copy of every track at once.
   Set.of(tracks.map(track => track.fitting.animal)).keys().map(id => {
     own = tracks.filter(track => track.fitting.animal == id)
-    Animal { id, herd: own[own.size - 1].fitting.herd, fixes: join(own) }
+    Animal { id, herd: own[own.size - 1].fitting.herd, fixes: join(own, returning) }
   })
 }
 
 // Whether this track's collar lay still or was carried the last time that the animal wore it.
-fn is_restored(tracks: [Track], at: Int) -> Bool {
+// That's assumed for the entries `returning` from another herd, since its fixes mustn't decide
+// anything.
+fn is_restored(tracks: [Track], at: Int, returning: [Fitting]) -> Bool {
+  if returning.has(tracks[at].fitting) { return true }
   collar = tracks[at].fitting.collar
   previous = tracks[..at].last_where(track => track.fitting.collar == collar) else return false
   previous.stop is not none or previous.carried_after is not none
@@ -300,25 +319,25 @@ fn is_restored(tracks: [Track], at: Int) -> Bool {
 
 // The step from one track's last fix to the next one's first can be a jump too. Before a restored
 // track, the gap that a stop or a ride left may be the cause, so only earlier fixes are dropped.
-fn join(tracks: [Track]) -> List<Fix> {
+fn join(tracks: [Track], returning: [Fitting]) -> List<Fix> {
   proved require every track in tracks { has_no_jump(track.moving) }
   claim has_no_jump(result)
   claim every fix in result {
     any track in tracks { track.moving.has(fix) }
   }
 
-  claim if tracks.last() is some(latest) and is_restored(tracks, tracks.size - 1) {
+  claim if tracks.last() is some(latest) and is_restored(tracks, tracks.size - 1, returning) {
     every fix in latest.moving { result.has(fix) }
   }
 
   var route = List<Fix>(), end = tracks.size
   for start in reverse 0..tracks.size {
     invariant if start == tracks.size { route.is_empty() and end == start }
-    invariant if start < tracks.size and is_restored(tracks, tracks.size - 1) {
+    invariant if start < tracks.size and is_restored(tracks, tracks.size - 1, returning) {
       every fix in tracks[tracks.size - 1].moving { route.has(fix) }
     }
 
-    if start == 0 or is_restored(tracks, start) {
+    if start == 0 or is_restored(tracks, start, returning) {
       route = jumps.lead_into(fullest_route(tracks[start..end]), route)
       end = start
     }
