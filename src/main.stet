@@ -1,4 +1,4 @@
-// caribou --from DATE --to DATE --report FILE --map FILE [--places]
+// caribou --from DATE --to DATE --report FILE --map FILE [--places] [--herd NAME]
 //
 // BOARD_URL and COLLARS_URL say where the two services are, and BOARD_TOKEN and COLLARS_TOKEN are
 // their tokens.
@@ -72,9 +72,12 @@ data Options {
   report: cli.File,  // where to write the board's report, as HTML
   map: cli.File,     // where to write the public map, as SVG
   places: Bool,      // also fetch the board's places, and name them in the report and on the maps
+  herd: Text?,       // cover only this herd, named exactly as in the register
 } where first <= last, "--from is after --to"
 
-Options is cli.Cli { first as "--from DATE", last as "--to DATE" }
+Options is cli.Cli {
+  first as "--from DATE", last as "--to DATE", herd as "--herd NAME"
+}
 
 table Problem | exit_code: u8 {
   bad_usage   | 2
@@ -111,7 +114,12 @@ fn check_outputs(report_file: Path, map_file: Path) {
   }
 }
 
-fn fetch_summary(board_server: Board, collar_service: Collars, season: Season) -> Summary {
+fn fetch_summary(
+  board_server: Board,
+  collar_service: Collars,
+  season: Season,
+  herd: Text?,
+) -> Summary {
   claim if succeeds { is_fetched(result) and result.season == season }
 
   now = Clock.now()
@@ -130,7 +138,7 @@ fn fetch_summary(board_server: Board, collar_service: Collars, season: Season) -
     fail Failure { problem: :no_data, message: "can't get positions from the collar service: {e}" }
   }
 
-  Summary(season, fittings, download)
+  Summary(season, fittings, download, herd)
 }
 
 fn fetch_places(board_server: Board) -> List<Place> {
@@ -173,7 +181,7 @@ fn run(options: Options) {
   }
 
   season = Season { first: options.first, last: options.last }
-  summary = fetch_summary(board_server, collar_service, season)
+  summary = fetch_summary(board_server, collar_service, season, options.herd)
   all_places = if options.places { fetch_places(board_server) } else { none }
 
   // The policy is fetched last, since the board may change it during a long download.
@@ -192,6 +200,7 @@ fn run(options: Options) {
   save_report(report_file, report.render(summary, all_places, :decided(policy, decision), now))
   save_map(map_file, PublicMap {
     season,
+    herd: summary.herd,
     cutoff: policy.cutoff(now),
     policy_version: policy.version,
     squares: decision.shown,

@@ -10,6 +10,7 @@ import ./sharing { PublicSquare, Shade }
 
 pub data PublicMap {
   season: Season,
+  herd: Text?,  // none for all herds
   cutoff: Moment,
   policy_version: Text,
   squares: List<PublicSquare>,
@@ -35,12 +36,13 @@ const footer_height = 80
 
 pub fn PublicMap.svg(self) -> Html {
   height = header_height + chart.height + footer_height
+  herd = @herd.map(name => "{name} herd: ") else ""
   """
     <svg xmlns="http://www.w3.org/2000/svg" viewBox="0 0 {chart.width} {height}" font-family="sans-serif" fill="#1d2b36">
     <title>Where collared caribou were</title>
     <rect width="{chart.width}" height="{height}" fill="white"/>
     <text x="70" y="42" font-size="26" font-weight="bold">Where collared caribou were</text>
-    <text x="70" y="70" font-size="16">{@period()}</text>
+    <text x="70" y="70" font-size="16">{herd}{@period()}</text>
     <g transform="translate(0 {header_height})">{plot(@squares, @places)}</g>
     <g transform="translate(70 {header_height + chart.height})" font-size="14">
     {legend(@squares)}

@@ -4,6 +4,7 @@ import ./samples { area, hour, may, place }
 fn map_of(squares: [PublicSquare], cutoff_day: Int) -> PublicMap {
   PublicMap {
     season: may(),
+    herd: none,
     cutoff: hour(cutoff_day * 24),
     policy_version: "A & B",
     squares,
@@ -15,6 +16,11 @@ test "the map names just the days that it covers" {
   expect map_of([], 0).period() == "The season from 2026-05-01 is too recent to show."
   expect map_of([], 1).period() == "2026-05-01 to 2026-05-01"
   expect map_of([], 99).period() == "2026-05-01 to 2026-05-31"
+}
+
+test "a herd's name comes first, even if the season is too recent" {
+  svg = PublicMap { ..map_of([], 0), herd: "<A & B>" }.svg().text()
+  expect svg.contains(">&lt;A &amp; B&gt; herd: The season from 2026-05-01 is too recent to show.<")
 }
 
 test "each square is drawn in its place, and the legend has the shades that are used" {

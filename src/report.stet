@@ -18,7 +18,8 @@ pub type Release = decided(Policy, Decision) | no_policy(reason: Text)
 
 // `places` is none if they weren't asked for.
 pub fn render(summary: Summary, places: List<Place>?, release: Release, now: Moment) -> Html {
-  title = "Caribou season summary, {summary.season.first} to {summary.season.last}"
+  herd = summary.herd.map(name => "{name} herd, ") else ""
+  title = "Caribou season summary, {herd}{summary.season.first} to {summary.season.last}"
   """
     <!doctype html>
     <html lang="en">

@@ -256,7 +256,7 @@ test "each animal gets just what its collars sent while it wore them" (entries: 
 
 test "failed fixes are counted for the season and 7 days either side" {
   failed_at = [-169, -168, 0, 744 + 167, 744 + 168].map(samples.hour)
-  expect Summary(may(), [], Download { failed_at }).failed_fixes == 3
+  expect Summary(may(), [], Download { failed_at }, each<Text?>(none, "Beverly")).failed_fixes == 3
 }
 
 // ## One herd
