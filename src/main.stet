@@ -11,6 +11,7 @@ import ./board { Board, Current }
 import ./collars { Collars }
 import ./places { Place }
 import ./public_map { PublicMap }
+import ./register { Fitting }
 import ./report
 import ./season { Season, margin }
 import ./sharing
@@ -114,6 +115,21 @@ fn check_outputs(report_file: Path, map_file: Path) {
   }
 }
 
+fn check_herd(name: Str, fittings: [Fitting]) {
+  claim succeeds == fittings.any(fitting => fitting.herd == name)
+
+  herds = Set.of(fittings.map(fitting => fitting.herd))
+  if herds.has(name) { return }
+
+  var message: LogLine = "no entry in the register has the herd {name}"
+  if herds.is_empty() { message.add(". It has no herds") }
+  for at, herd in herds.keys().sorted() {
+    message.add(if at == 0 { ". Its herds are: {herd}" } else { ", {herd}" })
+  }
+
+  fail Failure { problem: :bad_usage, message }
+}
+
 fn fetch_summary(
   board_server: Board,
   collar_service: Collars,
@@ -130,6 +146,8 @@ fn fetch_summary(
   fittings = board_server.fittings() catch e {
     fail Failure { problem: :no_data, message: "can't get the board's register: {e}" }
   }
+
+  if herd is some(name) { check_herd(name, fittings) }
 
   download = collar_service.download(
     tracks.needed_from(fittings, season),

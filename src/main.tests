@@ -1004,3 +1004,40 @@ test "the collar service can't tell which herd was chosen" with Peers = TwoHerds
     expect Peers.queries == List.filled(3, Peers.queries[0])
   })
 }
+
+test "an unknown herd is refused, with the register's herds in order" with Peers = TwoHerds {} {
+  with_services(() => {
+    name = each("beverly", "Bev")
+    expect run_command("{may} --herd {name}") == CommandResult {
+      exit_code: 2,
+      stderr: "caribou: no entry in the register has the herd {name}. Its herds are: Ahiak, Beverly\n",
+    }
+
+    expect read_file("report.html") is none and read_file("map.svg") is none
+    expect Peers.queries.is_empty()
+  })
+}
+
+test "a blank name doesn't mean all herds" with Peers = TwoHerds {} {
+  with_services(() => {
+    run = run_command("{may} --herd=")
+    expect run.exit_code == 2 and run.stderr.contains("Ahiak, Beverly")
+  })
+}
+
+test "an empty register has no herd to choose" with Peers = TwoHerds { entries: [] } {
+  with_services(() => {
+    run = run_command(beverly)
+    expect run.exit_code == 2 and run.stderr.ends_with("Beverly. It has no herds\n")
+  })
+}
+
+test "a herd with no entry in the season has no animals or squares" with Peers = TwoHerds {} {
+  with_services(() => {
+    past = entry("F", moment("2024-04-01T00:00:00Z"), moment("2025-04-01T00:00:00Z"))
+    Peers.entries.push(past.replace("C1", "F").replace("Beverly", "Bathurst"))
+    expect map_from("{may} --herd Bathurst").contains("There are no squares to show.")
+    expect section("Animals").contains("<p>None.</p>")
+    expect run_command("{may} --herd bathurst").stderr.ends_with("Ahiak, Bathurst, Beverly\n")
+  })
+}
