@@ -38,6 +38,7 @@ claim before save_map(_, map) {
     and last fetch_summary returned summary
     and is_fetched(summary)
     and map.season == summary.season
+    and map.herd == summary.herd
     and sharing.are_shaded_by_use(map.squares, summary.animals, current.policy, current.now)
     and sharing.are_in_grid_order(map.squares)
     and every square in map.squares {
@@ -136,7 +137,13 @@ fn fetch_summary(
   season: Season,
   herd: Text?,
 ) -> Summary {
-  claim if succeeds { is_fetched(result) and result.season == season }
+  claim if succeeds {
+    is_fetched(result) and result.season == season and result.herd == herd
+  }
+
+  claim if succeeds and herd is some(name) {
+    last Board.fittings returned entries and any entry in entries { entry.herd == name }
+  }
 
   now = Clock.now()
   if season.start() > now {
@@ -190,6 +197,8 @@ fn save_map(file: Path, map: PublicMap) {
 fn run(options: Options) {
   claim before save_report(file, _) { file == options.report.path() }
   claim before save_map(file, _) { file == options.map.path() }
+  claim before report.render(shown, _, _, _) { shown.herd == options.herd }
+  claim before save_map(_, map) { map.herd == options.herd }
   claim if not options.places { Board.places never called }
 
   (report_file, map_file) = (options.report.path(), options.map.path())

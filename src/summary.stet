@@ -25,6 +25,10 @@ pub type Summary {
       any track in @tracks { track.fitting.animal == animal.id and track.moving.has(fix) }
     }
   }
+  // A herd's summary has no track of another herd's.
+  claim if @herd is some(name) {
+    every track in @tracks { track.fitting.herd == name }
+  }
   // There's no jump in a track, or where an animal changed collars.
   claim every track in @tracks { has_no_jump(track.moving) }
   claim every animal in @animals { has_no_jump(animal.fixes) }
@@ -41,6 +45,12 @@ pub fn Summary.new(
   herd: Text? = none,
 ) -> Summary {
   claim result.season == season and result.is_from(fittings, download.positions)
+  claim result.herd == herd
+  claim tracks.assemble(fittings, download.positions, season, herd) returns _
+  claim result.animals == tracks.by_animal(
+    tracks.assemble(fittings, download.positions, season, herd),
+    tracks.after_other_herds(fittings, season, herd),
+  )
 
   var assembled = tracks.assemble(fittings, download.positions, season, herd)
   animals = tracks.by_animal(assembled, tracks.after_other_herds(fittings, season, herd))
@@ -53,5 +63,26 @@ pub fn Summary.new(
     disputed: tracks.disputed_entries(fittings, season).filter(entry => entry.counts_for(herd)),
     unassigned: tracks.unassigned(fittings, download.positions, season),
     failed_fixes: download.failed_at.count(time => season.is_near(time)),
+  }
+}
+
+// Whatever else the collars sent, a herd's routes depend only on what they sent under its entries.
+pub proof fn other_herds_change_nothing(
+  season: Season,
+  fittings: [Fitting],
+  a: Download,
+  b: Download,
+  herd: Text,
+) {
+  require every fitting in fittings {
+    if fitting.herd == herd {
+      tracks.sent_under(fitting, a.positions) == tracks.sent_under(fitting, b.positions)
+    }
+  }
+
+  claim Summary(season, fittings, a, herd).animals == Summary(season, fittings, b, herd).animals
+
+  prove if tracks.assemble(fittings, a.positions, season, herd) returns from_a {
+    if tracks.assemble(fittings, b.positions, season, herd) returns from_b { from_a == from_b }
   }
 }

@@ -144,6 +144,12 @@ spec fn is_own(fix: Fix, fitting: Fitting, fittings: [Fitting], positions: Posit
     }
 }
 
+pub spec fn sent_under(fitting: Fitting, positions: Positions) -> [Fix] {
+  (positions.get(fitting.collar) else []).filter(
+    fix => says_worn(fitting, fitting.collar, fix.time)
+  )
+}
+
 // Returns the fixes that the collar sent under this entry, each once and in order of time. None is
 // left out, since even one from outside the season can reveal a stop.
 fn sent_while_worn(fitting: Fitting, fittings: [Fitting], positions: Positions) -> List<Fix> {
@@ -153,6 +159,11 @@ fn sent_while_worn(fitting: Fitting, fittings: [Fitting], positions: Positions) 
     every fix in positions.get(fitting.collar) else [] {
       if says_worn(fitting, fitting.collar, fix.time) { result.has(fix) }
     }
+  }
+
+  claim if fittings.has(fitting) and not register.is_disputed(fittings, fitting) {
+    distinct_in_order(sent_under(fitting, positions)) returns _
+      and result == distinct_in_order(sent_under(fitting, positions))
   }
 
   history = register.history(fittings, fitting.collar)
@@ -214,9 +225,17 @@ pub spec fn Track.is_from(self, fittings: [Fitting], positions: Positions, seaso
     }
 }
 
+// The track was worked out from these fixes and no others.
+spec fn Track.is_cleaned(self, fitting: Fitting, sent: [Fix], season: Season) -> Bool {
+  distinct_in_order(sent) returns _
+    and clean(fitting, distinct_in_order(sent), season) returns _
+    and self == clean(fitting, distinct_in_order(sent), season)
+}
+
 fn track_of(fitting: Fitting, fittings: [Fitting], positions: Positions, season: Season) -> Track {
   proved require fittings.has(fitting) and gets_track(fitting, fittings, season)
   claim result.is_from(fittings, positions, season)
+  claim result.is_cleaned(fitting, sent_under(fitting, positions), season)
   claim has_no_jump(result.moving) and never_lies_still(result.moving)
 
   clean(fitting, sent_while_worn(fitting, fittings, positions), season)
@@ -243,7 +262,18 @@ pub fn assemble(
   herd: Text? = none,
 ) -> List<Track> {
   claim every track in result { track.is_from(fittings, positions, season) }
+  claim if herd is some(name) {
+    every track in result { track.fitting.herd == name }
+  }
+
   claim every track in result { has_no_jump(track.moving) and never_lies_still(track.moving) }
+  claim trusted_entries(fittings, season) returns _
+  claim {
+    entries = trusted_entries(fittings, season).filter(fitting => fitting.counts_for(herd))
+    result.size == entries.size and every at, entry in entries {
+      result[at].is_cleaned(entry, sent_under(entry, positions), season)
+    }
+  }
 
   trusted_entries(fittings, season)
     .filter(fitting => fitting.counts_for(herd))
