@@ -54,7 +54,16 @@ pub fn Summary.new(
 
   var assembled = tracks.assemble(fittings, download.positions, season, herd)
   animals = tracks.by_animal(assembled, tracks.after_other_herds(fittings, season, herd))
-  for edit track in assembled { track = track.trimmed_to(animals) }
+  for edit track in assembled {
+    invariant every animal in animals {
+      every fix in animal.fixes {
+        any own in assembled { own.fitting.animal == animal.id and own.moving.has(fix) }
+      }
+    }
+
+    track = track.trimmed_to(animals)
+  }
+
   Summary {
     season,
     herd,
