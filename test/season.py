@@ -14,10 +14,12 @@ import services
 report, public_map = Path("report.html"), Path("map.svg")
 
 
-def summarize(last_day, herd, policy, first_day="2026-04-01", places=None):
+def summarize(last_day, herd, policy, first_day="2026-04-01", places=None, herd_name=None):
     options = ["--from", first_day, "--to", last_day, "--report", report, "--map", public_map]
     if places is not None:
         options.append("--places")
+    if herd_name is not None:
+        options += ["--herd", herd_name]
     return services.run([os.environ["PROGRAM"], *options], *herd, policy, places)
 
 
@@ -62,6 +64,13 @@ assert place_names() == names and "<td>Lake</td><td>Demo herd</td>" in report.re
 large = services.invent_herd(collars=200, days=214, report_hours=[1])
 assert summarize("2026-10-31", large, services.POLICY) == 0
 assert "<td>Whole season</td><td>201</td>" in report.read_text("utf-8")
+
+# The same study, for a herd that has a quarter of its animals.
+for fitting in large[0][:50]:
+    fitting["herd"] = "ᖃᒪᓂᕐᔪᐊᖅ"
+assert summarize("2026-10-31", large, services.POLICY, herd_name="ᖃᒪᓂᕐᔪᐊᖅ") == 0
+assert "<td>Whole season</td><td>50</td>" in report.read_text("utf-8") and square_count() > 0
+assert ">ᖃᒪᓂᕐᔪᐊᖅ herd: 2026-04-01 to " in public_map.read_text("utf-8")
 
 # A long study: 100 collars that have reported every 4 hours for four years, or 900,000 positions.
 fitted = datetime(2022, 5, 15, tzinfo=timezone.utc)
