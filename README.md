@@ -21,10 +21,25 @@ by itself with the same options. Days are in UTC, and the season includes both d
 | Exit code | Meaning |
 |---|---|
 | 0 | Both files were written. |
-| 2 | An option or a setting is wrong. Nothing was written. |
+| 2 | An option or a setting is wrong, or the register has no such herd. Nothing was written. |
 | 3 | The register, the positions or the places couldn't be had, or broke a rule. Nothing was written. |
 | 4 | There's no current sharing policy. Only the report was written, and any earlier map is left as it was. |
 | 5 | A file couldn't be saved. |
+
+## One herd at a time
+
+With `--herd NAME`, such as `--herd Beverly`, both files cover only the register's entries whose herd
+is exactly NAME. The report's title and the line under the map's heading name it. A square then needs
+the policy's minimum of that herd's animals, and is shaded against that herd's busiest. An animal that
+changed herds counts just for its time under this one's entries. The option works with `--places`.
+
+"Positions given to no animal", the count of unusable readings and the requests for positions are the
+same as without the option. An entry that overlaps another herd's, for one collar or one animal, still
+gets no positions. The report lists only this herd's entry to correct, so run without `--herd` to see
+both.
+
+If no entry has that herd, the command lists the register's herds and exits with 2. A herd whose
+entries are all outside the season just has no animals and no squares.
 
 ## What's set aside
 
@@ -77,7 +92,8 @@ widens to take in the one nearest its middle.
   that has just dropped can count as a caribou. So does one that falls silent within the 72 hours.
 - An earlier map stays when there's no current policy. It may show ground that has been protected since.
 - Each map obeys the policy by itself, but comparing maps can tell more, such as the day on which a
-  square reached the minimum of animals. A gap among busy squares can hint at protected ground.
+  square reached the minimum of animals, or that another herd was in a square which one herd's map
+  lacks. A gap among busy squares can hint at protected ground.
 - Time in withheld squares may lighten those that are shown. That can hint that the animals spent
   long somewhere else, but not where. A policy of `"presence"` has no shades.
 - Where many places crowd together, their names can overlap. Names use the reader's fonts, so
@@ -140,11 +156,12 @@ time, apart from those that refuse a bad answer from a service.
 | 6. No jumps or still collars | No track or animal's route has a step that the speed rule rejects, even from one collar to the next. Nothing counts under a fitting from its first stop in the days that were fetched. That goes for a stop that shows once the jumps are removed, and for one in the positions as they were sent, at a place that the animal could have reached. No track has three or more positions in a row that stay within 100 m of the first for 72 hours. | The speed rule and its distances, that as many positions as possible are kept, and the report's counts of what was set aside. |
 | 7. Animals count equally | What an animal adds to a herd's figures depends only on the positions that are picked for its days. On the map, each animal's weight is split equally among its days, and then among each day's positions. | That one position is picked for each day, the averaging over a herd and its weeks, and that rounding changes no shade. |
 | 8. Nothing after a stop or a ride | The download starts no later than the fitting of any track. Nothing counts under a fitting after the start of a stop, as in rule 6, or of a step between its days' positions that the speed rule rejects once the jumps are removed. | That the requests carry those times and every position in the answers is kept, where the download ends, which position is picked for each day, that nothing before a ride is lost, and the report's lists. |
-| 9. The next fitting loses nothing | When an animal's tracks are joined, and the last follows a stop or a ride of the same collar, all of its positions stay in the route. | The rest: fittings that aren't the animal's last, a next fitting on another animal, and that those positions reach the report. |
+| 9. The next fitting loses nothing | When an animal's tracks are joined, and the last follows a stop or a ride of the same collar, all of its positions stay in the route. | The rest: fittings that aren't the animal's last, a next fitting on another animal, one that follows another herd's with `--herd`, and that those positions reach the report. |
 | 10. The collar service learns one time | The time that's worked out from the register is 7 days before the season, or the start of an undisputed fitting that reaches into it. | Which fittings reach into the season, and that the requests have that time and nothing else from the register. |
 | 11. No trace of a private place | Each place that's handed over for the public map is named in the `public_places` that the board sent. If there are any, they're just this run's places with those names, unchanged. | That places are read as they were sent and put in order of name, that public ones are shown, and that the file is byte for byte the same without the private ones. |
 | 12. Places change nothing else | The map's squares and shades are just those that were decided on, by a function that's given no places. Rules 1 to 10 hold with or without them, and they're fetched only with `--places`. | That the report's other figures stay the same. |
 | 13. Only used positions reach a place | Visits are worked out from the summary's animals, whose positions meet rules 1, 6 and 8. Given the days' positions and what's near a place, a day counts just when the rule under "Places" says. | The distances and an area's inside, which position is picked for each day, and each row's figures. |
+| 14. No other herd on a herd's map | With `--herd`, both files are made from a summary that has only that herd's tracks, and only if the register has the herd. Given the register, its animals' routes depend only on what was fetched for the collars and times of that herd's entries. The squares are qualified and shaded from those routes, as in rules 3 and 4. | That none of the herd's entries or allowed squares is left out, the report's other lists and counts, the herd's name in both files, the list of herds, and that nothing changes without `--herd`. |
 
 Two things do reach the map from what it doesn't show. Newer positions help to find the jumps, stops
 and rides among older ones, and an animal's days in withheld squares take their part of its weight.
