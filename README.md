@@ -139,29 +139,38 @@ allowed. Without that one, no place is public. A square's height must divide 90,
 
 ## What's proved, and what's only tested
 
-The rules are those of [NOTES.md](NOTES.md), which also has an open question and the exact rules for
-jumps, stops and rides. The proofs run from the services' decoded JSON to the summary, squares and
-places that are handed over for drawing, and show that the report is saved to `--report` and the
-map to `--map`. That those are different files is only tested, as are the requests, the names of the
-JSON's fields, the reading of dates and the drawings themselves. No rule relies on a check at run
-time, apart from those that refuse a bad answer from a service.
+The rules are numbered as in [NOTES.md](NOTES.md), which also has an open question and the exact rules
+for jumps, stops and rides. A fitting is one entry in the register.
 
-| Rule | Proved | Only tested |
+The proofs follow the data from the services' answers, once those are decoded, until it's handed over
+for drawing. They also show that the report is saved to `--report`, and the map to `--map`. For every
+rule, these jobs are only tested:
+
+- **Losing nothing.** The proofs mostly say what can't get through. They don't show that every position
+  in the answers is kept, though a lost one could hide a stop or a ride. Nor do they show that no good
+  position is set aside, or that every allowed square and public place is shown.
+- **Asking and reading:** the requests, the names of the JSON's fields, the places as they were sent,
+  dates, which hours a bare date leaves out, and that the season is the one you asked for.
+- **Measuring:** distances, the speed limit, an area's inside, and picking one position for each day.
+- **Writing:** the report's figures and lists, both files' headings and drawings, and that the two are
+  different files.
+
+| Rule | Proved | Also only tested |
 |---|---|---|
-| 1. A position belongs to its wearer | Every entry of the fetched register is read. Each position that an animal has, in the report or for the map, was fetched for its collar, and is from a time when that register had the collar on that animal. No other entry for the collar or the animal is sure to cover any of the same hours. | That no good position is lost, which hours a bare date leaves out, that entries whose bare dates overlap are disputed, and which herd an animal is in. |
-| 2. No protected ground | The policy that's used has every protected area that the board sent, to the nearest millionth of a degree. No public square shares even a point with one. | Where a square is drawn. |
-| 3. Enough animals | At least the number of distinct animals that the board sent have a position in each public square or on its edge, counting only positions that are old enough. Animals are told apart by their names in the register. | That every square which the policy allows is shown, and that a stray space can't make one name into two. |
-| 4. Nothing too new or too fine | The positions that qualify or shade a square are older than the board's delay. Each square is a whole one of the board's grid, and is shaded only if the board allows it. A square's weight takes from a position only its day and whether it's in that square, and its shade compares that with the busiest square that's shown. The squares are in the grid's order. | Where the three shades begin, and the dates in the map's heading. |
+| 1. A position belongs to its wearer | Each position that an animal has, in the report or for the map, came from a collar that the register had on that animal at the time. That fitting overlaps no other for the collar or the animal. The whole register is checked. | Overlaps in the hours that a bare date leaves out, and which herd an animal is in. |
+| 2. No protected ground | No public square shares even a point with any protected area that the board sent, to the nearest millionth of a degree. | |
+| 3. Enough animals | Each public square has at least the board's minimum of animals inside it or on its edge, counting only positions that are old enough. Animals are told apart by their exact names, so one that's spelled two ways counts as two. | That a name with a space at either end is refused. |
+| 4. Nothing too new or too fine | Only positions older than the board's delay count toward a square or its shade. Each square is a whole one of the board's grid, and is shaded only if the board allows it. A shade depends only on that square's use and on that of the busiest one shown, and never on where in the square an animal was. Squares are listed in the grid's order, and not in the order of travel. | That busier squares get darker shades, and where each shade begins. |
 | 5. No policy, no map | A map is saved only after the same run has asked the board for its policy, and got one that was in force by the clock. | That the clock is read after the answer arrives, and what happens when a service or the disk fails, or two runs overlap. |
-| 6. No jumps or still collars | No track or animal's route has a step that the speed rule rejects, even from one collar to the next. Nothing counts under a fitting from its first stop in the days that were fetched. That goes for a stop that shows once the jumps are removed, and for one in the positions as they were sent, at a place that the animal could have reached. No track has three or more positions in a row that stay within 100 m of the first for 72 hours. | The speed rule and its distances, that as many positions as possible are kept, and the report's counts of what was set aside. |
-| 7. Animals count equally | What an animal adds to a herd's figures depends only on the positions that are picked for its days. On the map, each animal's weight is split equally among its days, and then among each day's positions. | That one position is picked for each day, the averaging over a herd and its weeks, and that rounding changes no shade. |
-| 8. Nothing after a stop or a ride | The download starts no later than the fitting of any track. Nothing counts under a fitting after the start of a stop, as in rule 6, or of a step between its days' positions that the speed rule rejects once the jumps are removed. | That the requests carry those times and every position in the answers is kept, where the download ends, which position is picked for each day, that nothing before a ride is lost, and the report's lists. |
-| 9. The next fitting loses nothing | When an animal's tracks are joined, and the last follows a stop or a ride of the same collar, all of its positions stay in the route. | The rest: fittings that aren't the animal's last, a next fitting on another animal, one that follows another herd's with `--herd`, and that those positions reach the report. |
-| 10. The collar service learns one time | The time that's worked out from the register is 7 days before the season, or the start of an undisputed fitting that reaches into it. | Which fittings reach into the season, and that the requests have that time and nothing else from the register. |
-| 11. No trace of a private place | Each place that's handed over for the public map is named in the `public_places` that the board sent. If there are any, they're just this run's places with those names, unchanged. | That places are read as they were sent and put in order of name, that public ones are shown, and that the file is byte for byte the same without the private ones. |
-| 12. Places change nothing else | The map's squares and shades are just those that were decided on, by a function that's given no places. Rules 1 to 10 hold with or without them, and they're fetched only with `--places`. | That the report's other figures stay the same. |
-| 13. Only used positions reach a place | Visits are worked out from the summary's animals, whose positions meet rules 1, 6 and 8. Given the days' positions and what's near a place, a day counts just when the rule under "Places" says. | The distances and an area's inside, which position is picked for each day, and each row's figures. |
-| 14. No other herd on a herd's map | With `--herd`, both files are made from a summary that has only that herd's tracks, and only if the register has the herd. Given the register, its animals' routes depend only on what was fetched for the collars and times of that herd's entries. The squares are qualified and shaded from those routes, as in rules 3 and 4. | That none of the herd's entries or allowed squares is left out, the report's other lists and counts, the herd's name in both files, the list of herds, and that nothing changes without `--herd`. |
+| 6. No jumps or still collars | No step between an animal's used positions breaks the speed limit, even from one collar to the next. Under one fitting, no three or more used positions in a row stay within 100 m of the first for 72 hours. | |
+| 7. Animals count equally | What an animal adds to a herd's figures depends only on the positions picked for its days. On the map, each animal has the same weight, which is split equally among its days, and then among each day's positions. | The averaging over a herd and its weeks, and that rounding changes no shade. |
+| 8. Nothing after a stop or a ride | The download is set to start no later than any fitting that's used. Nothing counts under a fitting after the start of a stop or a ride that shows once the jumps are removed. That also goes for a stop in the positions as they were sent, if its place was judged to be within the animal's reach. | Judging that reach, and where the download ends. |
+| 9. The next fitting loses nothing | Only one step is proved. If an animal's last fitting in the season is found to follow a stop or a ride, joining it to the earlier ones removes none of its positions. | Finding that it follows one, all other fittings, and that the positions then reach the report and the map. |
+| 10. The collar service learns one time | The download is set to start 7 days before the season, or at the start of an undisputed fitting that reaches into it. | Which fittings reach into the season, and that the requests have nothing else from the register. |
+| 11. No trace of a private place | Each place that's handed over for the public map is one that this run fetched, and is named in the `public_places` that the board sent. | That the file is byte for byte the same without the private ones. |
+| 12. Places change nothing else | The map's squares and shades are decided without looking at the places. All that's proved here holds with or without `--places`, and places are fetched only with it. | That the report's other figures stay the same. |
+| 13. Only used positions reach a place | "Places reached" is worked out from the used positions, which rules 1, 6 and 8 cover. The check of whether an animal was at a place on one day follows the rule under "Places". | That every day is checked, and adding the days up into a row. |
+| 14. No other herd on a herd's map | With `--herd`, only that herd's fittings give animals their positions, and the map's squares and shades come from those positions. For a given register, which ones are used depends only on what was sent under the herd's own fittings. A herd that the register doesn't have gets no files. | That nothing changes without `--herd`. |
 
 Two things do reach the map from what it doesn't show. Newer positions help to find the jumps, stops
 and rides among older ones, and an animal's days in withheld squares take their part of its weight.
