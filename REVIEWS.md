@@ -91,3 +91,83 @@ These follow the rules as they're written, but could hurt. I saw each one.
   points took 1 s. 845,000 positions at 15 minutes apart took 24 s when the collars had been shipped
   overseas, and 67 s when a tenth were scattered over the earth. I don't count those as likely.
 - I read the maps as text, and didn't see them drawn.
+
+## 2027-01-08, second review, of commit 6eff029
+
+The code is the same as for the review above, so its four bugs stand. I looked elsewhere, and found
+three more. Two are in the herds' figures, and one is in the names on the maps. None releases anything
+that the policy forbids, and I saw no panic. The cases have the same defaults as above.
+
+### Bugs, worst first
+
+**5. Travel from one week's last position to the next week's first is in neither week.**
+- Input: A is at 62°N + 0.01° × (day − 1), and 0.9° further north from May 8 on. So it goes 101 km
+  between noon on May 7 and noon on May 8.
+- Right: that travel shows in the week of May 1, or of May 8, or partly in each. The weeks make up the
+  whole season, and its one animal reported every day, so the season can't be faster than all of them.
+- Seen: all five weeks say 1.1 km a day, for travel and for net movement, and "Whole season" says 4.4.
+  Three quarters of the season's travel is in no week. An hourly collar gives the same. If the move
+  comes a day later, the week of May 8 says 17.8.
+- Sparse collars lose more. If A reports every fourth day from May 1, and the move is 2° between May 5
+  and May 9, every week says 1.1 and the season says 9.1.
+
+**6. Animals that go east and west give their herd a northward movement that none of them made.**
+- Input: A and B both stay on 65°N. A goes from 106°W on May 1 to 94°W on May 31, by 0.4° a day. B goes
+  from 94°W to 106°W, so they swap places.
+- Right: the herd's net movement is 0.0. The report says, just above, that "animals that go opposite
+  ways cancel out". It does give 0.0 for two that swap 62°N and 68°N.
+- Seen: "1.8 N" for the season, which would be 54 km, and "0.4 N" for each full week. The animals' own
+  rows say "18.8 E" and "18.8 W".
+
+**7. Two areas that both surround a map have their names written on top of each other.**
+- Input: A is at 62°N + 0.05° × (day − 1). With `--places`, the only places are two rectangular areas,
+  both in `public_places`. "Kivalliq" is 60°N to 67°N by 102°W to 88°W, and "Beverly range" is 58°N to
+  68°N by 110°W to 90°W.
+- Right: both names can be read. NOTES.md says that a name "goes where it covers no other, if there's
+  such room beside its place", and here the whole frame is free. README.md allows overlaps only "where
+  many places crowd together".
+- Seen: both are centered at `x="470" y="305"`, on the public map and on the report's route map.
+
+### For the board to decide
+
+These follow the rules as they're written, but could hurt. I saw each one.
+- **An animal with a day or two can outweigh the rest.** Three go north at 2.2 km a day all May. A
+  fourth goes 56 km south from May 1 to 2, and falls silent. The herd's season is then "12.2 S". On
+  another map, a fourth animal with one position turned the only light square heavy, and the six heavy
+  ones moderate.
+- **One wild position after a silence counts.** A collar that was quiet from May 20 sent one from
+  1,200 km south on May 31. That took the season from 5.6 to 44.1 km a day, and added a square. The
+  report flags nothing.
+- **An entry with no positions can move a whole season to another herd.** A has 30 positions in Beverly,
+  and then a silent collar in Ahiak from May 31. Without `--herd`, all of May is shown as Ahiak's and
+  Beverly has no section, though "Animals" gives Beverly all 30.
+- **Five minutes' overlap costs both entries everything.** That happens if a new collar goes on just
+  before the old one comes off. The report does list both to correct.
+- **A ride that spans two entries is missed.** An hourly collar went 454 km from noon to noon, and its
+  entry was renewed at the midnight between. The herd's travel was 25.4 km a day, both of the animal's
+  rows said 10.7, and no collar was listed as carried.
+- **A page with no `next` is taken for the last.** When the service called that field `next_cursor`,
+  10 of 31 positions were used, with exit 0 and no warning.
+- **One unreadable reading stops the whole run,** with exit 3, even from a collar that isn't in the
+  register. A null `time` does it, and so does a `lat` of `""`.
+- **A name can cover a square.** A map with one square at 66°N 100.5°W widened to take in ᐃᖃᓗᐃᑦ. That
+  left the square 11 by 13 pixels, with the name of the lake around it, and its halo, right across it.
+- **The two files are checked to be different only at the start.** I linked one to the other during
+  the download. The map then replaced the report, with exit 0. With no current policy, the report
+  landed at the map's path, though still readable only by its owner.
+
+### What else I tried
+
+- 1,000 random studies against a separate model in Python, with 571 stops, 201 rides and 1,596 rows of
+  "Places reached". Each animal had one entry. Its counts and travel, those rows, and the number and
+  shades of the squares all agreed. I wrote the model after reading the code, so it may share its
+  reading of a rule.
+- 1,000 random public maps, some at Greenwich and the 180th meridian. Squares lay where the grid's
+  labels say, and a public spot was in view when one should be. Names, measured in DejaVu Sans, stayed
+  inside the frame. On 11 maps, with two to five names each, some overlapped (see bug 7).
+- Slow, dropped and rate-limited calls, errors whose bodies look like good answers, and a policy that
+  expires while it's being sent. Base URLs with a path or a query, and another time zone. No token
+  showed in a message or a report. Forty runs, eight at a time, saved to the same two files.
+- Size. 900,000 positions in pages of 100 took 18 s and 36 MB. Ten collars that reported every minute
+  for a month, and were each flown 550 km, took 48 s. I don't count that as likely.
+- There was no browser to draw the maps in, so I too judged them from their coordinates alone.
