@@ -866,6 +866,15 @@ shared type TwoHerds {
   queries: List<Map<Text, Text>> = [],
 }
 
+fn noon_json(collar: Str, day: Int, lat: F64, lon: F64) -> Text {
+  json.object()
+    .put("collar", collar)
+    .put("time", "2026-05-{day.zero_pad(2)}T12:00:00Z")
+    .put("lat", lat)
+    .put("lon", lon)
+    .finish()
+}
+
 fn TwoHerds.positions_on(self, day: Int) -> List<Text> {
   walked = 0.2 * F64(day - 1)
   sent: List<(Str, F64, F64)> = [
@@ -874,22 +883,15 @@ fn TwoHerds.positions_on(self, day: Int) -> List<Text> {
     ("C", 61.2 + walked, -96.2),
     ("D", 66.05 + 0.005 * F64(min(day, @d_stops_on) - 1), -100.2),
   ]
-  sent.map(((collar, lat, lon)) => {
-    json.object()
-      .put("collar", collar)
-      .put("time", "2026-05-{day.zero_pad(2)}T12:00:00Z")
-      .put("lat", lat)
-      .put("lon", lon)
-      .finish()
-  })
+  sent.map(((collar, lat, lon)) => noon_json(collar, day, lat, lon))
 }
 
-fn TwoHerds.policy(self) -> Text {
+fn shaded_policy(min_animals: Int) -> Text {
   `{"version": "2026-A", "valid_from": "2026-05-01T00:00:00Z", `
     + `"valid_until": "2027-05-01T00:00:00Z", "delay_days": 14, "detail": "intensity", `
     + `"square_height_degrees": 0.25, "square_width_degrees": 0.5, "protected_areas": [], `
     + `"min_animals": `
-    + "{@min_animals}"
+    + "{min_animals}"
     + `}`
 }
 
@@ -901,7 +903,7 @@ TwoHerds is Peers {
       "fittings" => @entries
       "positions" => List.filled_by(31, at => at + 1).flat_map(day => @positions_on(day))
       "places" => [camp(), place_json("Lake", "spot", 30, [(66.0, -100.2)])]
-      else => return FakeResponse { body: @policy() }
+      else => return FakeResponse { body: shaded_policy(@min_animals) }
     }
 
     FakeResponse { body: json.object().raw_list(name, items).finish() }
@@ -1039,5 +1041,64 @@ test "a herd with no entry in the season has no animals or squares" with Peers =
     expect map_from("{may} --herd Bathurst").contains("There are no squares to show.")
     expect section("Animals").contains("<p>None.</p>")
     expect run_command("{may} --herd bathurst").stderr.ends_with("Ahiak, Bathurst, Beverly\n")
+  })
+}
+
+// ## Weekly travel
+
+// Where collar A was at noon on a day of May.
+data Noon { day: Int, lat: F64, lon: F64 = -96.2 }
+
+fn each_noon(lat: fn(Int) -> F64) -> List<Noon> {
+  List.filled_by(31, at => Noon { day: at + 1, lat: lat(at + 1) })
+}
+
+shared type OneAnimal {
+  entries: List<Text> = [herd_entry("Beverly", "A", "A")],
+  noons: List<Noon> = each_noon(day => 62.0 + 0.05 * F64(day - 1)),
+  places: List<Text> = [],
+  policy: Text = shaded_policy(1),
+}
+
+OneAnimal is Peers {
+  fn respond(edit self, request: PeerRequest) -> FakeResponse {
+    name = request.route[1]
+    items: List<Text> = match name {
+      "fittings" => @entries
+      "positions" => @noons.map(noon => noon_json("A", noon.day, noon.lat, noon.lon))
+      "places" => @places
+      else => return FakeResponse { body: @policy }
+    }
+
+    FakeResponse { body: json.object().raw_list(name, items).finish() }
+  }
+}
+
+// The travel and net movement of each week, and then of the season.
+fn paces_from(command: Str) -> List<Text> {
+  expect run_command(command).exit_code == 0
+  rows_of("Herds").map(row => row.split_text(" | ").list()[3..5].join(", "))
+}
+
+fn long_day_to_may_8() -> List<Noon> {
+  each_noon(day => 62.0 + 0.01 * F64(day - 1) + if day >= 8 { 0.9 } else { 0.0 })
+}
+
+const stroll = "1.1, 1.1 N"
+
+test "a step between two weeks counts in the later week" with Peers = OneAnimal {} {
+  with_services(() => {
+    (days_apart, week, season) =
+      each((1, "15.4, 15.4 N", "4.4, 4.4 N"), (4, "13.6, 13.6 N", "4.7, 4.7 N"))
+    Peers.noons = long_day_to_may_8().filter(noon => (noon.day - 1) % days_apart == 0)
+    expect paces_from(may) == [stroll, week, stroll, stroll, stroll, season]
+  })
+}
+
+test "a step across a silent week is left to the season" with Peers = OneAnimal {} {
+  with_services(() => {
+    Peers.noons = long_day_to_may_8().filter(noon => not (8 <= noon.day <= 14))
+    expect paces_from(may) == [stroll, stroll, stroll, stroll, "4.4, 4.4 N"]
+    expect not section("Herds").contains("Week of 2026-05-08")
   })
 }
