@@ -112,3 +112,50 @@ test "herds and weeks are in order, and have only the animals that reported" {
   expect found[1].weeks.map(week => (week.start, week.movement.animal_count))
     == [(date("2026-05-01"), 1), (date("2026-05-08"), 1), (date("2026-05-29"), 1)]
 }
+
+// ## Uneven travel
+
+type Km = Int where -100 <= it <= 100
+type Day = Int where 0 <= it < 31
+
+test "a week has the steps that end in it, unless they began before the week before" (
+  sent: List<(Day, Km)>,
+) {
+  noons = Map.of_pairs(sent).map((day, km) => (Int(day), Int(km))).sorted()
+  animal = caribou("A", noons.map(((day, km)) => fix(12 + 24 * day, F64(km))))
+  for week in herds([animal], may()).flat_map(herd => herd.weeks) {
+    number = time.days_between(may().first, week.start) / 7
+    own = noons.filter(((day, _)) => day / 7 == number)
+    middle = fix(0, F64(own.sum(((_, km)) => km)) / F64(own.size))
+    expect week.movement.animal_count == 1 and week.movement.center.km_to(middle.point) < 0.01
+
+    var days = 0, travel = 0, north = 0
+    for at in 1..noons.size {
+      ((from_day, from_km), (to_day, to_km)) = (noons[at - 1], noons[at])
+      if to_day / 7 == number and from_day / 7 >= number - 1 {
+        days += to_day - from_day
+        travel += (to_km - from_km).abs()
+        north += to_km - from_km
+      }
+    }
+
+    if days == 0 { continue }
+    pace = week.movement.pace else panic("a day is enough for a pace")
+    expect (pace.travel - F64(travel) / F64(days)).abs() < 0.001
+    expect (pace.north - F64(north) / F64(days)).abs() < 0.001
+  }
+}
+
+type HourOfDay = Int where 0 <= it < 24
+
+test "an animal's only move shows in some week, unless it spans a silent one" (
+  sent: List<(Day, HourOfDay)>,
+) {
+  hours = Map.of_pairs(sent).map((day, hour) => 24 * Int(day) + hour).sorted()
+  for at in 1..hours.size {
+    animal = caribou("A", hours.map(hour => fix(hour, if hour < hours[at] { 0.0 } else { 9.0 })))
+    herd = herds([animal], may())[0]
+    if herd.whole_season.pace is none or hours[at] / 168 - hours[at - 1] / 168 > 1 { continue }
+    expect herd.weeks.any(week => week.movement.pace is some(pace) and pace.travel > 0.0)
+  }
+}
