@@ -18,6 +18,7 @@
 12. Places never change which squares are shown, their shades, or any figure that the report has without them.
 13. A position that was set aside never puts an animal at a place.
 14. Another herd's positions never add a square or change a shade on a herd's map.
+15. Every step in a herd's season counts in some week, unless it spans a whole silent week.
 
 ## Other rules
 - A register date with no time leaves out that day in every time zone, since the collar may not have been on yet, or any more.
@@ -41,7 +42,8 @@
 - Positions are asked for from the start of the earliest undisputed fitting that reaches into the season, or from 7 days before the season if that's earlier. A fitting with a bare date starts at noon UTC the next day, when that date has ended everywhere.
 - Readings without usable coordinates are counted for the season and 7 days either side.
 - A herd's figures average its animals' figures, which use each day's position nearest to noon UTC. A pace needs those to span 24 hours.
-- Weeks count from the season's first day, and have the animals that reported in them. If an animal's week is too short for a pace, its nearest days before and after are taken in.
+- Weeks count from the season's first day, and have the animals that reported in them. An animal's travel and net movement start from its last daily position of the week before, if it has one there. Its center has only the week's own.
+- If an animal's week is still too short for a pace, the week's own days take in the nearest one before and after, then the nearest two, and so on. The position from the week before is the first of those.
 - The map uses positions from before the last UTC midnight that's at least the policy's delay ago. Newer ones still help to find the jumps, stops and rides among them.
 - Grid lines count from the equator and Greenwich. A position on a line is in the square to its north or east.
 - A square that only touches a protected area's edge or corner is withheld too, even across the 180th meridian or at a pole.

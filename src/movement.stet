@@ -90,10 +90,19 @@ fn pace_around(route: [Fix], start: Int, end: Int) -> Pace? {
 // from.
 data Contribution { center: Point, pace: Pace? }
 
-fn contribution(route: [Fix], start: Int, end: Int) -> Contribution {
+// A week's travel sets out from the last fix of the week before, if that has any. Otherwise the
+// step between them would be in neither.
+fn sets_out_from(route: [Fix], start: Int, season: Season) -> Int {
+  previous = route.get(start - 1) else return start
+  days_apart = time.days_between(season.week_of(previous.time), season.week_of(route[start].time))
+  if days_apart == 7 { start - 1 } else { start }
+}
+
+fn contribution(route: [Fix], start: Int, end: Int, season: Season) -> Contribution {
   Contribution {
     center: geo.center(route[start..end].map(fix => fix.point)),
-    pace: pace_around(route, start, end),
+    pace: pace_along(route[sets_out_from(route, start, season)..end])
+      else pace_around(route, start, end),
   }
 }
 
@@ -107,11 +116,13 @@ fn contributions(fixes: [Fix], season: Season) -> Contributions {
 fn contributions_along(route: [Fix], season: Season) -> Contributions {
   var weeks = List<(Date, Contribution)>(), start = 0
   for week in route.chunks_by(fix => season.week_of(fix.time)) {
-    weeks.push((season.week_of(week[0].time), contribution(route, start, start + week.size)))
+    weeks.push(
+      (season.week_of(week[0].time), contribution(route, start, start + week.size, season))
+    )
     start += week.size
   }
 
-  Contributions { whole_season: contribution(route, 0, route.size), weeks }
+  Contributions { whole_season: contribution(route, 0, route.size, season), weeks }
 }
 
 // However many other fixes an animal has, only each day's one counts.

@@ -115,6 +115,11 @@ test "herds and weeks are in order, and have only the animals that reported" {
 
 // ## Uneven travel
 
+test "a week that's still too short takes in the day on either side" {
+  animal = caribou("A", [fix(132, -50.0), fix(156, 0.0), fix(171, 10.0), fix(348, 16.0)])
+  expect describe(herds([animal], may())[0].weeks[1].movement.pace) == "2.0, net 2.0 N"
+}
+
 type Km = Int where -100 <= it <= 100
 type Day = Int where 0 <= it < 31
 
