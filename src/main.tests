@@ -1102,3 +1102,25 @@ test "a step across a silent week is left to the season" with Peers = OneAnimal 
     expect not section("Herds").contains("Week of 2026-05-08")
   })
 }
+
+// ## Mistyped entries
+
+// The positions used, the jumps removed and those after stopping, for each row of "Animals".
+fn counts_from(command: Str) -> List<Text> {
+  expect run_command(command).exit_code == 0
+  rows_of("Animals").map(row => row.split_text(" | ").list()[3..6].join(", "))
+}
+
+fn entry_with(field: Str) -> Text { herd_entry("Beverly", "A", "A").replace("}", ",{field}}") }
+
+test "an entry with an unknown field is refused, and the field is named" with Peers = OneAnimal {} {
+  with_services(() => {
+    Peers.entries = [entry_with(`"removal": "2026-05-21T00:00:00Z"`)]
+    run = run_command(may)
+    expect run.exit_code == 3 and run.stderr.contains("removal")
+    expect read_file("report.html") is none and read_file("map.svg") is none
+
+    Peers.entries = [entry_with(`"removed": null`)]
+    expect counts_from(may) == ["31, 0, 0"]
+  })
+}
