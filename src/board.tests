@@ -5,9 +5,12 @@ fn board() -> Board {
   Board { api: web.Client { site: web.site("https://board.example") } }
 }
 
-fn read_entry(fields: Str) -> List<Fitting> {
-  body = `{"fittings": [{"collar": "C1", "herd": "Beverly", ` + fields + `}]}`
+fn read_register(body: Str) -> List<Fitting> {
   with Http = web.FakeHttp { replies: [web.reply(200, body)] } { board().fittings() }
+}
+
+fn read_entry(fields: Str) -> List<Fitting> {
+  read_register(`{"fittings": [{"collar": "C1", "herd": "Beverly", ` + fields + `}]}`)
 }
 
 test "a fitting's times are exact, in any time zone" {
@@ -41,6 +44,47 @@ test "a name can be in syllabics, and have spaces inside" {
   expect read_entry(`"animal": "ᑐᒃᑐ ᐊ", "fitted": "2026-05-01"`)[0].animal == "ᑐᒃᑐ ᐊ"
 }
 
+// ## Unknown fields
+
+const five_fields: List<Text> = ["collar", "animal", "herd", "fitted", "removed"]
+
+// A date will do for any field's value.
+fn register_with(entries: [List<Text>]) -> Text {
+  objects = entries.map(names => json.encode(Map.of(names, name => (copy name, "2026-05-01"))))
+  json.object().raw_list("fittings", objects).finish()
+}
+
+fn refusal_of(body: Str) -> Text {
+  _ = read_register(body) catch e { return "{e}" }
+  "it was accepted"
+}
+
+test "a slip in any field of any entry is refused by name" {
+  var entries = List.filled(3, five_fields)
+  expect read_register(register_with(entries)).size == 3
+
+  (entry, field) = (each(0..3), each(0..5))
+  right = five_fields[field]
+  wrong = each<Text>(right[..1] + right[2..], right.upper_ascii(), "{right} ", "{right}_on", "ᑐᒃᑐ")
+  if each(true, false) {
+    entries[entry][field] = wrong
+  } else {
+    entries[entry].insert(field, wrong)
+  }
+
+  expect refusal_of(register_with(entries)).contains(wrong)
+}
+
+test "an entry can have no other field, whatever its value" (name: Text, value: json.Sample) {
+  if five_fields.has(name) { return }
+  added = "{json.encode(name)}: {each<Text>("null", value.tree().json())}"
+  expect read_entry(`"animal": "A", "fitted": "2026-05-01", ` + added) fails error.Error { .. }
+}
+
+test "a field beside the list of entries is allowed" {
+  expect read_register(`{"updated": "2026-05-01", "fittings": []}`).is_empty()
+}
+
 // ## Whether dates overlap
 
 // Reads a register in which one collar is on two animals.
@@ -49,8 +93,7 @@ fn read_reuse(first: (Str, Str?), second: (Str, Str?)) -> List<Fitting> {
     Entry { collar: "C1", animal, herd: "Beverly", fitted, removed: removed.map(text => copy text) }
   })
 
-  body = json.encode(Register { fittings: entries })
-  with Http = web.FakeHttp { replies: [web.reply(200, body)] } { board().fittings() }
+  read_register(json.encode(Register { fittings: entries }))
 }
 
 fn disputed_count(fittings: [Fitting]) -> Int {
