@@ -27,6 +27,7 @@
 - Two dates are compared by the calendar, so a collar can change animals on one day. A date and a time overlap only if they would in every time zone.
 - An entry that was removed before it was fitted gets no positions.
 - Names are compared exactly. A blank name, a name with any kind of space at either end or a date that can't be read makes the whole register unusable.
+- If entries have unknown fields, the message names the first, and counts entries from 1. A field beside the list of entries is ignored.
 - An animal that changed collars counts once, in the herd of its latest fitting in the season. With `--herd`, it counts for its time under that herd's entries.
 - A position with missing or impossible coordinates, or at 0°, 0°, counts as a failed fix. A repeated position counts once.
 - If any page of positions can't be had, none is used.

@@ -1,4 +1,5 @@
 // The wildlife board's own server.
+import error
 import json { Json }
 import time
 import web
@@ -17,6 +18,20 @@ type DateOrTime = Text where read_when(it) is not none, "must be a date or an RF
 
 data Entry { collar: Name, animal: Name, herd: Name, fitted: DateOrTime, removed: DateOrTime? }
 data Register is Json { fittings: List<Entry> }
+
+data RawRegister is Json { fittings: List<Map<Text, json.RawJson>> }
+
+// A mistyped `removed` would pass for a collar that's still on. Unlike `json.decode_strict`, this
+// names the field, and allows others beside the list of entries.
+fn RawRegister.check_fields(self) {
+  for at, fields in @fittings {
+    for name, _ in fields {
+      if name is not "collar" | "animal" | "herd" | "fitted" | "removed" {
+        fail error.other("entry {at + 1} has the unknown field {name}")
+      }
+    }
+  }
+}
 
 fn read_when(text: Str) -> When? {
   if time.parse(text) is some(moment) { return :at(moment) }
@@ -62,7 +77,9 @@ pub fn Board.fittings(self) -> List<Fitting> {
       and every at, entry in sent.fittings { entry.is_read_as(result[at]) }
   }
 
-  @get_fresh("/fittings").parse_json<Register>().fittings.map(entry => entry.fitting())
+  response = @get_fresh("/fittings")
+  response.parse_json<RawRegister>().check_fields()
+  response.parse_json<Register>().fittings.map(entry => entry.fitting())
 }
 
 pub fn Board.places(self) -> List<Place> { places.read(@get_fresh("/places").body) }
