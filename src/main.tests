@@ -1124,3 +1124,28 @@ test "an entry with an unknown field is refused, and the field is named" with Pe
     expect counts_from(may) == ["31, 0, 0"]
   })
 }
+
+const to_correct = "Register entries to correct"
+
+test "an entry that was removed before it was fitted is listed" with Peers = OneAnimal {} {
+  with_services(() => {
+    Peers.entries = [entry_with(`"removed": "2025-11-01T00:00:00Z"`)]
+    expect run_command(may).exit_code == 0
+    expect rows_of(to_correct) == ["A | A | 2026-05-01 00:00 | 2025-11-01 00:00"]
+    expect section(to_correct).contains("removed before it was fitted")
+    expect rows_of("Positions given to no animal") == ["A | 31 | 0"]
+  })
+}
+
+test "it's listed in any season, but only for its own herd" with Peers = OneAnimal {} {
+  with_services(() => {
+    Peers.entries += [
+      `{"collar": "B", "animal": "B", "herd": "Ahiak", "fitted": "2024-04-02", "removed": "2024-04-01"}`,
+      `{"collar": "C", "animal": "C", "herd": "Ahiak", "fitted": "2024-04-02", "removed": "2024-04-02"}`,
+    ]
+    expect run_command(each(may, ahiak)).exit_code == 0
+    expect rows_of(to_correct) == ["B | B | 2024-04-02 | 2024-04-01"]
+    expect run_command(beverly).exit_code == 0
+    expect rows_of(to_correct).is_empty()
+  })
+}
