@@ -1,4 +1,6 @@
+import time
 import ./geo { Fix }
+import ./register { When }
 import ./samples { fitting, fix, may }
 
 fn summarize(fittings: [Fitting], sent: [(Text, List<Fix>)], herd: Text? = none) -> Summary {
@@ -358,4 +360,40 @@ test "another herd's positions change nothing in a herd's tracks and routes" (sp
   }
 
   expect Summary(may(), fittings, all, "Beverly") == Summary(may(), fittings, own, "Beverly")
+}
+
+// ## Entries to correct
+
+// A time in hours from the start of May, or just its date.
+fn written(hour: Int, is_date: Bool) -> When {
+  if is_date { :on(time.date(samples.hour(hour))) } else { :at(samples.hour(hour)) }
+}
+
+// The first and last hours that it can mean, in a zone that's this far ahead of UTC.
+fn hours_meant(hour: Int, is_date: Bool, zone: Int) -> (Int, Int) {
+  midnight = hour.floor_div(24) * 24 - zone
+  if is_date { (midnight, midnight + 23) } else { (hour, hour) }
+}
+
+test "an entry is listed once if no time zone puts its dates in order, whatever else is wrong" {
+  fitted = each(-8999, 241, 263, 9001)
+  removed = fitted + 2 * each(-24..=2)
+  (is_fitted_on, is_removed_on) = (each(true, false), each(true, false))
+  entry = Fitting {
+    ..fitting("C1", "A", 0),
+    fitted: written(fitted, is_fitted_on),
+    removed: written(removed, is_removed_on),
+  }
+
+  may_be_right = List.filled_by(27, at => at - 12).any(zone => {
+    hours_meant(fitted, is_fitted_on, zone).0 <= hours_meant(removed, is_removed_on, zone).1
+  })
+
+  listed = summarize([entry, entry], []).disputed
+  expect listed == if may_be_right { [] } else { [entry] }
+  expect summarize([entry], [], "Beverly").disputed == listed
+  expect summarize([entry], [], "Ahiak").disputed.is_empty()
+
+  overlapping = fitting("C1", "B", -10_000)
+  expect may_be_right or summarize([overlapping, entry], []).disputed == [entry, overlapping]
 }
