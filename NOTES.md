@@ -25,7 +25,7 @@
 - A position from the very moment that a collar changed animals is the new animal's.
 - Entries that overlap for one collar or one animal are both disputed. None of their positions is used, and the report lists those that reach into the season. An exact repeat is no dispute.
 - Two dates are compared by the calendar, so a collar can change animals on one day. A date and a time overlap only if they would in every time zone.
-- An entry that was removed before it was fitted gets no positions.
+- An entry that was removed before it was fitted gets no positions, so its collar's count as "While not fitted" unless another entry covers them. It's listed to correct in every season, once, among the disputed entries by animal and date.
 - Names are compared exactly. A blank name, a name with any kind of space at either end or a date that can't be read makes the whole register unusable.
 - If entries have unknown fields, the message names the first, and counts entries from 1. A field beside the list of entries is ignored.
 - An animal that changed collars counts once, in the herd of its latest fitting in the season. With `--herd`, it counts for its time under that herd's entries.

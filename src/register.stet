@@ -48,6 +48,10 @@ fn Fitting.covers(self, time: Moment) -> Bool {
   @fitted.latest() <= time and not (@removed is some(removed) and removed.earliest() <= time)
 }
 
+pub fn Fitting.is_backward(self) -> Bool {
+  @removed is some(removed) and not @fitted.may_be_by(removed)
+}
+
 // It looks at both ends, since an entry's dates may be backward.
 fn Fitting.may_precede(self, next: Fitting) -> Bool {
   @removed is some(removed) and removed.may_be_by(next.fitted) and @fitted.may_be_by(next.fitted)

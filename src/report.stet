@@ -230,9 +230,9 @@ fn register_section(summary: Summary) -> Html {
     summary.unassigned.map(each => [each.collar, "{each.unworn}", "{each.disputed}"])
   """
     <h2>Register entries to correct</h2>
-    <p>These put one collar on two animals at once, or two collars on one animal. Their positions
-    aren't used until that's corrected.</p>
-    {table_html(["Collar", "Animal", "Worn from", "Until"], summary.disputed.map(entry_row))}
+    <p>These put one collar on two animals at once, or two collars on one animal, or say that a collar
+    was removed before it was fitted. Their positions aren't used until that's corrected.</p>
+    {table_html(["Collar", "Animal", "Worn from", "Until"], summary.to_correct.map(entry_row))}
     <h2>Positions given to no animal</h2>
     {table_html(["Collar", "While not fitted", "Under an entry to correct"], unassigned)}
     <p>Readings that had no usable coordinates, in or around the season: {summary.failed_fixes}.</p>

@@ -11,7 +11,7 @@ pub type Summary {
   pub readonly herd: Text?,  // none for all herds
   pub readonly tracks: List<Track>,
   pub readonly animals: List<Animal>,
-  pub readonly disputed: List<Fitting>,
+  pub readonly to_correct: List<Fitting>,
   pub readonly unassigned: List<Unassigned>,
   pub readonly failed_fixes: Int,
 }
@@ -69,7 +69,7 @@ pub fn Summary.new(
     herd,
     tracks: assembled,
     animals,
-    disputed: tracks.disputed_entries(fittings, season).filter(entry => entry.counts_for(herd)),
+    to_correct: tracks.entries_to_correct(fittings, season).filter(entry => entry.counts_for(herd)),
     unassigned: tracks.unassigned(fittings, download.positions, season),
     failed_fixes: download.failed_at.count(time => season.is_near(time)),
   }

@@ -11,7 +11,7 @@ test "an open entry doesn't get the positions of a later wearer whose removal wa
   fittings = [fitting("C1", "A", 0), fitting("C1", "B", 20, 30)]
   summary = summarize(fittings, [("C1", [fix(5, 0.0), fix(25, 1.0), fix(40, 2.0)])])
   expect summary.animals.is_empty() and summary.tracks.is_empty()
-  expect summary.disputed == fittings
+  expect summary.to_correct == fittings
   expect summary.unassigned == [Unassigned { collar: "C1", unworn: 0, disputed: 3 }]
 }
 
@@ -269,7 +269,7 @@ test "an entry that another herd's contradicts is still disputed" {
   own = fitting("C1", "A", 0)
   other = in_ahiak(each(fitting("C1", "B", 20), fitting("C2", "A", 20)))
   summary = summarize([own, other], [("C1", [fix(5, 0.0), fix(25, 1.0)])], "Beverly")
-  expect summary.animals.is_empty() and summary.disputed == [own]
+  expect summary.animals.is_empty() and summary.to_correct == [own]
   expect summary.unassigned == [Unassigned { collar: "C1", unworn: 0, disputed: 2 }]
 }
 
@@ -389,11 +389,11 @@ test "an entry is listed once if no time zone puts its dates in order, whatever 
     hours_meant(fitted, is_fitted_on, zone).0 <= hours_meant(removed, is_removed_on, zone).1
   })
 
-  listed = summarize([entry, entry], []).disputed
+  listed = summarize([entry, entry], []).to_correct
   expect listed == if may_be_right { [] } else { [entry] }
-  expect summarize([entry], [], "Beverly").disputed == listed
-  expect summarize([entry], [], "Ahiak").disputed.is_empty()
+  expect summarize([entry], [], "Beverly").to_correct == listed
+  expect summarize([entry], [], "Ahiak").to_correct.is_empty()
 
   overlapping = fitting("C1", "B", -10_000)
-  expect may_be_right or summarize([overlapping, entry], []).disputed == [entry, overlapping]
+  expect may_be_right or summarize([overlapping, entry], []).to_correct == [entry, overlapping]
 }

@@ -241,12 +241,15 @@ fn track_of(fitting: Fitting, fittings: [Fitting], positions: Positions, season:
   clean(fitting, sent_while_worn(fitting, fittings, positions), season)
 }
 
-// The register's entries for the season, each once, by animal and then by date.
+// Each entry once, by animal and then by date.
+fn distinct_entries(fittings: [Fitting]) -> List<Fitting> {
+  Set.of(fittings).keys().sorted_by(fitting => (fitting.animal[..], fitting.fitted.latest()))
+}
+
 fn entries_for(season: Season, fittings: [Fitting]) -> List<Fitting> {
   claim every fitting in result { fittings.has(fitting) and reaches_into(season, fitting) }
 
-  current = fittings.filter(fitting => reaches_into(season, fitting))
-  Set.of(current).keys().sorted_by(fitting => (fitting.animal[..], fitting.fitted.latest()))
+  distinct_entries(fittings.filter(fitting => reaches_into(season, fitting)))
 }
 
 fn trusted_entries(fittings: [Fitting], season: Season) -> List<Fitting> {
@@ -280,8 +283,12 @@ pub fn assemble(
     .map(fitting => track_of(fitting, fittings, positions, season))
 }
 
-pub fn disputed_entries(fittings: [Fitting], season: Season) -> List<Fitting> {
-  entries_for(season, fittings).filter(fitting => register.is_disputed(fittings, fitting))
+// Backward dates don't say which season was meant, so such an entry is listed in all of them.
+pub fn entries_to_correct(fittings: [Fitting], season: Season) -> List<Fitting> {
+  distinct_entries(fittings.filter(fitting => {
+    fitting.is_backward()
+      or (reaches_into(season, fitting) and register.is_disputed(fittings, fitting))
+  }))
 }
 
 // The entries whose animal last wore that collar under another herd's entry, in the season.

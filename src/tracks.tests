@@ -45,7 +45,7 @@ test "disputed entries get no track, and are listed" {
   fittings = [fitting("C1", "A", 0), fitting("C1", "B", 5)]
   positions = sent_by_c1([fix(1, 0.0), fix(6, 1.0)])
   expect assemble(fittings, positions, may()).is_empty()
-  expect disputed_entries(fittings, may()) == fittings
+  expect entries_to_correct(fittings, may()) == fittings
   expect unassigned(fittings, positions, may())
     == [Unassigned { collar: "C1", unworn: 0, disputed: 2 }]
 }
