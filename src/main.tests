@@ -1053,9 +1053,11 @@ fn each_noon(lat: fn(Int) -> F64) -> List<Noon> {
   List.filled_by(31, at => Noon { day: at + 1, lat: lat(at + 1) })
 }
 
+fn steady_walk() -> List<Noon> { each_noon(day => 62.0 + 0.05 * F64(day - 1)) }
+
 shared type OneAnimal {
   entries: List<Text> = [herd_entry("Beverly", "A", "A")],
-  noons: List<Noon> = each_noon(day => 62.0 + 0.05 * F64(day - 1)),
+  noons: List<Noon> = steady_walk(),
   places: List<Text> = [],
   policy: Text = shaded_policy(1),
 }
@@ -1147,5 +1149,28 @@ test "it's listed in any season, but only for its own herd" with Peers = OneAnim
     expect rows_of(to_correct) == ["B | B | 2024-04-02 | 2024-04-01"]
     expect run_command(beverly).exit_code == 0
     expect rows_of(to_correct).is_empty()
+  })
+}
+
+// ## Wild positions around a stop
+
+fn wild_on(days: [Int]) -> List<Noon> {
+  steady_walk()
+    .map(noon => if days.has(noon.day) { Noon { ..noon, lat: 45.4, lon: -75.7 } } else { noon })
+}
+
+test "a wild first position isn't a stop, even if it comes again" with Peers = OneAnimal {} {
+  with_services(() => {
+    Peers.noons = wild_on([1, each(3, 2), 4])
+    expect counts_from(may) == ["28, 3, 0"] and rows_of("Collars lying still").is_empty()
+    expect saved_map().count(`class="square"`) == 7
+  })
+}
+
+test "one that lasts the first 72 hours is a stop" with Peers = OneAnimal {} {
+  with_services(() => {
+    Peers.noons = wild_on([1, 2, 3, 4])
+    expect counts_from(may) == ["0, 4, 27"]
+    expect section("Collars lying still").contains("A | A | 2026-05-01 12:00 | 45.4°N 75.7°W |")
   })
 }
