@@ -27,6 +27,13 @@ pub spec fn stops_at(fixes: [Fix], at: Int) -> Bool {
   0 <= at < fixes.size and any last in 0..fixes.size { is_stop(fixes[at], fixes[at + 1..], last) }
 }
 
+// The stop has reached its 72 hours and 3 fixes before `end`.
+pub spec fn stops_before(fixes: [Fix], at: Int, end: Moment) -> Bool {
+  0 <= at < fixes.size and any last in 0..fixes.size {
+    is_stop(fixes[at], fixes[at + 1..], last) and fixes[at + 1 + last].time < end
+  }
+}
+
 fn stays_near(anchor: Fix, later: [Fix]) -> Bool {
   claim result == any last in 0..later.size { is_stop(anchor, later, last) }
 

@@ -39,6 +39,17 @@ fn distinct_in_order(fixes: [Fix]) -> List<Fix> {
   sorted
 }
 
+// Whether a stop that counts begins at `worn[at]`, among the fixes as they were sent. Before the
+// route begins, nothing shows which places are in reach, so a stop has to be complete by then.
+spec fn stops_as_sent(worn: [Fix], at: Int, route: [Fix]) -> Bool {
+  since = worn.get(at) else return false
+  if route.first() is some(first) and since.time < first.time {
+    stillness.stops_before(worn, at, first.time)
+  } else {
+    stops_at(worn, at) and jumps.leads_to(route, since)
+  }
+}
+
 // No stop began at this fix or before it. That goes for the collar's fixes with the jumps removed,
 // and also as they were sent, anywhere that the animal could have got to.
 spec fn is_before_any_stop(fix: Fix, worn: [Fix]) -> Bool {
@@ -57,7 +68,11 @@ spec fn is_before_any_stop(fix: Fix, worn: [Fix]) -> Bool {
 // and in `route`.
 fn first_stop(worn: [Fix], route: [Fix]) -> Fix? {
   proved require is_in_order(worn) and is_in_order(route)
-  claim if result is some(since) { worn.has(since) or route.has(since) }
+  claim if result is some(since) {
+    (any at in 0..route.size { route[at] == since and stops_at(route, at) })
+      or any at in 0..worn.size { worn[at] == since and stops_as_sent(worn, at, route) }
+  }
+
   claim every at in 0..route.size {
     if stops_at(route, at) { result is some(since) and since.time <= route[at].time }
   }

@@ -89,6 +89,31 @@ test "wild fixes that keep naming one far place aren't a stop" {
   expect track.moving == walk and track.stop is none
 }
 
+type ReportHours = Int where 4 <= it <= 36
+
+test "wild fixes cost a walking animal nothing, unless they make a stop before its first good one" (
+  step: ReportHours,
+  is_wild: [Bool; 10],
+) {
+  walk = List.filled_by(21, at => fix(at * step, F64(at)))
+  sent = List.filled_by(21, at => {
+    if is_wild.get(at) == true {
+      Fix { ..walk[at], point: samples.point(40.0, 20.0) }
+    } else {
+      walk[at]
+    }
+  })
+
+  good = sent.filter(each => walk.has(each))
+  early = sent.filter(each => each.time < good[0].time)
+  track = only_track(sent)
+  if early.size >= 3 and early[early.size - 1].time >= hour(72) {
+    expect track.stop?.since == sent[0] and track.moving.is_empty()
+  } else {
+    expect track.stop is none and track.moving == good
+  }
+}
+
 test "a collar that's flown straight off its animal can cost that animal's last days" {
   walk = List.filled_by(240, hours => fix(hours, 0.4 * F64(hours)))
   track = only_track(walk + List.filled_by(400, hours => fix(240 + hours, -400.0)))
