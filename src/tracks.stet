@@ -51,7 +51,7 @@ spec fn stops_as_sent(worn: [Fix], at: Int, route: [Fix]) -> Bool {
 }
 
 // No stop began at this fix or before it. That goes for the collar's fixes with the jumps removed,
-// and also as they were sent, anywhere that the animal could have got to.
+// and also as they were sent.
 spec fn is_before_any_stop(fix: Fix, worn: [Fix]) -> Bool {
   if not (jumps.without_jumps(worn) returns _) { return false }
   route = jumps.without_jumps(worn)
@@ -59,7 +59,7 @@ spec fn is_before_any_stop(fix: Fix, worn: [Fix]) -> Bool {
     if stops_at(route, at) { fix.time < route[at].time }
   })
     and every at in 0..worn.size {
-      if stops_at(worn, at) and jumps.leads_to(route, worn[at]) { fix.time < worn[at].time }
+      if stops_as_sent(worn, at, route) { fix.time < worn[at].time }
     }
 }
 
@@ -78,13 +78,15 @@ fn first_stop(worn: [Fix], route: [Fix]) -> Fix? {
   }
 
   claim every at in 0..worn.size {
-    if stops_at(worn, at) and jumps.leads_to(route, worn[at]) {
-      result is some(since) and since.time <= worn[at].time
-    }
+    if stops_as_sent(worn, at, route) { result is some(since) and since.time <= worn[at].time }
   }
 
+  early_count = worn.find_where(fix => route.is_empty() or route[0].time <= fix.time) else worn.size
+  if stillness.find_stop(worn[..early_count]) is some(at) { return worn[at] }
+
   on_route = stillness.find_stop(route).map(at => route[at])
-  for at, fix in worn {
+  for at in early_count..worn.size {
+    fix = worn[at]
     if on_route is some(since) and since.time <= fix.time { break }
     if stillness.is_start_of_stop(worn, at) and jumps.leads_to(route, fix) { return fix }
   }
