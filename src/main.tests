@@ -1174,3 +1174,13 @@ test "one that lasts the first 72 hours is a stop" with Peers = OneAnimal {} {
     expect section("Collars lying still").contains("A | A | 2026-05-01 12:00 | 45.4°N 75.7°W |")
   })
 }
+
+test "a still collar that was flown away was last heard where it landed" with Peers = OneAnimal {} {
+  with_services(() => {
+    sent = each_noon(day => if day > 20 { 67.0 } else { 62.0 + 0.05 * F64(min(day, 10) - 1) })
+    Peers.noons = sent[..23]
+    expect counts_from(may) == ["9, 3, 11"]
+    expect rows_of("Collars lying still")
+      == ["A | A | 2026-05-10 12:00 | 62.45°N 96.2°W | 2026-05-23 12:00 | 505.9"]
+  })
+}
