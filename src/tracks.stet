@@ -116,6 +116,10 @@ fn clean(fitting: Fitting, worn: [Fix], season: Season) -> Track {
   claim every fix in result.moving { is_before_any_stop(fix, worn) }
   claim every fix in result.moving { is_before_any_ride(fix, worn) }
   claim if result.stop is some(stop) { worn.has(stop.since) and worn.has(stop.last_heard) }
+  claim if result.stop is some(stop) {
+    every fix in worn { fix.time <= stop.last_heard.time }
+  }
+
   claim if result.carried_after is some(start) { worn.has(start) }
 
   possible = jumps.without_jumps(worn)
@@ -232,6 +236,9 @@ pub spec fn Track.is_from(self, fittings: [Fitting], positions: Positions, seaso
     and (if @stop is some(stop) {
       is_own(stop.since, @fitting, fittings, positions)
         and is_own(stop.last_heard, @fitting, fittings, positions)
+        and every fix in sent_while_worn(@fitting, fittings, positions) {
+          fix.time <= stop.last_heard.time
+        }
     })
     and (if @carried_after is some(start) { is_own(start, @fitting, fittings, positions) })
     and every fix in @moving {
