@@ -37,6 +37,7 @@
 - A collar is still once it has stayed within 100 m for 72 hours and 3 positions, with at most 2 strays in a row. Nothing counts from the start of that stop until the collar's next fitting.
 - Stops are looked for with the jumps removed, and also in the positions as they were sent, at any place that the animal could have reached.
 - A stop that begins before the fitting's first position that isn't a jump counts only if it also reaches its 72 hours and 3 positions before that one. A position from the very same moment isn't before it.
+- "Last heard" and "Moved since, km" go by the last usable position that was fetched under the fitting, even a jump or one after the season. Of several from that moment, the northernmost is taken, and then the easternmost.
 - With the jumps removed, the first step that breaks the speed limit, from one day's position nearest noon UTC to the next such position, is a ride. Of two that are equally near noon, the earlier is taken.
 - Nothing after a ride's first position counts until the collar's next fitting. Those positions go under "Jumps removed", but any that a stop sets aside stay under "After stopping".
 - "Collars carried" follows "Collars lying still", and both are ordered by animal and then by date. It gives the time and place of each ride's first position. A collar that had stopped by then is listed only as lying still.

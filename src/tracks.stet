@@ -141,7 +141,7 @@ fn clean(fitting: Fitting, worn: [Fix], season: Season) -> Track {
       - count_in(season, possible)
       + count_in(season, possible[moving_count..still_from]),
     still_count: count_in(season, possible[still_from..]),
-    stop: stopped.map(since => Stop { since, last_heard: possible[possible.size - 1] }),
+    stop: stopped.map(since => Stop { since, last_heard: worn[worn.size - 1] }),
     carried_after,
   }
 }
