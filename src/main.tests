@@ -1184,3 +1184,45 @@ test "a still collar that was flown away was last heard where it landed" with Pe
       == ["A | A | 2026-05-10 12:00 | 62.45°N 96.2°W | 2026-05-23 12:00 | 505.9"]
   })
 }
+
+// ## Time in another herd
+
+fn in_ahiak_from_may_11(until: Int) -> List<Text> {
+  [
+    herd_entry("Beverly", "A", "A", until: 11),
+    herd_entry("Ahiak", "A", "A", 11, until),
+    herd_entry("Beverly", "A", "A", from: until),
+  ]
+}
+
+// How many positions each line of the route map joins.
+fn route_lines() -> List<Int> {
+  lines = section("Herds").split_text("<polyline").map(tag => copy tag)
+  lines[1..].map(tag => Int(attribute(tag, "points").count(",")))
+}
+
+test "travel in another herd isn't counted or drawn"
+    with Peers = OneAnimal { entries: in_ahiak_from_may_11(until: 21) } {
+  with_services(() => {
+    Peers.noons = each_noon(day => 62.0 + 0.02 * F64(day - 1) + 0.48 * F64((day - 10).clamp(0, 10)))
+    expect paces_from(beverly) == List.filled(6, "2.2, 2.2 N") and route_lines() == [10, 11]
+    expect paces_from(may).last() == "20.0, 20.0 N" and route_lines() == [31]
+
+    for at in 21..31 { Peers.noons[at].lat -= 0.04 * F64(at - 20) }
+    expect paces_from(beverly).last() == "2.2, 0.1 S"
+  })
+}
+
+test "a place that's passed in another herd is reached only by that one"
+    with Peers = OneAnimal { entries: in_ahiak_from_may_11(until: 13) } {
+  with_services(() => {
+    Peers.noons = each_noon(day => 62.0 + 0.2 * F64(day - 1))
+    Peers.places = [place_json("Camp", "spot", 5, [(64.0, -96.2)])]
+    expect run_command("{beverly} --places").exit_code == 0
+    expect section("Places reached").contains("<p>None.</p>")
+
+    expect run_command("{ahiak} --places").exit_code == 0
+    expect rows_of("Places reached")
+      == ["Camp | Ahiak | 1 of 1 | 2026-05-11 | 2026-05-11 | 2026-05-11 | 50.0%"]
+  })
+}
