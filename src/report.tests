@@ -88,3 +88,44 @@ test "the first name wins a tie for the nearest spot" {
   b = place("B", :spot, 0.0, [(64.0 - lat, -96.0 - lon)])
   expect nearest_spot_text(point(64.0, -96.0), each([a, b], [b, a])).ends_with(" of A")
 }
+
+// ## Time in another herd
+
+// One animal's entries, which follow each other. Some are too short to have a noon.
+type SpellHours = Int where 1 <= it <= 120
+data Spell { is_away: Bool, hours: SpellHours, is_second_collar: Bool }
+
+test "a herd's paces, routes and places have just the steps that were all its own" (
+  spells: [Spell; 6],
+) {
+  var fittings = List<Fitting>(), is_away = List<Bool>()
+  for spell in spells {
+    collar = if spell.is_second_collar { "C2" } else { "C1" }
+    entry = fitting(collar, "A", is_away.size, is_away.size + spell.hours)
+    fittings.push(if spell.is_away { Fitting { ..entry, herd: "Ahiak" } } else { entry })
+    is_away.grow_by(spell.hours, spell.is_away)
+  }
+
+  // From noon to noon it goes 2 km, or 40 if it was away at all. Each step passes a spot.
+  var sent: List<Fix> = [fix(12, 0.0)], spots = List<Place>(), km = 0.0
+  for noon in 36..is_away.size by 24 {
+    (name, step) = if is_away[noon - 24..=noon].has(true) { ("Away", 40.0) } else { ("Own", 2.0) }
+    spots.push(Place { name, kind: :spot, near_km: 0.1, points: [fix(0, km + step / 2.0).point] })
+    km += step
+    sent.push(fix(noon, km))
+  }
+
+  download = Download { positions: Map.of_pairs([("C1", sent), ("C2", sent)]) }
+  summary = Summary(may(), fittings.reversed(), download, "Beverly")
+  own_steps = spots.count(spot => spot.name == "Own")
+
+  herds = herds_section(summary, none).text()
+  pace = if own_steps > 0 { "<td>2.0</td><td>2.0 N</td>" } else { "<td>–</td><td>–</td>" }
+  expect herds.count(pace) == herds.count("<tr><td>")
+
+  lines = herds.split_text("<polyline").list()[1..].map(tag => samples.attribute(tag, "points"))
+  expect lines.sum(points => points.count(" ")) == own_steps
+
+  reached = visits_section(summary.animals, spots).text()
+  expect reached.count("<td>Own<") == own_steps and not reached.contains("Away")
+}
