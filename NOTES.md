@@ -1,8 +1,5 @@
 # Notes
 
-## Open questions for the board
-- **With `--herd`, which entry gives way if an animal leaves the herd and comes back too far away?** From the herd's entries alone, the longer track would win, so a ride while the animal was away could cost the next entry its positions, against rule 9. Looking for that ride would let another herd's positions change the map, against rule 14. To keep both, an entry is always treated as following a stop or a ride if the animal last wore that collar under another herd's entry in the season. Any jump then comes off the end of the herd's earlier entries.
-
 ## Rules that must always hold
 1. A position belongs only to the animal that was wearing the collar at that time.
 2. No public square includes protected ground.
@@ -19,6 +16,7 @@
 13. A position that was set aside never puts an animal at a place.
 14. Another herd's positions never add a square or change a shade on a herd's map.
 15. Every step in a herd's season counts in some week, unless it spans a whole silent week.
+16. With `--herd`, travel under another herd's entry is in none of this herd's figures.
 
 ## Other rules
 - A register date with no time leaves out that day in every time zone, since the collar may not have been on yet, or any more.
@@ -66,4 +64,6 @@
 - With `--herd`, only the entries whose herd is exactly that name count, and both files name the herd. Positions given to no animal, unusable readings and the requests for positions still go by the whole register.
 - An entry that overlaps another herd's is still disputed with `--herd`. Each herd's report lists only its own entry of the two.
 - With `--herd`, an animal's route has only that herd's tracks. So a position that's a jump only from another herd's track is used.
+- With `--herd`, an entry is treated as following a stop or a ride if the animal last wore that collar under another herd's entry in the season. Any jump then comes off the end of the herd's earlier entries.
+- With `--herd`, the register alone says which steps span time in another herd. The other herd's entry counts even if it's disputed, has no positions or has the same bare date at both ends. It doesn't if it's backward, or ends at the moment that it begins.
 - A herd that no entry has is refused before any positions are asked for. One whose entries are all disputed or outside the season has no animals and no squares.

@@ -50,19 +50,41 @@ proof fn days_keep_order(fixes: [Fix]) {
   }
 }
 
-// Returns none for under a day's fixes, where one sprint would pass for the daily pace.
-pub fn pace_of(fixes: [Fix]) -> Pace? { pace_along(daily(fixes)) }
+// An animal's fix for each day, and the times at which it came back from another herd.
+pub data Route { days: List<Fix>, rejoined: List<Moment> }
 
-fn pace_along(route: [Fix]) -> Pace? {
-  (first, last) = (try route.first(), try route.last())
-  if last.time - first.time < 24h { return none }
+pub fn Route.new(animal: Animal) -> Route {
+  Route { days: daily(animal.fixes), rejoined: animal.rejoined }
+}
 
-  days = (last.time - first.time).float_seconds() / 86_400.0
-  var km = 0.0
-  for at in 1..route.size { km += route[at - 1].point.km_to(route[at].point) }
-  net = first.point.km_to(last.point) / days
-  bearing = first.point.bearing_to(last.point)
-  Pace { travel: km / days, east: net * bearing.sin(), north: net * bearing.cos() }
+// Cuts these days at each step that spans time in another herd.
+fn Route.stretches_in(self, start: Int, end: Int) -> List<[Fix]> {
+  @days[start..end].chunks_by(fix => @rejoined.partition_point(time => time <= fix.time))
+}
+
+// Only a step within a stretch may be measured, drawn or taken to reach a place.
+pub fn Route.stretches(self) -> List<[Fix]> { @stretches_in(0, @days.size) }
+
+pub fn pace_of(fixes: [Fix]) -> Pace? {
+  days = daily(fixes)
+  pace_along([days[..]])
+}
+
+// Returns none for under a day in all, where one sprint would pass for the daily pace.
+fn pace_along(stretches: [[Fix]]) -> Pace? {
+  var elapsed: Duration = 0s, km = 0.0, east = 0.0, north = 0.0
+  for stretch in stretches {
+    [first, .., last] = stretch else continue
+    elapsed += last.time - first.time
+    for at in 1..stretch.size { km += stretch[at - 1].point.km_to(stretch[at].point) }
+    (net, bearing) = (first.point.km_to(last.point), first.point.bearing_to(last.point))
+    east += net * bearing.sin()
+    north += net * bearing.cos()
+  }
+
+  if elapsed < 24h { return none }
+  days = elapsed.float_seconds() / 86_400.0
+  Pace { travel: km / days, east: east / days, north: north / days }
 }
 
 fn mean_pace(paces: [Pace]) -> Pace? {
@@ -75,59 +97,59 @@ fn mean_pace(paces: [Pace]) -> Pace? {
   }
 }
 
-// The pace of `route[start..end]`. If that's too short to have one, as a week is for a collar that
-// reports every few days, it takes in the fixes on either side.
-fn pace_around(route: [Fix], start: Int, end: Int) -> Pace? {
-  for extra in 0..route.size {
-    pace = pace_along(route[max(start - extra, 0)..min(end + extra, route.size)])
+// The pace of `@days[start..end]`. If that's too short to have one, as a week can be for a collar
+// that seldom reports, it takes in the fixes on either side.
+fn Route.pace_around(self, start: Int, end: Int) -> Pace? {
+  for extra in 0..@days.size {
+    pace = pace_along(@stretches_in(max(start - extra, 0), min(end + extra, @days.size)))
     if pace is not none { return pace }
   }
 
   none
 }
 
+// A week's travel sets out from the last fix of the week before, if that has any. Otherwise the
+// step between them would be in neither.
+fn Route.sets_out_from(self, start: Int, season: Season) -> Int {
+  previous = @days.get(start - 1) else return start
+  days_apart = time.days_between(season.week_of(previous.time), season.week_of(@days[start].time))
+  if days_apart == 7 { start - 1 } else { start }
+}
+
 // What one animal adds to a herd's figures for a period. It doesn't say how many fixes it came
 // from.
 data Contribution { center: Point, pace: Pace? }
 
-// A week's travel sets out from the last fix of the week before, if that has any. Otherwise the
-// step between them would be in neither.
-fn sets_out_from(route: [Fix], start: Int, season: Season) -> Int {
-  previous = route.get(start - 1) else return start
-  days_apart = time.days_between(season.week_of(previous.time), season.week_of(route[start].time))
-  if days_apart == 7 { start - 1 } else { start }
-}
-
-fn contribution(route: [Fix], start: Int, end: Int, season: Season) -> Contribution {
+fn contribution(route: Route, start: Int, end: Int, season: Season) -> Contribution {
   Contribution {
-    center: geo.center(route[start..end].map(fix => fix.point)),
-    pace: pace_along(route[sets_out_from(route, start, season)..end])
-      else pace_around(route, start, end),
+    center: geo.center(route.days[start..end].map(fix => fix.point)),
+    pace: pace_along(route.stretches_in(route.sets_out_from(start, season), end))
+      else route.pace_around(start, end),
   }
 }
 
 // All that one animal adds. The weeks are those in which it reported.
 data Contributions { whole_season: Contribution, weeks: List<(Date, Contribution)> }
 
-fn contributions(fixes: [Fix], season: Season) -> Contributions {
-  contributions_along(daily(fixes), season)
+fn contributions(animal: Animal, season: Season) -> Contributions {
+  contributions_along(Route(animal), season)
 }
 
-fn contributions_along(route: [Fix], season: Season) -> Contributions {
+fn contributions_along(route: Route, season: Season) -> Contributions {
   var weeks = List<(Date, Contribution)>(), start = 0
-  for week in route.chunks_by(fix => season.week_of(fix.time)) {
+  for week in route.days.chunks_by(fix => season.week_of(fix.time)) {
     weeks.push(
       (season.week_of(week[0].time), contribution(route, start, start + week.size, season))
     )
     start += week.size
   }
 
-  Contributions { whole_season: contribution(route, 0, route.size, season), weeks }
+  Contributions { whole_season: contribution(route, 0, route.days.size, season), weeks }
 }
 
 // However many other fixes an animal has, only each day's one counts.
-pub proof fn other_fixes_add_nothing(few: [Fix], many: [Fix], season: Season) {
-  require daily(few) == daily(many)
+pub proof fn other_fixes_add_nothing(few: Animal, many: Animal, season: Season) {
+  require daily(few.fixes) == daily(many.fixes) and few.rejoined == many.rejoined
   claim if contributions(few, season) returns a {
     if contributions(many, season) returns b { identical(a, b) }
   }
@@ -156,7 +178,7 @@ fn weeks_of(animals: [Contributions]) -> List<Week> {
 pub fn herds(animals: [Animal], season: Season) -> List<Herd> {
   by_herd = animals.filter(animal => not animal.fixes.is_empty()).group_by(animal => animal.herd)
   summaries = by_herd.map((name, members) => {
-    added = members.map(animal => contributions(animal.fixes, season))
+    added = members.map(animal => contributions(animal, season))
     Herd {
       name,
       whole_season: average(added.map(each => each.whole_season)),

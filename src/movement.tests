@@ -103,6 +103,13 @@ test "a sprint across midnight isn't a daily pace" {
   expect pace_of([]) is none
 }
 
+test "a pace needs 24 hours in the herd, which may be in several stretches" {
+  (last_hour, pace) = each((102, "10.0, net 2.0 N"), (101, "unknown"))
+  fixes = [fix(18, 0.0), fix(30, 6.0), fix(90, 200.0), fix(last_hour, 196.0)]
+  animal = Animal { ..caribou("A", fixes), rejoined: [samples.hour(90)] }
+  expect describe(herds([animal], may())[0].whole_season.pace) == pace
+}
+
 test "herds and weeks are in order, and have only the animals that reported" {
   late = caribou("A", [fix(700, 0.0)])
   ahiak = Animal { ..walker("C", 5.0, 24), herd: "Ahiak" }

@@ -57,6 +57,14 @@ fn Fitting.may_precede(self, next: Fitting) -> Bool {
   @removed is some(removed) and removed.may_be_by(next.fitted) and @fitted.may_be_by(next.fitted)
 }
 
+// Whether this entry may have some time between those two. Bare dates leave that open, even if
+// they're equal.
+pub fn Fitting.may_lie_between(self, earlier: Fitting, later: Fitting) -> Bool {
+  has_time =
+    not @is_backward() and @removed is some(removed) and @fitted.earliest() < removed.latest()
+  has_time and earlier.may_precede(self) and @may_precede(later)
+}
+
 // Two entries can't both be right if they put a collar on two animals at once, or two collars on an
 // animal. Usually a removal wasn't recorded, and then nobody knows when it happened.
 fn contradict(a: Fitting, b: Fitting) -> Bool {

@@ -50,10 +50,13 @@ pub fn Summary.new(
   claim result.animals == tracks.by_animal(
     tracks.assemble(fittings, download.positions, season, herd),
     tracks.after_other_herds(fittings, season, herd),
+    fittings.filter(entry => not entry.counts_for(herd)),
   )
 
   var assembled = tracks.assemble(fittings, download.positions, season, herd)
-  animals = tracks.by_animal(assembled, tracks.after_other_herds(fittings, season, herd))
+  other_herds = fittings.filter(entry => not entry.counts_for(herd))
+  animals =
+    tracks.by_animal(assembled, tracks.after_other_herds(fittings, season, herd), other_herds)
   for edit track in assembled {
     invariant every animal in animals {
       every fix in animal.fixes {

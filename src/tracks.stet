@@ -343,11 +343,37 @@ pub fn unassigned(fittings: [Fitting], positions: Positions, season: Season) -> 
   found.sorted_by(entry => entry.collar[..])
 }
 
-pub data Animal { id: Text, herd: Text, fixes: List<Fix> }
+pub data Animal {
+  id: Text,
+  herd: Text,
+  fixes: List<Fix>,
+  rejoined: List<Moment> = [],  // when it came back from a herd that's left out, in order
+}
+
+// The start of each of one animal's tracks that follows time in another herd. Only the register
+// decides that, since the collar may have been silent there.
+fn rejoin_times(tracks: [Track], other_herds: [Fitting]) -> List<Moment> {
+  heard = tracks.filter_map(track => if track.moving.is_empty() { none } else { track.fitting })
+  var times = List<Moment>()
+  for at in 1..heard.size {
+    (earlier, later) = (heard[at - 1], heard[at])
+    if other_herds.any(
+      away => away.animal == later.animal and away.may_lie_between(earlier, later)
+    ) {
+      times.push(later.fitted.latest())
+    }
+  }
+
+  times
+}
 
 // Joins the tracks of an animal that changed collars, so that it counts once. They have to be in
 // order of date, as `assemble` leaves them, and the last one says which herd it's in.
-pub fn by_animal(tracks: [Track], returning: [Fitting] = []) -> List<Animal> {
+pub fn by_animal(
+  tracks: [Track],
+  returning: [Fitting] = [],
+  other_herds: [Fitting] = [],
+) -> List<Animal> {
   proved require every track in tracks { has_no_jump(track.moving) }
   claim every i in 0..result.size {
     every j in 0..i { result[i].id != result[j].id }
@@ -364,7 +390,12 @@ pub fn by_animal(tracks: [Track], returning: [Fitting] = []) -> List<Animal> {
   // `group_by` would hold a copy of every track at once.
   Set.of(tracks.map(track => track.fitting.animal)).keys().map(id => {
     own = tracks.filter(track => track.fitting.animal == id)
-    Animal { id, herd: own[own.size - 1].fitting.herd, fixes: join(own, returning) }
+    Animal {
+      id,
+      herd: own[own.size - 1].fitting.herd,
+      fixes: join(own, returning),
+      rejoined: rejoin_times(own, other_herds),
+    }
   })
 }
 

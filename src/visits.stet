@@ -2,7 +2,7 @@
 // collar gains no weight by reporting more often.
 import time { Date }
 import ./geo { Fix }
-import ./movement { daily }
+import ./movement { Route }
 import ./places { Place }
 import ./tracks { Animal }
 import ./vicinity { Vicinity }
@@ -61,16 +61,16 @@ pub data Visit {
 // An animal that reached the place. Its share is of its days with a position.
 data Visitor { first: Date, last: Date, time_share: F64 }
 
-fn visitor(route: [Fix], near: Vicinity) -> Visitor? {
-  days = days_at(route, near)
+fn visitor(route: Route, near: Vicinity) -> Visitor? {
+  days = route.stretches().flat_map(stretch => days_at(stretch, near))
   Visitor {
     first: try days.first(),
     last: try days.last(),
-    time_share: F64(days.size) / F64(route.size),
+    time_share: F64(days.size) / F64(route.days.size),
   }
 }
 
-fn visit(place: Str, near: Vicinity, herd: Str, routes: [List<Fix>]) -> Visit? {
+fn visit(place: Str, near: Vicinity, herd: Str, routes: [Route]) -> Visit? {
   visitors = routes.filter_map(route => visitor(route, near))
   arrivals = visitors.map(each => each.first).sorted()
   Visit {
@@ -88,11 +88,9 @@ fn visit(place: Str, near: Vicinity, herd: Str, routes: [List<Fix>]) -> Visit? {
 // Returns a visit for each place and each herd that reached it, in the places' order and then by
 // herd. Animals with no fixes aren't counted.
 pub fn find(animals: [Animal], places: [Place]) -> List<Visit> {
-  var herds = Map<Text, List<List<Fix>>>()
+  var herds = Map<Text, List<Route>>()
   for animal in animals.sorted_by(animal => animal.herd[..]) {
-    if not animal.fixes.is_empty() {
-      herds.get_or_insert(animal.herd, []).push(daily(animal.fixes))
-    }
+    if not animal.fixes.is_empty() { herds.get_or_insert(animal.herd, []).push(Route(animal)) }
   }
 
   places.flat_map(place => {
