@@ -1,4 +1,4 @@
-import ./samples { attribute, number_in }
+import ./samples { covered_by_names }
 
 fn beside(name: Str, x: F64, y: F64) -> Label {
   Label { name, choices: Position.all.map(position => (Pixel { x, y }, position)) }
@@ -6,16 +6,7 @@ fn beside(name: Str, x: F64, y: F64) -> Label {
 
 // What each name covers in the picture, if it's this many ems wide.
 fn covered(labels: [Label], ems: F64) -> List<Rectangle> {
-  draw(labels).text().split_text("<text").list()[1..].map(tag => {
-    (x, y, size) = (number_in(tag, "x"), number_in(tag, "y"), number_in(tag, "font-size"))
-    left = match attribute(tag, "text-anchor") {
-      "start" => x
-      "middle" => x - ems * size / 2.0
-      else => x - ems * size
-    }
-
-    Rectangle { left, top: y - 0.93 * size, right: left + ems * size, bottom: y + 0.23 * size }
-  })
+  covered_by_names(draw(labels).text(), _ => ems)
 }
 
 type X = Int where 70 <= it <= 870

@@ -1226,3 +1226,29 @@ test "a place that's passed in another herd is reached only by that one"
       == ["Camp | Ahiak | 1 of 1 | 2026-05-11 | 2026-05-11 | 2026-05-11 | 50.0%"]
   })
 }
+
+// ## Areas that surround a map
+
+fn rectangle(name: Str, south: F64, north: F64, west: F64, east: F64) -> Text {
+  place_json(name, "area", 0, [(south, west), (south, east), (north, east), (north, west)])
+}
+
+test "areas that surround a map have names that can be read" with Peers = OneAnimal {} {
+  with_services(() => {
+    Peers.policy =
+      shaded_policy(1).replace("}", `, "public_places": ["Kivalliq", "Beverly range", "Nunavut"]}`)
+    Peers.places = [
+      rectangle("Kivalliq", 60.0, 67.0, -102.0, -88.0),
+      rectangle("Beverly range", 58.0, 68.0, -110.0, -90.0),
+    ]
+    if each(false, true) {
+      Peers.places.push(rectangle("Nunavut", 56.0, 80.0, -120.0, -60.0))
+    }
+
+    for map in [map_from(may_with_places), section("Herds")] {
+      names = samples.covered_by_names(map, name => 0.6 * F64(name.size))
+      expect names.size == Peers.places.size
+      expect names.all(name => samples.is_readable(name, names))
+    }
+  })
+}
