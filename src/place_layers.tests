@@ -67,6 +67,52 @@ test "a place of any shape is named once if it's drawn, and is drawn if a point 
   expect is_drawn or points.all(((lat, lon)) => lat.abs() > 3.0 or lon.abs() > 4.0)
 }
 
+type NameLength = Int where 1 <= it <= 120
+type Surrounding = List<NameLength> where 1 <= it.size <= 12
+data Neighbour { kind: Kind, name_length: NameLength, corners: [(Degrees, Degrees); 3] }
+
+fn surrounding(name: Str) -> Place {
+  place(name, :area, 0.0, [(-40.0, -40.0), (40.0, 0.0), (-40.0, 40.0)])
+}
+
+// How many of the names that start with "a" can be read.
+fn readable_count(places: [Place]) -> Int {
+  over = draw(frame_at(0.0), places).over
+  all = samples.covered_by_names(over.text(), name => 0.64 * F64(name.size))
+  var count = 0
+  for at, name in names_on(over.text()) {
+    is_clear = samples.is_readable(all[at], all) and not all[at].overlaps(chart.scale_bar_room)
+    if name.starts_with("a") and is_clear { count += 1 }
+  }
+
+  count
+}
+
+// The other places crowd the middle, and leave at least 30 lines free.
+test "an area that surrounds the frame has its name clear of every other" (
+  lengths: Surrounding,
+  neighbours: List<Neighbour>,
+) {
+  areas = lengths.map(length => surrounding("a".repeat(length)))
+  others = neighbours.map(other => {
+    points = other.corners[..if other.kind is :spot { 1 } else { 3 }].map(
+      ((lat, lon)) => (F64(lat) / 50.0, F64(lon) / 50.0)
+    )
+    place("n".repeat(other.name_length), other.kind, 0.0, points)
+  })
+
+  expect readable_count(each(areas + others, others + areas)) == areas.size
+}
+
+test "such names fill the frame before they overlap" {
+  // It has 35 lines above the scale bar. Each holds three names of 20 letters, or one that's
+  // shrunk.
+  (length, count) = each((20, 105), (100, 35), (101, 35), (107, 35), (300, 35))
+  expect readable_count(List.filled(count, surrounding("a".repeat(length)))) == count
+  crowd = List.filled(120, surrounding("a".repeat(length)))
+  expect names_on(draw(frame_at(0.0), crowd).over.text()).size == 120
+}
+
 // ## The frame
 
 fn frame_with(places: [Place]) -> Chart {
