@@ -61,6 +61,7 @@
 - A place is in view if any part of it is inside the frame, even just an area's inside. Its `near_km` plays no part in that.
 - A map that widens still shows all the ground that it did. The spot nearest its middle is found along the ground.
 - A name goes where it covers no other, if there's such room beside its place, and spots choose first. One that's too long for the frame is set smaller.
+- Areas that surround the frame choose last. Each one's name takes the free room nearest the middle, or the middle itself if there's none.
 - With `--herd`, only the entries whose herd is exactly that name count, and both files name the herd. Positions given to no animal, unusable readings and the requests for positions still go by the whole register.
 - An entry that overlaps another herd's is still disputed with `--herd`. Each herd's report lists only its own entry of the two.
 - With `--herd`, an animal's route has only that herd's tracks. So a position that's a jump only from another herd's track is used.

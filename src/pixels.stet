@@ -87,7 +87,7 @@ pub fn middle_of(ring: [Pixel]) -> Pixel? {
   if left < right { Pixel { x: (left + right) / 2.0, y } } else { none }
 }
 
-fn Pixel.distance_to(self, other: Pixel) -> F64 { (other.x - @x).hypot(other.y - @y) }
+pub fn Pixel.distance_to(self, other: Pixel) -> F64 { (other.x - @x).hypot(other.y - @y) }
 
 pub fn length_of(line: [Pixel]) -> F64 {
   List.filled_by(line.size - 1, at => line[at].distance_to(line[at + 1])).sum()

@@ -21,6 +21,8 @@ fn view(frame: Chart, place: Place) -> View? {
   View { name: place.name, kind: place.kind, runs, fills }
 }
 
+fn View.surrounds_frame(self) -> Bool { @runs.is_empty() }
+
 // A chart around these areas. If no spot would be in view, it's widened to take in the nearest.
 pub fn chart_around(areas: [Area], places: [Place]) -> Chart? {
   frame = try chart.around(areas)
@@ -97,7 +99,11 @@ pub fn draw(frame: Chart, places: [Place]) -> Layers {
   views = places.filter_map(place => view(frame, place))
 
   // Spots have the least room for their names, so they choose first.
-  names = labels.draw(views.sorted_by(each => each.kind is not :spot).map(each => each.label()))
+  beside = views
+    .sorted_by(each => each.kind is not :spot)
+    .filter_map(each => if each.surrounds_frame() { none } else { each.label() })
+  anywhere = views.filter(each => each.surrounds_frame()).map(each => each.name)
+  names = labels.draw(beside, anywhere)
   Layers {
     under: "{layer(views, :area)}",
     over: "{layer(views, :line)}{layer(views, :spot)}{names}",
