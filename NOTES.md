@@ -1,5 +1,8 @@
 # Notes
 
+## Open questions for the board
+- **Can a wild position begin a stop if it has the very same time as the fitting's first good one?** Only a stop that begins before that position has to be complete by then. So this one still counts if it keeps coming back for 72 hours, and costs the animal its fitting.
+
 ## Rules that must always hold
 1. A position belongs only to the animal that was wearing the collar at that time.
 2. No public square includes protected ground.

@@ -114,6 +114,13 @@ test "wild fixes cost a walking animal nothing, unless they make a stop before i
   }
 }
 
+test "a fix from the same moment as the route's first isn't before it" {
+  walk = List.filled_by(9, days => fix(100 + 24 * days, F64(days)))
+  (start, is_stop) = each((27, true), (28, false), (99, false), (100, true), (101, false))
+  far = List.filled_by(4, days => fix(start + 24 * days, -3000.0))
+  expect (only_track(walk + far).stop is not none) == is_stop
+}
+
 test "a collar that's flown straight off its animal can cost that animal's last days" {
   walk = List.filled_by(240, hours => fix(hours, 0.4 * F64(hours)))
   track = only_track(walk + List.filled_by(400, hours => fix(240 + hours, -400.0)))
