@@ -45,7 +45,7 @@
 - Jumps, stops and rides are looked for in all that a collar sent under a fitting, from its start until 7 days after the season, or until now if that's sooner. A stop or a ride from outside the season is listed with its own date and place, but figures and the map cover only the season.
 - Positions are asked for from the start of the earliest undisputed fitting that reaches into the season, or from 7 days before the season if that's earlier. A fitting with a bare date starts at noon UTC the next day, when that date has ended everywhere.
 - Readings without usable coordinates are counted for the season and 7 days either side.
-- A herd's figures average its animals' figures, which use each day's position nearest to noon UTC. A pace needs those to span 24 hours.
+- A herd's figures average its animals' figures, which use each day's position nearest to noon UTC. A pace needs 24 hours of steps between those.
 - Weeks count from the season's first day, and have the animals that reported in them. An animal's travel and net movement start from its last daily position of the week before, if it has one there. Its center has only the week's own.
 - If an animal's week is still too short for a pace, the week's own days take in the nearest one before and after, then the nearest two, and so on. The position from the week before is the first of those.
 - The map uses positions from before the last UTC midnight that's at least the policy's delay ago. Newer ones still help to find the jumps, stops and rides among them.

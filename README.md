@@ -26,12 +26,27 @@ by itself with the same options. Days are in UTC, and the season includes both d
 | 4 | There's no current sharing policy. Only the report was written, and any earlier map is left as it was. |
 | 5 | A file couldn't be saved. |
 
+## Travel
+
+Each animal's figures come from its position nearest noon UTC on each day, and a herd's are their
+average. Travel follows those positions, and net movement is the straight line from first to last.
+
+If an animal has a used position in the week before, its week's travel and net movement start from the
+last daily position of that earlier week. A week that still spans under 24 hours takes in the days on
+either side. Otherwise, a step across a whole silent week counts only for the season. A week's center
+and its count of animals go by its own positions.
+
 ## One herd at a time
 
 With `--herd NAME`, such as `--herd Beverly`, both files cover only the register's entries whose herd
 is exactly NAME. The report's title and the line under the map's heading name it. A square then needs
 the policy's minimum of that herd's animals, and is shaded against that herd's busiest. An animal that
 changed herds counts just for its time under this one's entries. The option works with `--places`.
+
+If an animal leaves the herd and comes back, the step that spans its time under another herd's entry
+adds no distance and no time to any figure. It reaches no place, and is a gap in the line on the route
+map. Net movement adds up the straight lines of the remaining stretches, with their directions, over
+those stretches' time. A pace needs 24 hours of that time.
 
 "Positions given to no animal", the count of unusable readings and the requests for positions are the
 same as without the option. An entry that overlaps another herd's, for one collar or one animal, still
@@ -46,12 +61,20 @@ entries are all outside the season just has no animals and no squares.
 - **A jump** is a step that no caribou could make: more than about 20 km in an hour, or 135 km in a
   day. As few positions as possible are removed.
 - **A collar is lying still** once it has stayed within 100 m for 72 hours and 3 positions. It isn't
-  trusted when it moves again.
+  trusted when it moves again. A stop that begins before the fitting's first position that isn't a jump
+  counts only if it also reaches its 72 hours and 3 positions before that one.
 - **A collar was carried** if, with the jumps removed, it breaks the speed limit from one day's
   position nearest noon UTC to the next. What follows goes under "Jumps removed", until any stop.
 
 After a stop or a ride, nothing counts until the collar's next fitting, even years later. The report
-lists each under "Collars lying still" or "Collars carried".
+lists each under "Collars lying still" or "Collars carried". A still collar's "Last heard" and "Moved
+since, km" go by the last position with usable coordinates that was fetched under that fitting, even
+one that was removed as a jump.
+
+"Register entries to correct" lists the entries that overlap for one collar or one animal, if they
+reach into the season. Whatever the season, it also lists each that was removed before it was fitted.
+Dates and times are compared as for overlaps, so equal ones aren't backward. None of these entries gets
+any positions, and with `--herd` only that herd's are listed.
 
 **To restore an animal that was set aside wrongly,** such as a cow that only rested, end her entry in
 the register once the rest or supposed ride is over, and begin another at that moment for the same
@@ -82,12 +105,17 @@ Each herd's table gives the nearest spot to its center, as in "42 km NW of Baker
 map draws and names the places in view. **The public map shows only those that the policy names in
 `public_places`,** even on protected ground, and none if it has no squares. Names that match no place
 are listed in the report, under "Public map". If none of the spots that a map may show is in view, it
-widens to take in the one nearest its middle.
+widens to take in the one nearest its middle. On both maps, the name of an area that surrounds the
+whole frame goes where it covers no other, if the frame has room.
 
 ## Limits
 
 - A flight may cost an animal's last days, which are removed as jumps: about four days for 500 km. A
   ride or a flight that the rules miss still counts. A removal in the register settles both.
+- A wild position that repeats for a fitting's first 72 hours still passes for a stop.
+- A wild last position shows under "Moved since, km".
+- After a long silence, a wild position can pass for travel.
+- A page of positions with no `next` is the last.
 - The map doesn't wait for a stop to become recognizable. If the policy's delay is short, a collar
   that has just dropped can count as a caribou. So does one that falls silent within the 72 hours.
 - An earlier map stays when there's no current policy. It may show ground that has been protected since.
@@ -114,7 +142,8 @@ that's sooner.
      "next": null}
 
 **The board: `GET /fittings`.** `fitted` and `removed` are times or dates. A collar that's still on
-has no `removed`.
+has no `removed`, or a null one. An entry with any field but these five makes the register unusable:
+the command names the field, writes nothing and exits with 3.
 
     {"fittings": [{"collar": "C1", "animal": "BV-1", "herd": "Beverly",
                    "fitted": "2026-03-20T18:30:00Z", "removed": "2026-11-02"}]}
@@ -143,8 +172,9 @@ The rules are numbered as in [NOTES.md](NOTES.md), which also has an open questi
 for jumps, stops and rides. A fitting is one entry in the register.
 
 The proofs follow the data from the services' answers, once those are decoded, until it's handed over
-for drawing. They also show that the report is saved to `--report`, and the map to `--map`. For every
-rule, these jobs are only tested:
+for drawing. They also show that the report is saved to `--report`, and the map to `--map`, and that no
+position kept under a still collar's fitting is later than its "Last heard". For every rule,
+these jobs are only tested:
 
 - **Losing nothing.** The proofs mostly say what can't get through. They don't show that every position
   in the answers is kept, though a lost one could hide a stop or a ride. Nor do they show that no good
@@ -163,14 +193,16 @@ rule, these jobs are only tested:
 | 4. Nothing too new or too fine | Only positions older than the board's delay count toward a square or its shade. Each square is a whole one of the board's grid, and is shaded only if the board allows it. A shade depends only on that square's use and on that of the busiest one shown, and never on where in the square an animal was. Squares are listed in the grid's order, and not in the order of travel. | That busier squares get darker shades, and where each shade begins. |
 | 5. No policy, no map | A map is saved only after the same run has asked the board for its policy, and got one that was in force by the clock. | That the clock is read after the answer arrives, and what happens when a service or the disk fails, or two runs overlap. |
 | 6. No jumps or still collars | No step between an animal's used positions breaks the speed limit, even from one collar to the next. Under one fitting, no three or more used positions in a row stay within 100 m of the first for 72 hours. | |
-| 7. Animals count equally | What an animal adds to a herd's figures depends only on the positions picked for its days. On the map, each animal has the same weight, which is split equally among its days, and then among each day's positions. | The averaging over a herd and its weeks, and that rounding changes no shade. |
-| 8. Nothing after a stop or a ride | The download is set to start no later than any fitting that's used. Nothing counts under a fitting after the start of a stop or a ride that shows once the jumps are removed. That also goes for a stop in the positions as they were sent, if its place was judged to be within the animal's reach. | Judging that reach, and where the download ends. |
+| 7. Animals count equally | What an animal adds to a herd's figures depends only on the positions picked for its days, and with `--herd` on when it came back from another. On the map, each animal has the same weight, which is split equally among its days, and then among each day's positions. | The averaging over a herd and its weeks, and that rounding changes no shade. |
+| 8. Nothing after a stop or a ride | The download is set to start no later than any fitting that's used. Nothing counts under a fitting after the start of a stop or a ride that shows once the jumps are removed. That also goes for a stop in the positions as they were sent, if its place was judged to be within the animal's reach. One that begins before the first position that isn't a jump has to be complete before it instead. The search for a stop finds no other kind. | Judging that reach, and where the download ends. |
 | 9. The next fitting loses nothing | Only one step is proved. If an animal's last fitting in the season is found to follow a stop or a ride, joining it to the earlier ones removes none of its positions. | Finding that it follows one, all other fittings, and that the positions then reach the report and the map. |
 | 10. The collar service learns one time | The download is set to start 7 days before the season, or at the start of an undisputed fitting that reaches into it. | Which fittings reach into the season, and that the requests have nothing else from the register. |
 | 11. No trace of a private place | Each place that's handed over for the public map is one that this run fetched, and is named in the `public_places` that the board sent. | That the file is byte for byte the same without the private ones. |
 | 12. Places change nothing else | The map's squares and shades are decided without looking at the places. All that's proved here holds with or without `--places`, and places are fetched only with it. | That the report's other figures stay the same. |
-| 13. Only used positions reach a place | "Places reached" is worked out from the used positions, which rules 1, 6 and 8 cover. The check of whether an animal was at a place on one day follows the rule under "Places". | That every day is checked, and adding the days up into a row. |
+| 13. Only used positions reach a place | "Places reached" is worked out from the used positions, which rules 1, 6 and 8 cover. The check of whether an animal was at a place on one day follows the rule under "Places". | That every day is checked, leaving out steps in another herd, and adding the days up into a row. |
 | 14. No other herd on a herd's map | With `--herd`, only that herd's fittings give animals their positions, and the map's squares and shades come from those positions. For a given register, which ones are used depends only on what was sent under the herd's own fittings. A herd that the register doesn't have gets no files. | That nothing changes without `--herd`. |
+| 15. Every step is in a week | Nothing. | The whole rule, on generated routes. |
+| 16. No travel in another herd | Only that no position from another herd's entry is used, as for rule 14. | That a step across such an entry is left out of paces, places and the route map, on generated changes of herd. |
 
 Two things do reach the map from what it doesn't show. Newer positions help to find the jumps, stops
 and rides among older ones, and an animal's days in withheld squares take their part of its weight.
