@@ -22,7 +22,7 @@ by itself with the same options. Days are in UTC, and the season includes both d
 |---|---|
 | 0 | Both files were written. |
 | 2 | An option or a setting is wrong, or the register has no such herd. Nothing was written. |
-| 3 | The register, the positions or the places couldn't be had, or broke a rule. Nothing was written. |
+| 3 | The register, a page of positions or the places couldn't be had, or broke a rule. Nothing was written. |
 | 4 | There's no current sharing policy. Only the report was written, and any earlier map is left as it was. |
 | 5 | A file couldn't be saved. |
 
@@ -30,6 +30,7 @@ by itself with the same options. Days are in UTC, and the season includes both d
 
 Each animal's figures come from its position nearest noon UTC on each day, and a herd's are their
 average. Travel follows those positions, and net movement is the straight line from first to last.
+Both are paces, in kilometres a day, and a pace needs 24 hours of steps between those positions.
 
 If an animal has a used position in the week before, its week's travel and net movement start from the
 last daily position of that earlier week. A week that still spans under 24 hours takes in the days on
@@ -112,10 +113,20 @@ whole frame goes where it covers no other, if the frame has room.
 
 - A flight may cost an animal's last days, which are removed as jumps: about four days for 500 km. A
   ride or a flight that the rules miss still counts. A removal in the register settles both.
+- A ride that spans two entries is missed.
 - A wild position that repeats for a fitting's first 72 hours still passes for a stop.
+- A wild position at the very moment of a fitting's first good one can begin a stop, if it keeps
+  coming back for 72 hours.
 - A wild last position shows under "Moved since, km".
 - After a long silence, a wild position can pass for travel.
 - A page of positions with no `next` is the last.
+- One unreadable reading stops the whole run.
+- A failed fix, which is a reading with no usable coordinates, is counted again if it's sent again.
+- Net movement takes its direction at the start, so long trips east and west leave a little that's
+  northward.
+- An animal with a day or two counts as much as one with the whole season.
+- Without `--herd`, an animal is in the herd of its latest entry in the season, even if that entry has
+  no positions.
 - The map doesn't wait for a stop to become recognizable. If the policy's delay is short, a collar
   that has just dropped can count as a caribou. So does one that falls silent within the 72 hours.
 - An earlier map stays when there's no current policy. It may show ground that has been protected since.
