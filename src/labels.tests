@@ -1,4 +1,4 @@
-import ./samples { covered_by_names }
+import ./read_back { covered_by_names }
 
 fn beside(name: Str, x: F64, y: F64) -> Label {
   Label { name, choices: Position.all.map(position => (Pixel { x, y }, position)) }

@@ -8,7 +8,8 @@ import server/scenarios {
   CommandResult, FakeResponse, PeerRequest, Peers, peer_address, read_file, run_command, set_peer,
   Behavior, set_peer_behavior, wait, write_file,
 }
-import ./samples { attribute, names_on, policy_body }
+import ./read_back { all_of, cells_in, names_on, route_lines }
+import ./samples { policy_body }
 
 with scenarios
 
@@ -73,7 +74,7 @@ const outputs = "--report report.html --map map.svg"
 const february = "--from 2027-02-01 --to 2027-02-28 {outputs}"
 
 fn report_rows() -> Text {
-  (read_file("report.html") else panic("there's no report")).replace("</td><td>", " | ")
+  read_back.with_bars(read_file("report.html") else panic("there's no report"))
 }
 
 // ## The report
@@ -360,11 +361,7 @@ fn readings_from(start: Moment, step: Int, north: fn(Int) -> F64) -> List<Readin
 const may = "--from 2026-05-01 --to 2026-05-31 {outputs}"
 
 // The report from this heading to the next.
-fn section(heading: Str) -> Text {
-  rows = report_rows()
-  rest = rows.cut_text("<h2>{heading}</h2>").1 else panic("there's no such section")
-  rest.cut_text("<h2>").0
-}
+fn section(heading: Str) -> Text { read_back.section_in(report_rows(), heading) }
 
 // It lies still from March 1, and is carried north from April 10.
 fn still_in_march() -> List<Reading> {
@@ -646,9 +643,7 @@ fn calving(first_lat: F64 = 67.7) -> Text {
   place_json("Calving", "area", 0, [(first_lat, -97.0), (67.7, -95.0), (69.5, -96.0)])
 }
 
-fn rows_of(heading: Str) -> List<Text> {
-  section(heading).split_text("<td>").list()[1..].map(row => copy row.cut('<').0)
-}
+fn rows_of(heading: Str) -> List<Text> { read_back.rows_in(section(heading)) }
 
 fn places_reached() -> List<Text> {
   expect run_command(may_with_places).exit_code == 0
@@ -766,11 +761,6 @@ fn map_from(command: Str) -> Text {
   saved_map()
 }
 
-// One attribute of each thing of a class.
-fn all_of(svg: Str, class: Str, name: Str) -> List<Text> {
-  svg.split_text("class=\"{class}\"").list()[1..].map(rest => attribute(rest, name))
-}
-
 test "the public map has only the places that the policy names"
     with Peers = Walkers { places: five_places() } {
   with_services(() => {
@@ -820,10 +810,7 @@ test "a public place is drawn even on protected ground" with Peers = Walkers {} 
 
 // The figures that the report has even without places.
 fn usual_figures() -> List<Text> {
-  herd_cells = section("Herds")
-    .split_text("<td>")
-    .list()[1..]
-    .map(row => row.cut('<').0.split_text(" | ").list()[..5].join(" | "))
+  herd_cells = cells_in(section("Herds")).map(row => row[..5].join(" | "))
   herd_cells + [section("Public map"), section("Animals")]
 }
 
@@ -921,7 +908,7 @@ fn shade_counts(map: Str) -> List<Int> {
 
 // Each row of "Animals", as far as "Positions used".
 fn positions_used() -> List<Text> {
-  rows_of("Animals").map(row => row.split_text(" | ").list()[..4].join(" | "))
+  cells_in(section("Animals")).map(row => row[..4].join(" | "))
 }
 
 test "a herd has its own shades, and both files name no other" with Peers = TwoHerds {} {
@@ -1079,7 +1066,7 @@ OneAnimal is Peers {
 // The travel and net movement of each week, and then of the season.
 fn paces_from(command: Str) -> List<Text> {
   expect run_command(command).exit_code == 0
-  rows_of("Herds").map(row => row.split_text(" | ").list()[3..5].join(", "))
+  cells_in(section("Herds")).map(row => row[3..5].join(", "))
 }
 
 fn long_day_to_may_8() -> List<Noon> {
@@ -1110,7 +1097,7 @@ test "a step across a silent week is left to the season" with Peers = OneAnimal 
 // The positions used, the jumps removed and those after stopping, for each row of "Animals".
 fn counts_from(command: Str) -> List<Text> {
   expect run_command(command).exit_code == 0
-  rows_of("Animals").map(row => row.split_text(" | ").list()[3..6].join(", "))
+  cells_in(section("Animals")).map(row => row[3..6].join(", "))
 }
 
 fn entry_with(field: Str) -> Text { herd_entry("Beverly", "A", "A").replace("}", ",{field}}") }
@@ -1195,18 +1182,13 @@ fn in_ahiak_from_may_11(until: Int) -> List<Text> {
   ]
 }
 
-// How many positions each line of the route map joins.
-fn route_lines() -> List<Int> {
-  lines = section("Herds").split_text("<polyline").map(tag => copy tag)
-  lines[1..].map(tag => Int(attribute(tag, "points").count(",")))
-}
-
 test "travel in another herd isn't counted or drawn"
     with Peers = OneAnimal { entries: in_ahiak_from_may_11(until: 21) } {
   with_services(() => {
     Peers.noons = each_noon(day => 62.0 + 0.02 * F64(day - 1) + 0.48 * F64((day - 10).clamp(0, 10)))
-    expect paces_from(beverly) == List.filled(6, "2.2, 2.2 N") and route_lines() == [10, 11]
-    expect paces_from(may).last() == "20.0, 20.0 N" and route_lines() == [31]
+    expect paces_from(beverly) == List.filled(6, "2.2, 2.2 N")
+      and route_lines(section("Herds")) == [10, 11]
+    expect paces_from(may).last() == "20.0, 20.0 N" and route_lines(section("Herds")) == [31]
 
     for at in 21..31 { Peers.noons[at].lat -= 0.04 * F64(at - 20) }
     expect paces_from(beverly).last() == "2.2, 0.1 S"
@@ -1246,9 +1228,9 @@ test "areas that surround a map have names that can be read" with Peers = OneAni
     }
 
     for map in [map_from(may_with_places), section("Herds")] {
-      names = samples.covered_by_names(map, name => 0.6 * F64(name.size))
+      names = read_back.covered_by_names(map, name => 0.6 * F64(name.size))
       expect names.size == Peers.places.size
-      expect names.all(name => samples.is_readable(name, names))
+      expect names.all(name => read_back.is_readable(name, names))
     }
   })
 }

@@ -1,9 +1,14 @@
 import ./geo { Point }
-import ./samples { area, names_on, place }
+import ./read_back { covered_by_names, is_readable, names_on }
+import ./samples { area, place }
 
 // Its middle is at (470, 300), and a degree is 85 pixels.
 fn frame_at(lon: F64) -> Chart {
   chart.around([area(-3.0, lon, 3.0, lon)]) else panic("there's an area")
+}
+
+fn surrounding(name: Str) -> Place {
+  place(name, :area, 0.0, [(-40.0, -40.0), (40.0, 0.0), (-40.0, 40.0)])
 }
 
 test "lines, areas and even spots are cut off at the frame" {
@@ -29,8 +34,7 @@ test "a place that's out of view leaves nothing, however far it reaches" {
 }
 
 test "an area that surrounds the frame fills it, with no outline" {
-  corners = [(-40.0, -40.0), (40.0, 0.0), (-40.0, 40.0)]
-  under = draw(frame_at(0.0), [place("Range", :area, 0.0, corners)]).under
+  under = draw(frame_at(0.0), [surrounding("Range")]).under
   expect under.text().count("<polygon") == 1 and not under.text().contains("<polyline")
 }
 
@@ -49,7 +53,7 @@ test "a name is beside its spot, along its line or inside its area, and in view"
     (place("P", :spot, 0.0, [(0.0, 0.0)]), `x="479" y="305" text-anchor="start"`),
     (place("P", :line, 0.0, [(0.0, 0.0), (0.0, 90.0)]), `x="670" y="291" text-anchor="middle"`),
     (place("P", :area, 0.0, bent), `x="512.5" y="305" text-anchor="middle"`),
-    (place("P", :area, 0.0, [(-40.0, -40.0), (40.0, 0.0), (-40.0, 40.0)]), `x="470" y="305"`),
+    (surrounding("P"), `x="470" y="305"`),
   )
   expect draw(frame_at(0.0), [named]).over.text().contains("<text {tag}")
 }
@@ -71,17 +75,13 @@ type NameLength = Int where 1 <= it <= 120
 type Surrounding = List<NameLength> where 1 <= it.size <= 12
 data Neighbour { kind: Kind, name_length: NameLength, corners: [(Degrees, Degrees); 3] }
 
-fn surrounding(name: Str) -> Place {
-  place(name, :area, 0.0, [(-40.0, -40.0), (40.0, 0.0), (-40.0, 40.0)])
-}
-
 // How many of the names that start with "a" can be read.
 fn readable_count(places: [Place]) -> Int {
   over = draw(frame_at(0.0), places).over
-  all = samples.covered_by_names(over.text(), name => 0.64 * F64(name.size))
+  all = covered_by_names(over.text(), name => 0.64 * F64(name.size))
   var count = 0
   for at, name in names_on(over.text()) {
-    is_clear = samples.is_readable(all[at], all) and not all[at].overlaps(chart.scale_bar_room)
+    is_clear = is_readable(all[at], all) and not all[at].overlaps(chart.scale_bar_room)
     if name.starts_with("a") and is_clear { count += 1 }
   }
 

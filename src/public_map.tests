@@ -1,4 +1,5 @@
 import ./grid { Area }
+import ./read_back { after_each, classes_on, number_in }
 import ./samples { area, hour, may, place }
 
 fn map_of(squares: [PublicSquare], cutoff_day: Int) -> PublicMap {
@@ -48,12 +49,8 @@ test "the picture has each square once, in its own place and shade" (
     PublicSquare { area: area(south, west, south + 1.0, west + 2.0), shade }
   })
 
-  drawn = map_of(squares, 99)
-    .svg()
-    .text()
-    .split_text(`class="square" `)
-    .list()[1..]
-    .map(rest => copy rest.cut('/').0)
+  svg = map_of(squares, 99).svg().text()
+  drawn = after_each(svg, `class="square" `).map(rest => copy rest.cut('/').0)
   expect drawn == all.map(((row, column, shade)) => {
     place = "x=\"{215 + 85 * column}\" y=\"{45 + 85 * row}\""
     "{place} width=\"85\" height=\"85\" fill=\"{color(shade)}\" stroke-width=\"1\""
@@ -76,8 +73,7 @@ fn with_places(squares: [PublicSquare]) -> Text {
 
 test "areas lie under the squares, and lines, spots and names over them" {
   svg = with_places([PublicSquare { area: area(60.0, -96.0, 61.0, -94.0), shade: :heavy }])
-  classes = svg.split_text(`class="`).map(rest => copy rest.cut('"').0)
-  expect classes[1..].join(" ") == "area square line spot names"
+  expect classes_on(svg).join(" ") == "area square line spot names"
 }
 
 test "a map with no squares shows no places" {
@@ -86,19 +82,13 @@ test "a map with no squares shows no places" {
 
 // ## Small squares
 
-fn number_after(text: Str, name: Str) -> F64? {
-  (try text.cut_text(" {name}=\"").1).cut('"').0.to_float()
-}
-
-// The width and height of each square's color, less the white outline, which is 1 unless it's set.
+// The width and height of each square's color, less the white outline.
 fn colored_sizes(squares: [PublicSquare]) -> List<(F64, F64)> {
   svg = map_of(squares, 99).svg().text()
-  svg.split_text(`class="square"`).list()[1..].map(rest => {
+  after_each(svg, `class="square"`).map(rest => {
     tag = rest.cut('/').0
-    outline = number_after(tag, "stroke-width") else 1.0
-    width = number_after(tag, "width") else panic("a square has a width")
-    height = number_after(tag, "height") else panic("a square has a height")
-    (width - outline, height - outline)
+    outline = number_in(tag, "stroke-width")
+    (number_in(tag, "width") - outline, number_in(tag, "height") - outline)
   })
 }
 

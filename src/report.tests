@@ -1,12 +1,12 @@
 import ./collars { Download }
 import ./geo { Fix }
+import ./read_back { cells_in, route_lines, with_bars }
 import ./samples { fitting, fix, hour, may, place, point }
 
 fn report_of(fittings: [Fitting], sent_by_c1: [Fix]) -> Text {
   download = Download { positions: Map.of_pairs([("C1", copy sent_by_c1)]) }
-  render(Summary(may(), fittings, download), none, :no_policy("it expired"), hour(800))
-    .text()
-    .replace("</td><td>", " | ")
+  page = render(Summary(may(), fittings, download), none, :no_policy("it expired"), hour(800))
+  with_bars(page.text())
 }
 
 test "the report shows the herd, the animal, its jump and where its collar lies" {
@@ -120,12 +120,11 @@ test "a herd's paces, routes and places have just the steps that were all its ow
   own_steps = spots.count(spot => spot.name == "Own")
 
   herds = herds_section(summary, none).text()
-  pace = if own_steps > 0 { "<td>2.0</td><td>2.0 N</td>" } else { "<td>–</td><td>–</td>" }
-  expect herds.count(pace) == herds.count("<tr><td>")
-
-  lines = herds.split_text("<polyline").list()[1..].map(tag => samples.attribute(tag, "points"))
-  expect lines.sum(points => points.count(" ")) == own_steps
+  pace = if own_steps > 0 { "2.0, 2.0 N" } else { "–, –" }
+  expect cells_in(herds).all(row => row[3..].join(", ") == pace)
+  expect route_lines(herds).sum(positions => positions - 1) == own_steps
 
   reached = visits_section(summary.animals, spots).text()
-  expect reached.count("<td>Own<") == own_steps and not reached.contains("Away")
+  expect cells_in(reached).count(row => row[0] == "Own") == own_steps
+    and not reached.contains("Away")
 }

@@ -1,4 +1,5 @@
 import ./geo { Fix }
+import ./read_back { classes_on }
 import ./samples { caribou, fix, place }
 
 test "a route has one point a day, and a silent animal has none" {
@@ -27,6 +28,5 @@ test "areas lie under the routes, and lines, spots and names over them" {
       place("Lake", :area, 0.0, corners),
     ],
   )
-  classes = svg.text().split_text(`class="`).map(rest => copy rest.cut('"').0)
-  expect classes[1..].join(" ") == "area route line spot names"
+  expect classes_on(svg.text()).join(" ") == "area route line spot names"
 }

@@ -2,7 +2,6 @@
 import time
 import ./geo { Fix, Point }
 import ./grid { Area }
-import ./pixels { Rectangle }
 import ./places { Kind, NearKm, Place }
 import ./policy { Policy }
 import ./register { Fitting, When }
@@ -53,47 +52,4 @@ pub const policy_body = `{"version": "2026-A", `
 
 pub fn sample_policy() -> Policy {
   policy.read_current(policy_body, hour(0)) catch _ { panic("that's a valid policy") }
-}
-
-// The first attribute of this name in some markup.
-pub fn attribute(tag: Str, name: Str) -> Text {
-  (tag.cut_text(" {name}=\"").1 else panic("there's no such attribute")).cut('"').0
-}
-
-pub fn number_in(tag: Str, name: Str) -> F64 {
-  attribute(tag, name).to_float() else panic("that's a number")
-}
-
-fn name_tags(svg: Str) -> List<Text> {
-  group = svg.cut_text(`class="names"`).1 else return []
-  group.cut_text("</g>").0.split_text("<text").list()[1..].map(tag => copy tag)
-}
-
-fn name_in(tag: Str) -> Text { (tag.cut('>').1 else panic("a tag ends")).cut('<').0 }
-
-// The names of the places on a map.
-pub fn names_on(svg: Str) -> List<Text> { name_tags(svg).map(tag => name_in(tag)) }
-
-// What each of those covers, given its width in ems.
-pub fn covered_by_names(svg: Str, ems: fn(Str) -> F64) -> List<Rectangle> {
-  name_tags(svg).map(tag => {
-    (x, y, size) = (number_in(tag, "x"), number_in(tag, "y"), number_in(tag, "font-size"))
-    width = ems(name_in(tag)) * size
-    left = match attribute(tag, "text-anchor") {
-      "start" => x
-      "middle" => x - width / 2.0
-      else => x - width
-    }
-
-    Rectangle { left, top: y - 0.93 * size, right: left + width, bottom: y + 0.23 * size }
-  })
-}
-
-// It's inside the frame, and overlaps no name but itself.
-pub fn is_readable(name: Rectangle, all: [Rectangle]) -> Bool {
-  70.0 < name.left
-    and name.right < 870.0
-    and 0.0 < name.top
-    and name.bottom < 600.0
-    and all.count(other => other.overlaps(name)) == 1
 }
