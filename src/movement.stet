@@ -5,7 +5,8 @@ import ./geo { Fix, Point }
 import ./season { Season }
 import ./tracks { Animal }
 
-// In kilometres a day. `travel` follows the route, and the others go straight from start to end.
+// In kilometres a day, over the time of a route's stretches. `travel` follows each stretch, and the
+// others add up the straight lines from each one's start to its end.
 pub data Pace { travel: F64, east: F64, north: F64 }
 
 pub fn Pace.net(self) -> F64 { @east.hypot(@north) }

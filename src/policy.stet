@@ -21,7 +21,7 @@ pub data Policy {
 
 pub type MinAnimals = Int where it >= 1
 
-// No field has a default, so a policy can't release anything by leaving something out.
+// A policy can't release anything by leaving something out. Only `public_places` is optional.
 data Document is Json {
   version: Text,
   valid_from: Moment,

@@ -167,7 +167,7 @@ test "a square with too few animals doesn't set the scale, even if it's the busi
   expect shades_by_row([passing, passing, alone], 4) == [(0, :heavy)]
 }
 
-// NOTES.md asks the board whether this is right.
+// README.md gives this as a limit, since it can hint that the animals were somewhere else.
 test "days in a withheld square still take their part of an animal's weight" {
   passing = Walker { days: [[0], [1], [1], [1]], reports_per_row: 1 }
   staying = Walker { days: [[2]], reports_per_row: 1 }
