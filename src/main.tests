@@ -8,6 +8,10 @@ import server/scenarios {
   CommandResult, FakeResponse, PeerRequest, Peers, peer_address, read_file, run_command, set_peer,
   Behavior, set_peer_behavior, wait, write_file,
 }
+import ./end_to_end/command {
+  ahiak, beverly, counts_from, february, map_from, may, may_with_places, nothing_was_written,
+  outputs, paces_from, rows_of, saved_map, saved_report, section, square_count, with_services,
+}
 import ./read_back { all_of, cells_in, names_on, route_lines }
 import ./samples { policy_body }
 
@@ -60,23 +64,6 @@ Services is Peers {
 
 with Peers = Services {}
 
-fn with_services(scene: fn()) {
-  settings: [Str] = [
-    "BOARD_URL={peer_address("board")}",
-    "BOARD_TOKEN=board-placeholder",
-    "COLLARS_URL={peer_address("collars")}",
-    "COLLARS_TOKEN=collars-placeholder",
-  ]
-  scenarios.run(main, autostart: false, settings: settings, scene)
-}
-
-const outputs = "--report report.html --map map.svg"
-const february = "--from 2027-02-01 --to 2027-02-28 {outputs}"
-
-fn report_rows() -> Text {
-  read_back.with_bars(read_file("report.html") else panic("there's no report"))
-}
-
 // ## The report
 
 test "the report has every page of positions, under the animals that wore the collars" {
@@ -85,9 +72,10 @@ test "the report has every page of positions, under the animals that wore the co
       stdout: "Wrote the board's report.\nWrote the public map, with 2 squares.\n",
     }
 
-    expect report_rows().contains("Whole season | 2 | 65.4°N 96.1°W | 11.1 | 11.1 N")
-    expect report_rows().contains("BV-1 | Beverly | C1 | 28 | 0 | 0 | 66.75°N 96.1°W on 2027-02-28")
-    expect not report_rows().contains("BV-0")
+    expect saved_report().contains("Whole season | 2 | 65.4°N 96.1°W | 11.1 | 11.1 N")
+    expect saved_report()
+      .contains("BV-1 | Beverly | C1 | 28 | 0 | 0 | 66.75°N 96.1°W on 2027-02-28")
+    expect not saved_report().contains("BV-0")
   })
 }
 
@@ -96,7 +84,7 @@ test "a stop at either edge of the season is found from the days beyond it" {
     (walking_days, row) = each(((9, 28), "| 0 | 0 | 11 |"), ((0, 19), "| 10 | 0 | 1 |"))
     Peers.walking_days = walking_days
     expect run_command("--from 2027-02-10 --to 2027-02-20 {outputs}").exit_code == 0
-    expect report_rows().contains("BV-1 | Beverly | C1 {row}")
+    expect saved_report().contains("BV-1 | Beverly | C1 {row}")
   })
 }
 
@@ -105,7 +93,7 @@ test "a stop is seen whether or not it's in the week before the season" {
     Peers.walking_days = (9, 28)
     (first, row) = each(("2027-02-14", "| 0 | 0 | 15 |"), ("2027-02-15", "| 0 | 0 | 14 |"))
     expect run_command("--from {first} --to 2027-02-28 {outputs}").exit_code == 0
-    expect report_rows().contains("BV-1 | Beverly | C1 {row}")
+    expect saved_report().contains("BV-1 | Beverly | C1 {row}")
   })
 }
 
@@ -114,7 +102,7 @@ test "nothing is written without both the register and the positions" {
     set_peer(each("board", "collars"), each(:down, :stall, :status(401), :status(503)))
     run = run_command(february)
     expect run.exit_code == 3 and run.stderr.contains("caribou: can't get")
-    expect read_file("report.html") is none and read_file("map.svg") is none
+    expect nothing_was_written()
   })
 }
 
@@ -140,15 +128,13 @@ test "a missing setting is named" {
 
 // ## The public map
 
-fn saved_map() -> Text { read_file("map.svg") else panic("there's no map") }
-
 test "the map has only old and unprotected squares, and names nothing of the board's" {
   with_services(() => {
     expect run_command(february).exit_code == 0
-    expect saved_map().count(`class="square"`) == 2
+    expect square_count() == 2
     expect saved_map().contains("2027-02-01 to 2027-02-14")
     for secret in ["BV-", "C1", "Beverly", "Crossing"] { expect not saved_map().contains(secret) }
-    expect report_rows().contains("withholds 1 for protected ground")
+    expect saved_report().contains("withholds 1 for protected ground")
   })
 }
 
@@ -157,7 +143,7 @@ test "a change of policy applies to the very next run" {
     expect run_command(february).exit_code == 0
     Peers.policy = policy_body.replace(`"min_animals": 2`, `"min_animals": 3`)
     expect run_command(february).exit_code == 0
-    expect saved_map().count(`class="square"`) == 0
+    expect square_count() == 0
   })
 }
 
@@ -176,8 +162,8 @@ test "a protected area is withheld wherever it comes in the policy's list" {
     Peers.policy =
       each(policy_body.replace("}]", "}, {added}]"), policy_body.replace(`[{`, "[{added}, \{"))
     expect run_command(february).exit_code == 0
-    expect saved_map().count(`class="square"`) == 1
-    expect report_rows().contains("withholds 2 for protected ground")
+    expect square_count() == 1
+    expect saved_report().contains("withholds 2 for protected ground")
   })
 }
 
@@ -205,7 +191,7 @@ test "without a policy, the board gets its report and the public gets no map" {
     run = run_command(february)
     expect run.exit_code == 4 and run.stderr.contains("no public map was written")
     expect read_file("map.svg") is none
-    expect report_rows().contains("no current sharing policy") and report_rows().contains("BV-1")
+    expect saved_report().contains("no current sharing policy") and saved_report().contains("BV-1")
   })
 }
 
@@ -216,7 +202,7 @@ test "once the policy expires, an earlier map is left as it was" {
     wait(24h * 61)
     run = run_command(february)
     expect run.exit_code == 4 and run.stderr.contains("it expired at 2027-05-01")
-    expect saved_map() == earlier and report_rows().contains("it expired at 2027-05-01")
+    expect saved_map() == earlier and saved_report().contains("it expired at 2027-05-01")
   })
 }
 
@@ -358,11 +344,6 @@ fn readings_from(start: Moment, step: Int, north: fn(Int) -> F64) -> List<Readin
   })
 }
 
-const may = "--from 2026-05-01 --to 2026-05-31 {outputs}"
-
-// The report from this heading to the next.
-fn section(heading: Str) -> Text { read_back.section_in(report_rows(), heading) }
-
 // It lies still from March 1, and is carried north from April 10.
 fn still_in_march() -> List<Reading> {
   readings_from(in_2026("03-01 00:00"), 8, hours => 0.001 * F64(max(hours - 40 * 24, 0)))
@@ -375,7 +356,7 @@ test "a collar that lay still in March doesn't count in May" with Peers = OneCol
     expect run_command(may).exit_code == 0
     expect section("Animals").contains("A | Beverly | C1 | 0 | 0 | 93 |")
     expect section("Collars lying still").contains("A | C1 | 2026-03-01 00:00 | 64°N 96.2°W |")
-    expect saved_map().count(`class="square"`) == 0
+    expect square_count() == 0
   })
 }
 
@@ -400,7 +381,7 @@ test "the collar service learns one time, and old failed fixes aren't counted"
     Peers.readings = still_in_march()
       + ["03-15 01:00", "04-28 01:00"].map(at => Reading { time: in_2026(at), lat: none })
     expect run_command(may).exit_code == 0
-    expect report_rows().contains("in or around the season: 1.")
+    expect saved_report().contains("in or around the season: 1.")
     expect Peers.queries
       == [Map.of_pairs([("from", "2026-03-01T00:00:00.000Z"), ("to", "2026-06-08T00:00:00.000Z")])]
   })
@@ -419,7 +400,7 @@ test "nothing is written if a page of old positions can't be had"
     Peers.entries = [entry("A", in_2026("01-01 00:00"))]
     Peers.readings = readings_from(in_2026("01-01 00:00"), 2, hours => 0.001 * F64(hours))
     expect run_command(may).exit_code == 3
-    expect read_file("report.html") is none and read_file("map.svg") is none
+    expect nothing_was_written()
   })
 }
 
@@ -442,7 +423,7 @@ test "a stop of any age is listed, and nothing since counts" (
     expect run_command(may).exit_code == 0
     expect section("Animals").contains("A | Beverly | C1 | 0 | 0 | 31 |")
     expect section("Collars lying still").contains("{time.date(stopped)} 00:00 | 64°N 96.2°W |")
-    expect saved_map().count(`class="square"`) == 0
+    expect square_count() == 0
   })
 }
 
@@ -470,8 +451,8 @@ test "a long ride isn't travel, and nor is what follows it" with Peers = fitted_
     expect section("Collars carried").contains(ride_on_may_10)
 
     // It walked through two squares, and one is protected.
-    expect saved_map().count(`class="square"`) == 1
-    expect report_rows().contains("withholds 1 for protected ground")
+    expect square_count() == 1
+    expect saved_report().contains("withholds 1 for protected ground")
   })
 }
 
@@ -509,7 +490,7 @@ test "a ride in May sets aside all of June" with Peers = fitted_in_may(fast_day(
     expect run_command("--from 2026-06-01 --to 2026-06-30 {outputs}").exit_code == 0
     expect section("Animals").contains("C1 | 0 | 720 | 0 |")
     expect section("Collars carried").contains(ride_on_may_10)
-    expect saved_map().count(`class="square"`) == 0
+    expect square_count() == 0
   })
 }
 
@@ -593,8 +574,6 @@ Walkers is Peers {
   }
 }
 
-const may_with_places = "{may} --places"
-
 test "places are asked for only with --places, and before the policy" with Peers = Walkers {} {
   with_services(() => {
     (command, asked) = each<(Str, Str)>(
@@ -612,7 +591,7 @@ test "nothing is written if the places can't be had" with Peers = Walkers {} {
     set_peer_behavior("board", Behavior { path: "/places", response })
     run = run_command(may_with_places)
     expect run.exit_code == 3 and run.stderr.contains("can't get the board's places")
-    expect read_file("report.html") is none and read_file("map.svg") is none
+    expect nothing_was_written()
     expect run_command(may).exit_code == 0
   })
 }
@@ -627,7 +606,7 @@ test "nothing is written if a place breaks a rule" with Peers = Walkers {} {
     Peers.places = listed
     run = run_command(may_with_places)
     expect run.exit_code == 3 and run.stderr.contains(reason)
-    expect read_file("report.html") is none and read_file("map.svg") is none
+    expect nothing_was_written()
   })
 }
 
@@ -643,8 +622,6 @@ fn calving(first_lat: F64 = 67.7) -> Text {
   place_json("Calving", "area", 0, [(first_lat, -97.0), (67.7, -95.0), (69.5, -96.0)])
 }
 
-fn rows_of(heading: Str) -> List<Text> { read_back.rows_in(section(heading)) }
-
 fn places_reached() -> List<Text> {
   expect run_command(may_with_places).exit_code == 0
   rows_of("Places reached")
@@ -658,11 +635,11 @@ test "the places reached follow the herds, and only with --places"
     expect section("Places reached")
       .replace("</th><th>", " | ")
       .contains("<th>Place | Herd | Animals | First | Half by | Last | Time there</th>")
-    headings = report_rows().split_text("<h2>").map(rest => copy rest.cut('<').0)
+    headings = saved_report().split_text("<h2>").map(rest => copy rest.cut('<').0)
     expect headings[2..5].join(", ") == "Herds, Places reached, Collars lying still"
 
     expect run_command(may).exit_code == 0
-    expect not report_rows().contains("Places reached")
+    expect not saved_report().contains("Places reached")
   })
 }
 
@@ -740,7 +717,7 @@ test "each herd's table ends with the nearest spot" with Peers = Walkers {} {
       .contains("Whole season | 3 | 64.6°N 96.2°W | 22.2 | 22.2 N | {season}</td></tr>")
 
     expect run_command(may).exit_code == 0
-    expect not report_rows().contains("Nearest spot") and not section("Herds").contains("22.2 N |")
+    expect not saved_report().contains("Nearest spot") and not section("Herds").contains("22.2 N |")
   })
 }
 
@@ -754,11 +731,6 @@ fn Walkers.make_public(edit self, names: List<Text>) {
     `"min_animals": 2`,
     `"min_animals": 1, "public_places": ` + json.encode(names),
   )
-}
-
-fn map_from(command: Str) -> Text {
-  expect run_command(command).exit_code == 0
-  saved_map()
 }
 
 test "the public map has only the places that the policy names"
@@ -779,7 +751,7 @@ test "the report has every place in view, and the names that match none"
     Peers.make_public(["River", "ᐃᖃᓗᐃᑦ", "Nowhere", "Nowhere"])
     expect run_command(may).exit_code == 0
     routes = all_of(section("Herds"), "route", "points")
-    expect names_on(section("Herds")).is_empty() and not report_rows().contains("Nowhere")
+    expect names_on(section("Herds")).is_empty() and not saved_report().contains("Nowhere")
 
     expect run_command(may_with_places).exit_code == 0
     expect all_of(section("Herds"), "route", "points") == routes
@@ -897,9 +869,6 @@ TwoHerds is Peers {
   }
 }
 
-const beverly = "{may} --herd Beverly"
-const ahiak = "{may} --herd Ahiak"
-
 // How many squares are heavy, moderate and light.
 fn shade_counts(map: Str) -> List<Int> {
   fills = all_of(map, "square", "fill")
@@ -915,15 +884,15 @@ test "a herd has its own shades, and both files name no other" with Peers = TwoH
   with_services(() => {
     expect shade_counts(map_from(may)) == [1, 0, 29]
     expect saved_map().contains(">2026-05-01 to 2026-05-31<")
-    expect report_rows().count(">Caribou season summary, 2026-05-01 to 2026-05-31<") == 2
+    expect saved_report().count(">Caribou season summary, 2026-05-01 to 2026-05-31<") == 2
 
     expect shade_counts(map_from(beverly)) == [6, 15, 8]
     expect saved_map().contains(">Beverly herd: 2026-05-01 to 2026-05-31<")
     title = "Caribou season summary, Beverly herd, 2026-05-01 to 2026-05-31"
-    expect report_rows().count(">{title}<") == 2
+    expect saved_report().count(">{title}<") == 2
     expect positions_used()
       == ["A | Beverly | A | 31", "B | Beverly | B | 31", "C | Beverly | C | 31"]
-    expect not saved_map().contains("Ahiak") and not report_rows().contains("Ahiak")
+    expect not saved_map().contains("Ahiak") and not saved_report().contains("Ahiak")
   })
 }
 
@@ -964,7 +933,7 @@ test "an animal that changed herds counts in each for its time there" with Peers
     Peers.entries.push(herd_entry("Ahiak", "C", "C", from: 21))
     expect shade_counts(map_from(beverly)) == [4, 13, 12]
     expect positions_used()[2..] == ["C | Beverly | C | 20"]
-    expect section("Herds").contains("Whole season | 3 |") and not report_rows().contains("Ahiak")
+    expect section("Herds").contains("Whole season | 3 |") and not saved_report().contains("Ahiak")
 
     expect shade_counts(map_from(ahiak)) == [1, 0, 9]
     expect positions_used() == ["C | Ahiak | C | 11", "D | Ahiak | D | 31"]
@@ -1002,7 +971,7 @@ test "an unknown herd is refused, with the register's herds in order" with Peers
       stderr: "caribou: no entry in the register has the herd {name}. Its herds are: Ahiak, Beverly\n",
     }
 
-    expect read_file("report.html") is none and read_file("map.svg") is none
+    expect nothing_was_written()
     expect Peers.queries.is_empty()
   })
 }
@@ -1063,12 +1032,6 @@ OneAnimal is Peers {
   }
 }
 
-// The travel and net movement of each week, and then of the season.
-fn paces_from(command: Str) -> List<Text> {
-  expect run_command(command).exit_code == 0
-  cells_in(section("Herds")).map(row => row[3..5].join(", "))
-}
-
 fn long_day_to_may_8() -> List<Noon> {
   each_noon(day => 62.0 + 0.01 * F64(day - 1) + if day >= 8 { 0.9 } else { 0.0 })
 }
@@ -1094,12 +1057,6 @@ test "a step across a silent week is left to the season" with Peers = OneAnimal 
 
 // ## Mistyped entries
 
-// The positions used, the jumps removed and those after stopping, for each row of "Animals".
-fn counts_from(command: Str) -> List<Text> {
-  expect run_command(command).exit_code == 0
-  cells_in(section("Animals")).map(row => row[3..6].join(", "))
-}
-
 fn entry_with(field: Str) -> Text { herd_entry("Beverly", "A", "A").replace("}", ",{field}}") }
 
 test "an entry with an unknown field is refused, and the field is named" with Peers = OneAnimal {} {
@@ -1107,7 +1064,7 @@ test "an entry with an unknown field is refused, and the field is named" with Pe
     Peers.entries = [entry_with(`"removal": "2026-05-21T00:00:00Z"`)]
     run = run_command(may)
     expect run.exit_code == 3 and run.stderr.contains("removal")
-    expect read_file("report.html") is none and read_file("map.svg") is none
+    expect nothing_was_written()
 
     Peers.entries = [entry_with(`"removed": null`)]
     expect counts_from(may) == ["31, 0, 0"]
@@ -1150,7 +1107,7 @@ test "a wild first position isn't a stop, even if it comes again" with Peers = O
   with_services(() => {
     Peers.noons = wild_on([1, each(3, 2), 4])
     expect counts_from(may) == ["28, 3, 0"] and rows_of("Collars lying still").is_empty()
-    expect saved_map().count(`class="square"`) == 7
+    expect square_count() == 7
   })
 }
 
