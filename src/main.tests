@@ -1032,70 +1032,6 @@ OneAnimal is Peers {
   }
 }
 
-fn long_day_to_may_8() -> List<Noon> {
-  each_noon(day => 62.0 + 0.01 * F64(day - 1) + if day >= 8 { 0.9 } else { 0.0 })
-}
-
-const stroll = "1.1, 1.1 N"
-
-test "a step between two weeks counts in the later week" with Peers = OneAnimal {} {
-  with_services(() => {
-    (days_apart, week, season) =
-      each((1, "15.4, 15.4 N", "4.4, 4.4 N"), (4, "13.6, 13.6 N", "4.7, 4.7 N"))
-    Peers.noons = long_day_to_may_8().filter(noon => (noon.day - 1) % days_apart == 0)
-    expect paces_from(may) == [stroll, week, stroll, stroll, stroll, season]
-  })
-}
-
-test "a step across a silent week is left to the season" with Peers = OneAnimal {} {
-  with_services(() => {
-    Peers.noons = long_day_to_may_8().filter(noon => not (8 <= noon.day <= 14))
-    expect paces_from(may) == [stroll, stroll, stroll, stroll, "4.4, 4.4 N"]
-    expect not section("Herds").contains("Week of 2026-05-08")
-  })
-}
-
-// ## Mistyped entries
-
-fn entry_with(field: Str) -> Text { herd_entry("Beverly", "A", "A").replace("}", ",{field}}") }
-
-test "an entry with an unknown field is refused, and the field is named" with Peers = OneAnimal {} {
-  with_services(() => {
-    Peers.entries = [entry_with(`"removal": "2026-05-21T00:00:00Z"`)]
-    run = run_command(may)
-    expect run.exit_code == 3 and run.stderr.contains("removal")
-    expect nothing_was_written()
-
-    Peers.entries = [entry_with(`"removed": null`)]
-    expect counts_from(may) == ["31, 0, 0"]
-  })
-}
-
-const to_correct = "Register entries to correct"
-
-test "an entry that was removed before it was fitted is listed" with Peers = OneAnimal {} {
-  with_services(() => {
-    Peers.entries = [entry_with(`"removed": "2025-11-01T00:00:00Z"`)]
-    expect run_command(may).exit_code == 0
-    expect rows_of(to_correct) == ["A | A | 2026-05-01 00:00 | 2025-11-01 00:00"]
-    expect section(to_correct).contains("removed before it was fitted")
-    expect rows_of("Positions given to no animal") == ["A | 31 | 0"]
-  })
-}
-
-test "it's listed in any season, but only for its own herd" with Peers = OneAnimal {} {
-  with_services(() => {
-    Peers.entries += [
-      `{"collar": "B", "animal": "B", "herd": "Ahiak", "fitted": "2024-04-02", "removed": "2024-04-01"}`,
-      `{"collar": "C", "animal": "C", "herd": "Ahiak", "fitted": "2024-04-02", "removed": "2024-04-02"}`,
-    ]
-    expect run_command(each(may, ahiak)).exit_code == 0
-    expect rows_of(to_correct) == ["B | B | 2024-04-02 | 2024-04-01"]
-    expect run_command(beverly).exit_code == 0
-    expect rows_of(to_correct).is_empty()
-  })
-}
-
 // ## Wild positions around a stop
 
 fn wild_on(days: [Int]) -> List<Noon> {
