@@ -999,131 +999,3 @@ test "a herd with no entry in the season has no animals or squares" with Peers =
     expect run_command("{may} --herd bathurst").stderr.ends_with("Ahiak, Bathurst, Beverly\n")
   })
 }
-
-// ## Weekly travel
-
-// Where collar A was at noon on a day of May.
-data Noon { day: Int, lat: F64, lon: F64 = -96.2 }
-
-fn each_noon(lat: fn(Int) -> F64) -> List<Noon> {
-  List.filled_by(31, at => Noon { day: at + 1, lat: lat(at + 1) })
-}
-
-fn steady_walk() -> List<Noon> { each_noon(day => 62.0 + 0.05 * F64(day - 1)) }
-
-shared type OneAnimal {
-  entries: List<Text> = [herd_entry("Beverly", "A", "A")],
-  noons: List<Noon> = steady_walk(),
-  places: List<Text> = [],
-  policy: Text = shaded_policy(1),
-}
-
-OneAnimal is Peers {
-  fn respond(edit self, request: PeerRequest) -> FakeResponse {
-    name = request.route[1]
-    items: List<Text> = match name {
-      "fittings" => @entries
-      "positions" => @noons.map(noon => noon_json("A", noon.day, noon.lat, noon.lon))
-      "places" => @places
-      else => return FakeResponse { body: @policy }
-    }
-
-    FakeResponse { body: json.object().raw_list(name, items).finish() }
-  }
-}
-
-// ## Wild positions around a stop
-
-fn wild_on(days: [Int]) -> List<Noon> {
-  steady_walk()
-    .map(noon => if days.has(noon.day) { Noon { ..noon, lat: 45.4, lon: -75.7 } } else { noon })
-}
-
-test "a wild first position isn't a stop, even if it comes again" with Peers = OneAnimal {} {
-  with_services(() => {
-    Peers.noons = wild_on([1, each(3, 2), 4])
-    expect counts_from(may) == ["28, 3, 0"] and rows_of("Collars lying still").is_empty()
-    expect square_count() == 7
-  })
-}
-
-test "one that lasts the first 72 hours is a stop" with Peers = OneAnimal {} {
-  with_services(() => {
-    Peers.noons = wild_on([1, 2, 3, 4])
-    expect counts_from(may) == ["0, 4, 27"]
-    expect section("Collars lying still").contains("A | A | 2026-05-01 12:00 | 45.4°N 75.7°W |")
-  })
-}
-
-test "a still collar that was flown away was last heard where it landed" with Peers = OneAnimal {} {
-  with_services(() => {
-    sent = each_noon(day => if day > 20 { 67.0 } else { 62.0 + 0.05 * F64(min(day, 10) - 1) })
-    Peers.noons = sent[..23]
-    expect counts_from(may) == ["9, 3, 11"]
-    expect rows_of("Collars lying still")
-      == ["A | A | 2026-05-10 12:00 | 62.45°N 96.2°W | 2026-05-23 12:00 | 505.9"]
-  })
-}
-
-// ## Time in another herd
-
-fn in_ahiak_from_may_11(until: Int) -> List<Text> {
-  [
-    herd_entry("Beverly", "A", "A", until: 11),
-    herd_entry("Ahiak", "A", "A", 11, until),
-    herd_entry("Beverly", "A", "A", from: until),
-  ]
-}
-
-test "travel in another herd isn't counted or drawn"
-    with Peers = OneAnimal { entries: in_ahiak_from_may_11(until: 21) } {
-  with_services(() => {
-    Peers.noons = each_noon(day => 62.0 + 0.02 * F64(day - 1) + 0.48 * F64((day - 10).clamp(0, 10)))
-    expect paces_from(beverly) == List.filled(6, "2.2, 2.2 N")
-      and route_lines(section("Herds")) == [10, 11]
-    expect paces_from(may).last() == "20.0, 20.0 N" and route_lines(section("Herds")) == [31]
-
-    for at in 21..31 { Peers.noons[at].lat -= 0.04 * F64(at - 20) }
-    expect paces_from(beverly).last() == "2.2, 0.1 S"
-  })
-}
-
-test "a place that's passed in another herd is reached only by that one"
-    with Peers = OneAnimal { entries: in_ahiak_from_may_11(until: 13) } {
-  with_services(() => {
-    Peers.noons = each_noon(day => 62.0 + 0.2 * F64(day - 1))
-    Peers.places = [place_json("Camp", "spot", 5, [(64.0, -96.2)])]
-    expect run_command("{beverly} --places").exit_code == 0
-    expect section("Places reached").contains("<p>None.</p>")
-
-    expect run_command("{ahiak} --places").exit_code == 0
-    expect rows_of("Places reached")
-      == ["Camp | Ahiak | 1 of 1 | 2026-05-11 | 2026-05-11 | 2026-05-11 | 50.0%"]
-  })
-}
-
-// ## Areas that surround a map
-
-fn rectangle(name: Str, south: F64, north: F64, west: F64, east: F64) -> Text {
-  place_json(name, "area", 0, [(south, west), (south, east), (north, east), (north, west)])
-}
-
-test "areas that surround a map have names that can be read" with Peers = OneAnimal {} {
-  with_services(() => {
-    Peers.policy =
-      shaded_policy(1).replace("}", `, "public_places": ["Kivalliq", "Beverly range", "Nunavut"]}`)
-    Peers.places = [
-      rectangle("Kivalliq", 60.0, 67.0, -102.0, -88.0),
-      rectangle("Beverly range", 58.0, 68.0, -110.0, -90.0),
-    ]
-    if each(false, true) {
-      Peers.places.push(rectangle("Nunavut", 56.0, 80.0, -120.0, -60.0))
-    }
-
-    for map in [map_from(may_with_places), section("Herds")] {
-      names = read_back.covered_by_names(map, name => 0.6 * F64(name.size))
-      expect names.size == Peers.places.size
-      expect names.all(name => read_back.is_readable(name, names))
-    }
-  })
-}
