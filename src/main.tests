@@ -801,201 +801,3 @@ test "places change no square or figure, and private ones leave no trace" (is_pu
     expect map_from(may_with_places) == map
   })
 }
-
-// ## One herd
-
-// An entry from 00:00 on one day of May, until 00:00 on another.
-fn herd_entry(herd: Str, animal: Str, collar: Str, from: Int = 1, until: Int? = none) -> Text {
-  entry(animal, samples.hour(24 * (from - 1)), until.map(day => samples.hour(24 * (day - 1))))
-    .replace("C1", collar)
-    .replace("Beverly", herd)
-}
-
-// Collars A, B and C go north along 96.2°W, and D creeps north along 100.2°W until `d_stops_on`.
-// They report at noon on each day of May.
-shared type TwoHerds {
-  entries: List<Text> = [
-    herd_entry("Beverly", "A", "A"),
-    herd_entry("Beverly", "B", "B"),
-    herd_entry("Beverly", "C", "C"),
-    herd_entry("Ahiak", "D", "D"),
-  ],
-  d_stops_on: Int = 31,
-  min_animals: Int = 1,
-  queries: List<Map<Text, Text>> = [],
-}
-
-fn noon_json(collar: Str, day: Int, lat: F64, lon: F64) -> Text {
-  json.object()
-    .put("collar", collar)
-    .put("time", "2026-05-{day.zero_pad(2)}T12:00:00Z")
-    .put("lat", lat)
-    .put("lon", lon)
-    .finish()
-}
-
-fn TwoHerds.positions_on(self, day: Int) -> List<Text> {
-  walked = 0.2 * F64(day - 1)
-  sent: List<(Str, F64, F64)> = [
-    ("A", 62.0 + walked, -96.2),
-    ("B", 61.6 + walked, -96.2),
-    ("C", 61.2 + walked, -96.2),
-    ("D", 66.05 + 0.005 * F64(min(day, @d_stops_on) - 1), -100.2),
-  ]
-  sent.map(((collar, lat, lon)) => noon_json(collar, day, lat, lon))
-}
-
-fn shaded_policy(min_animals: Int) -> Text {
-  `{"version": "2026-A", "valid_from": "2026-05-01T00:00:00Z", `
-    + `"valid_until": "2027-05-01T00:00:00Z", "delay_days": 14, "detail": "intensity", `
-    + `"square_height_degrees": 0.25, "square_width_degrees": 0.5, "protected_areas": [], `
-    + `"min_animals": `
-    + "{min_animals}"
-    + `}`
-}
-
-TwoHerds is Peers {
-  fn respond(edit self, request: PeerRequest) -> FakeResponse {
-    if request.peer == "collars" { @queries.push(request.query) }
-    name = request.route[1]
-    items: List<Text> = match name {
-      "fittings" => @entries
-      "positions" => List.filled_by(31, at => at + 1).flat_map(day => @positions_on(day))
-      "places" => [camp(), place_json("Lake", "spot", 30, [(66.0, -100.2)])]
-      else => return FakeResponse { body: shaded_policy(@min_animals) }
-    }
-
-    FakeResponse { body: json.object().raw_list(name, items).finish() }
-  }
-}
-
-// How many squares are heavy, moderate and light.
-fn shade_counts(map: Str) -> List<Int> {
-  fills = all_of(map, "square", "fill")
-  ["#9c3d1a", "#e08a3c", "#f6d28b"].map(color => Int(fills.count(fill => fill == color)))
-}
-
-// Each row of "Animals", as far as "Positions used".
-fn positions_used() -> List<Text> {
-  cells_in(section("Animals")).map(row => row[..4].join(" | "))
-}
-
-test "a herd has its own shades, and both files name no other" with Peers = TwoHerds {} {
-  with_services(() => {
-    expect shade_counts(map_from(may)) == [1, 0, 29]
-    expect saved_map().contains(">2026-05-01 to 2026-05-31<")
-    expect saved_report().count(">Caribou season summary, 2026-05-01 to 2026-05-31<") == 2
-
-    expect shade_counts(map_from(beverly)) == [6, 15, 8]
-    expect saved_map().contains(">Beverly herd: 2026-05-01 to 2026-05-31<")
-    title = "Caribou season summary, Beverly herd, 2026-05-01 to 2026-05-31"
-    expect saved_report().count(">{title}<") == 2
-    expect positions_used()
-      == ["A | Beverly | A | 31", "B | Beverly | B | 31", "C | Beverly | C | 31"]
-    expect not saved_map().contains("Ahiak") and not saved_report().contains("Ahiak")
-  })
-}
-
-test "a herd's square needs enough animals" with Peers = TwoHerds {} {
-  with_services(() => {
-    expect shade_counts(map_from(ahiak)) == [1, 0, 0]
-    Peers.min_animals = 3
-    expect map_from(ahiak).contains("There are no squares to show.")
-    expect section("Public map").contains("and 1 more for having fewer animals than 3.")
-  })
-}
-
-test "another herd's animals don't make up the minimum" with Peers = TwoHerds { min_animals: 3 } {
-  with_services(() => {
-    Peers.entries[2] = herd_entry("Ahiak", "C", "C")
-    expect map_from(may).contains(`class="square"`)
-    expect not map_from(each(beverly, ahiak)).contains(`class="square"`)
-  })
-}
-
-test "a collar that goes to another herd is unfitted only in between" with Peers = TwoHerds {} {
-  with_services(() => {
-    Peers.entries[0] = herd_entry("Beverly", "A", "A", until: 11)
-    Peers.entries.push(herd_entry("Ahiak", "E", "A", from: 16))
-    (command, used) = each<(Str, List<Text>)>(
-      (beverly, ["A | Beverly | A | 10", "B | Beverly | B | 31", "C | Beverly | C | 31"]),
-      (ahiak, ["D | Ahiak | D | 31", "E | Ahiak | A | 16"]),
-    )
-    expect run_command(command).exit_code == 0
-    expect positions_used() == used
-    expect rows_of("Positions given to no animal") == ["A | 5 | 0"]
-  })
-}
-
-test "an animal that changed herds counts in each for its time there" with Peers = TwoHerds {} {
-  with_services(() => {
-    Peers.entries[2] = herd_entry("Beverly", "C", "C", until: 21)
-    Peers.entries.push(herd_entry("Ahiak", "C", "C", from: 21))
-    expect shade_counts(map_from(beverly)) == [4, 13, 12]
-    expect positions_used()[2..] == ["C | Beverly | C | 20"]
-    expect section("Herds").contains("Whole season | 3 |") and not saved_report().contains("Ahiak")
-
-    expect shade_counts(map_from(ahiak)) == [1, 0, 9]
-    expect positions_used() == ["C | Ahiak | C | 11", "D | Ahiak | D | 31"]
-  })
-}
-
-test "a herd has only its own stops and places reached" with Peers = TwoHerds { d_stops_on: 11 } {
-  with_services(() => {
-    expect run_command("{beverly} --places").exit_code == 0
-    expect section("Collars lying still").contains("<p>None.</p>")
-    expect rows_of("Places reached")
-      == ["Camp | Beverly | 3 of 3 | 2026-05-10 | 2026-05-12 | 2026-05-16 | 9.7%"]
-
-    expect run_command("{ahiak} --places").exit_code == 0
-    expect section("Collars lying still").contains("D | D | 2026-05-11 12:00 |")
-    expect rows_of("Places reached")
-      == ["Lake | Ahiak | 1 of 1 | 2026-05-01 | 2026-05-01 | 2026-05-10 | 100.0%"]
-  })
-}
-
-test "the collar service can't tell which herd was chosen" with Peers = TwoHerds {} {
-  with_services(() => {
-    Peers.entries[3] = herd_entry("Ahiak", "D", "D", from: -60)
-    for command in [may, beverly, ahiak] { expect run_command(command).exit_code == 0 }
-    expect Peers.queries[0]["from"] == "2026-03-01T00:00:00.000Z"
-    expect Peers.queries == List.filled(3, Peers.queries[0])
-  })
-}
-
-test "an unknown herd is refused, with the register's herds in order" with Peers = TwoHerds {} {
-  with_services(() => {
-    name = each("beverly", "Bev")
-    expect run_command("{may} --herd {name}") == CommandResult {
-      exit_code: 2,
-      stderr: "caribou: no entry in the register has the herd {name}. Its herds are: Ahiak, Beverly\n",
-    }
-
-    expect nothing_was_written()
-    expect Peers.queries.is_empty()
-  })
-}
-
-test "a blank name doesn't mean all herds" with Peers = TwoHerds {} {
-  with_services(() => {
-    run = run_command("{may} --herd=")
-    expect run.exit_code == 2 and run.stderr.contains("Ahiak, Beverly")
-  })
-}
-
-test "an empty register has no herd to choose" with Peers = TwoHerds { entries: [] } {
-  with_services(() => {
-    run = run_command(beverly)
-    expect run.exit_code == 2 and run.stderr.ends_with("Beverly. It has no herds\n")
-  })
-}
-
-test "a herd with no entry in the season has no animals or squares" with Peers = TwoHerds {} {
-  with_services(() => {
-    past = entry("F", moment("2024-04-01T00:00:00Z"), moment("2025-04-01T00:00:00Z"))
-    Peers.entries.push(past.replace("C1", "F").replace("Beverly", "Bathurst"))
-    expect map_from("{may} --herd Bathurst").contains("There are no squares to show.")
-    expect section("Animals").contains("<p>None.</p>")
-    expect run_command("{may} --herd bathurst").stderr.ends_with("Ahiak, Bathurst, Beverly\n")
-  })
-}

@@ -1,11 +1,174 @@
 // Tests --herd.
-import server/scenarios { Peers, run_command }
-import ../read_back { route_lines }
-import ./command { ahiak, beverly, may, paces_from, rows_of, section, with_services }
-import ./fake_services { Entry, Reading, Services, days_of_may, each_noon, entry, spot }
+import server/scenarios { CommandResult, Peers, run_command }
+import ../read_back { all_of, cells_in, route_lines }
+import ./command {
+  ahiak, beverly, map_from, may, nothing_was_written, paces_from, rows_of, saved_map, saved_report,
+  section, with_services,
+}
+import ./fake_services {
+  Entry, Reading, Services, days_of_may, each_noon, entry, moment, noon, reading, spot,
+}
 
 with scenarios
 with Peers = Services {}
+
+// A, B and C of Beverly go north along 96.2°W, and D of Ahiak creeps north along 100.2°W until
+// `d_stops_on`. They report at noon on each day of May.
+fn two_herds(d_stops_on: Int = 31) -> Services {
+  readings = days_of_may.flat_map(day => {
+    walked = 0.2 * F64(day - 1)
+    [
+      reading("A", noon(day), 62.0 + walked),
+      reading("B", noon(day), 61.6 + walked),
+      reading("C", noon(day), 61.2 + walked),
+      reading("D", noon(day), 66.05 + 0.005 * F64(min(day, d_stops_on) - 1), lon: -100.2),
+    ]
+  })
+
+  entries = ["A", "B", "C"].map(id => entry("Beverly", id, id)) + [entry("Ahiak", "D", "D")]
+  Services { entries, readings }
+}
+
+// How many squares are heavy, moderate and light.
+fn shade_counts(map: Str) -> List<Int> {
+  fills = all_of(map, "square", "fill")
+  ["#9c3d1a", "#e08a3c", "#f6d28b"].map(color => Int(fills.count(fill => fill == color)))
+}
+
+// Each row of "Animals", as far as "Positions used".
+fn positions_used() -> List<Text> {
+  cells_in(section("Animals")).map(row => row[..4].join(" | "))
+}
+
+// ## What a herd's files have
+
+test "a herd has its own shades, and both files name no other" with Peers = two_herds() {
+  with_services(() => {
+    expect shade_counts(map_from(may)) == [1, 0, 29]
+    expect saved_map().contains(">2026-05-01 to 2026-05-31<")
+    expect saved_report().count(">Caribou season summary, 2026-05-01 to 2026-05-31<") == 2
+
+    expect shade_counts(map_from(beverly)) == [6, 15, 8]
+    expect saved_map().contains(">Beverly herd: 2026-05-01 to 2026-05-31<")
+    title = "Caribou season summary, Beverly herd, 2026-05-01 to 2026-05-31"
+    expect saved_report().count(">{title}<") == 2
+    expect positions_used()
+      == ["A | Beverly | A | 31", "B | Beverly | B | 31", "C | Beverly | C | 31"]
+    expect not saved_map().contains("Ahiak") and not saved_report().contains("Ahiak")
+  })
+}
+
+test "a herd's square needs enough animals" with Peers = two_herds() {
+  with_services(() => {
+    expect shade_counts(map_from(ahiak)) == [1, 0, 0]
+    Peers.policy.min_animals = 3
+    expect map_from(ahiak).contains("There are no squares to show.")
+    expect section("Public map").contains("and 1 more for having fewer animals than 3.")
+  })
+}
+
+test "another herd's animals don't make up the minimum" with Peers = two_herds() {
+  with_services(() => {
+    Peers.policy.min_animals = 3
+    Peers.entries[2] = entry("Ahiak", "C", "C")
+    expect map_from(may).contains(`class="square"`)
+    expect not map_from(each(beverly, ahiak)).contains(`class="square"`)
+  })
+}
+
+test "a collar that goes to another herd is unfitted only in between" with Peers = two_herds() {
+  with_services(() => {
+    Peers.entries[0] = entry("Beverly", "A", "A", until: 11)
+    Peers.entries.push(entry("Ahiak", "E", "A", from: 16))
+    (command, used) = each<(Str, List<Text>)>(
+      (beverly, ["A | Beverly | A | 10", "B | Beverly | B | 31", "C | Beverly | C | 31"]),
+      (ahiak, ["D | Ahiak | D | 31", "E | Ahiak | A | 16"]),
+    )
+    expect run_command(command).exit_code == 0
+    expect positions_used() == used
+    expect rows_of("Positions given to no animal") == ["A | 5 | 0"]
+  })
+}
+
+test "an animal that changed herds counts in each for its time there" with Peers = two_herds() {
+  with_services(() => {
+    Peers.entries[2] = entry("Beverly", "C", "C", until: 21)
+    Peers.entries.push(entry("Ahiak", "C", "C", from: 21))
+    expect shade_counts(map_from(beverly)) == [4, 13, 12]
+    expect positions_used()[2..] == ["C | Beverly | C | 20"]
+    expect section("Herds").contains("Whole season | 3 |") and not saved_report().contains("Ahiak")
+
+    expect shade_counts(map_from(ahiak)) == [1, 0, 9]
+    expect positions_used() == ["C | Ahiak | C | 11", "D | Ahiak | D | 31"]
+  })
+}
+
+test "a herd has only its own stops and places reached" with Peers = two_herds(d_stops_on: 11) {
+  with_services(() => {
+    Peers.places = [spot("Camp", 30, 64.0, -96.2), spot("Lake", 30, 66.0, -100.2)]
+    expect run_command("{beverly} --places").exit_code == 0
+    expect section("Collars lying still").contains("<p>None.</p>")
+    expect rows_of("Places reached")
+      == ["Camp | Beverly | 3 of 3 | 2026-05-10 | 2026-05-12 | 2026-05-16 | 9.7%"]
+
+    expect run_command("{ahiak} --places").exit_code == 0
+    expect section("Collars lying still").contains("D | D | 2026-05-11 12:00 |")
+    expect rows_of("Places reached")
+      == ["Lake | Ahiak | 1 of 1 | 2026-05-01 | 2026-05-01 | 2026-05-10 | 100.0%"]
+  })
+}
+
+test "the collar service can't tell which herd was chosen" with Peers = two_herds() {
+  with_services(() => {
+    Peers.entries[3] = entry("Ahiak", "D", "D", from: -60)
+    for command in [may, beverly, ahiak] { expect run_command(command).exit_code == 0 }
+    expect Peers.queries[0]["from"] == "2026-03-01T00:00:00.000Z"
+    expect Peers.queries == List.filled(3, Peers.queries[0])
+  })
+}
+
+// ## Herds that can be chosen
+
+test "an unknown herd is refused, with the register's herds in order" with Peers = two_herds() {
+  with_services(() => {
+    name = each("beverly", "Bev")
+    expect run_command("{may} --herd {name}") == CommandResult {
+      exit_code: 2,
+      stderr: "caribou: no entry in the register has the herd {name}. Its herds are: Ahiak, Beverly\n",
+    }
+
+    expect nothing_was_written()
+    expect Peers.queries.is_empty()
+  })
+}
+
+test "a blank name doesn't mean all herds" with Peers = two_herds() {
+  with_services(() => {
+    run = run_command("{may} --herd=")
+    expect run.exit_code == 2 and run.stderr.contains("Ahiak, Beverly")
+  })
+}
+
+test "an empty register has no herd to choose" with Peers = Services { entries: [] } {
+  with_services(() => {
+    run = run_command(beverly)
+    expect run.exit_code == 2 and run.stderr.ends_with("Beverly. It has no herds\n")
+  })
+}
+
+test "a herd with no entry in the season has no animals or squares" with Peers = two_herds() {
+  with_services(() => {
+    Peers.entries.push(Entry {
+      ..entry("Bathurst", "F", "F"),
+      fitted: :at(moment("2024-04-01T00:00:00Z")),
+      removed: :at(moment("2025-04-01T00:00:00Z")),
+    })
+
+    expect map_from("{may} --herd Bathurst").contains("There are no squares to show.")
+    expect section("Animals").contains("<p>None.</p>")
+    expect run_command("{may} --herd bathurst").stderr.ends_with("Ahiak, Bathurst, Beverly\n")
+  })
+}
 
 // ## An animal that leaves and comes back
 
