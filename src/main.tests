@@ -12,7 +12,6 @@ import ./end_to_end/command {
   ahiak, beverly, counts_from, february, map_from, may, may_with_places, nothing_was_written,
   outputs, paces_from, rows_of, saved_map, saved_report, section, square_count, with_services,
 }
-import ./read_back { all_of, cells_in, names_on, route_lines }
 import ./samples { policy_body }
 
 with scenarios
@@ -718,86 +717,5 @@ test "each herd's table ends with the nearest spot" with Peers = Walkers {} {
 
     expect run_command(may).exit_code == 0
     expect not saved_report().contains("Nearest spot") and not section("Herds").contains("22.2 N |")
-  })
-}
-
-// ## Places on the maps
-
-fn iqaluit() -> Text { place_json("ᐃᖃᓗᐃᑦ", "spot", 50, [(63.75, -68.52)]) }
-fn five_places() -> List<Text> { [camp(), ford(), river(), calving(), iqaluit()] }
-
-fn Walkers.make_public(edit self, names: List<Text>) {
-  @policy = policy_body.replace(
-    `"min_animals": 2`,
-    `"min_animals": 1, "public_places": ` + json.encode(names),
-  )
-}
-
-test "the public map has only the places that the policy names"
-    with Peers = Walkers { places: five_places() } {
-  with_services(() => {
-    Peers.make_public(["River", "ᐃᖃᓗᐃᑦ", "Nowhere"])
-    map = map_from(may_with_places)
-    expect names_on(map) == ["ᐃᖃᓗᐃᑦ", "River"]
-    expect map.count(`class="spot"`) == 1 and map.count("<polyline") == 1
-    Peers.places = [iqaluit(), river()]
-    expect map_from(may_with_places) == map and not map.contains("Nowhere")
-  })
-}
-
-test "the report has every place in view, and the names that match none"
-    with Peers = Walkers { places: five_places() } {
-  with_services(() => {
-    Peers.make_public(["River", "ᐃᖃᓗᐃᑦ", "Nowhere", "Nowhere"])
-    expect run_command(may).exit_code == 0
-    routes = all_of(section("Herds"), "route", "points")
-    expect names_on(section("Herds")).is_empty() and not saved_report().contains("Nowhere")
-
-    expect run_command(may_with_places).exit_code == 0
-    expect all_of(section("Herds"), "route", "points") == routes
-    expect names_on(section("Herds")) == ["Camp", "Ford", "Calving", "River"]
-    expect section("Public map").contains("<ul><li><q>Nowhere</q></li></ul>")
-  })
-}
-
-test "with no public_places, or without --places, the public map has no places"
-    with Peers = Walkers { places: five_places() } {
-  with_services(() => {
-    plain = map_from(may)
-    expect map_from(may_with_places) == plain
-    Peers.make_public(["River", "ᐃᖃᓗᐃᑦ"])
-    expect map_from(may) == plain
-    Peers.make_public(["river", "River ", "Riv", ""])
-    expect map_from(may_with_places) == plain
-  })
-}
-
-test "a public place is drawn even on protected ground" with Peers = Walkers {} {
-  with_services(() => {
-    Peers.places = [place_json("Narrows", "spot", 0, [(64.65, -96.85)])]
-    Peers.make_public(["Narrows"])
-    expect names_on(map_from(may_with_places)) == ["Narrows"]
-  })
-}
-
-// The figures that the report has even without places.
-fn usual_figures() -> List<Text> {
-  herd_cells = cells_in(section("Herds")).map(row => row[..5].join(" | "))
-  herd_cells + [section("Public map"), section("Animals")]
-}
-
-test "places change no square or figure, and private ones leave no trace" (is_public: [Bool; 5])
-    with Peers = Walkers { places: five_places() } {
-  with_services(() => {
-    Peers.walks["A"] = walk_north(62.0, 24)
-    public = List.filled_by(5, at => at).filter(at => is_public[at]).map(at => five_places()[at])
-    Peers.make_public(public.map(listed => copy listed.split('"').list()[3]))
-    shades = all_of(map_from(may), "square", "fill")
-    figures = usual_figures()
-
-    map = map_from(may_with_places)
-    expect all_of(map, "square", "fill") == shades and usual_figures() == figures
-    Peers.places = public
-    expect map_from(may_with_places) == map
   })
 }

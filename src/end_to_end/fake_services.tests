@@ -46,6 +46,12 @@ pub Services is Peers {
   }
 }
 
+// Replaces all that one collar sent.
+pub fn Services.set_readings(edit self, collar: Str, sent: [Reading]) {
+  @readings.retain(each => each.collar != collar)
+  @readings += sent.map(each => Reading { ..each, collar })
+}
+
 // A cursor comes back whole only if the program escapes it.
 const cursor_prefix = "more&from "
 

@@ -1,0 +1,52 @@
+// The entries, walks and places that the tests of several subjects give to the fake services.
+import ../samples { hour }
+import ./fake_services { Place, Policy, ProtectedArea, Reading, Services, entry, reading, spot }
+
+// Its squares are twice as high and as wide as usual, and the one at 64.5°N 97°W is protected.
+pub fn coarse_policy(min_animals: Int = 1) -> Policy {
+  crossing = ProtectedArea { name: "Crossing", south: 64.6, west: -96.9, north: 64.7, east: -96.8 }
+  Policy {
+    min_animals,
+    square_height_degrees: 0.5,
+    square_width_degrees: 1.0,
+    protected_areas: [crossing],
+  }
+}
+
+// ## Three animals among places
+
+// Goes north at 0.2° a day through May. It's at `lat` at noon on May 1, and reports every noon.
+pub fn walk_north(collar: Str, lat: F64, report_hours: Int = 24) -> List<Reading> {
+  List.filled_by(31 * 24 / report_hours, at => {
+    hours = at * report_hours + 12 % report_hours
+    reading(collar, hour(hours), lat + 0.2 * F64(hours - 12) / 24.0)
+  })
+}
+
+// A, B and C follow each other north. Each collar has its animal's name.
+pub fn three_walkers(take places: List<Place> = []) -> Services {
+  readings = walk_north("A", 62.0, report_hours: 1) + walk_north("B", 61.6) + walk_north("C", 61.2)
+  Services {
+    entries: ["A", "B", "C"].map(id => entry("Beverly", id, id)),
+    page_size: readings.size,
+    readings,
+    places,
+    policy: coarse_policy(),
+  }
+}
+
+pub fn camp() -> Place { spot("Camp", 30, 64.0, -96.2) }
+
+pub fn ford(near_km: Int = 3) -> Place { spot("Ford", near_km, 64.1, -96.25) }
+
+pub fn river() -> Place {
+  Place { name: "River", kind: "line", points: [(64.1, -120.0), (64.1, -70.0)] }
+}
+
+pub fn calving(first_lat: F64 = 67.7) -> Place {
+  Place {
+    name: "Calving",
+    kind: "area",
+    points: [(first_lat, -97.0), (67.7, -95.0), (69.5, -96.0)],
+  }
+}
