@@ -508,214 +508,3 @@ test "an animal that the board restores after a ride has all its positions since
     expect section("Collars carried").contains(ride_on_may_10)
   })
 }
-
-// ## Places
-
-fn place_json(name: Str, kind: Str, near_km: Int, points: [(F64, F64)]) -> Text {
-  listed = points.map(((lat, lon)) => json.object().put("lat", lat).put("lon", lon).finish())
-  json.object()
-    .put("name", name)
-    .put("kind", kind)
-    .put("near_km", near_km)
-    .raw_list("points", listed)
-    .finish()
-}
-
-fn camp() -> Text { place_json("Camp", "spot", 30, [(64.0, -96.2)]) }
-
-// Goes north at 0.2° a day through May. It's at `lat` at noon on May 1, and reports every noon.
-fn walk_north(lat: F64, report_hours: Int) -> List<Reading> {
-  List.filled_by(31 * 24 / report_hours, at => {
-    hours = at * report_hours + 12 % report_hours
-    Reading { time: samples.hour(hours), lat: lat + 0.2 * F64(hours - 12) / 24.0 }
-  })
-}
-
-// Serves a herd that walks along 96.2°W. Each collar has its animal's name.
-shared type Walkers {
-  places: List<Text> = [],
-  walks: Map<Text, List<Reading>> = Map.of_pairs([
-    ("A", walk_north(62.0, 1)),
-    ("B", walk_north(61.6, 24)),
-    ("C", walk_north(61.2, 24)),
-  ]),
-  policy: Text = policy_body.replace(`"min_animals": 2`, `"min_animals": 1`),
-  asked: List<Text> = [],
-}
-
-fn Walkers.fittings(self) -> List<Text> {
-  @walks.map((id, _) => entry(id, samples.hour(0)).replace("C1", id))
-}
-
-fn Walkers.positions(self) -> List<Text> {
-  @walks.keys().flat_map(id => @walks[id].map(reading => {
-    json.object()
-      .put("collar", id)
-      .put("time", "{reading.time}")
-      .put("lat", reading.lat)
-      .put("lon", -96.2)
-      .finish()
-  }))
-}
-
-Walkers is Peers {
-  fn respond(edit self, request: PeerRequest) -> FakeResponse {
-    name = request.route[1]
-    @asked.push(name)
-    items = match name {
-      "fittings" => @fittings()
-      "positions" => @positions()
-      "places" if request.peer == "board" => @places
-      else => return FakeResponse { body: @policy }
-    }
-
-    FakeResponse { body: json.object().raw_list(name, items).finish() }
-  }
-}
-
-test "places are asked for only with --places, and before the policy" with Peers = Walkers {} {
-  with_services(() => {
-    (command, asked) = each<(Str, Str)>(
-      (may, "fittings positions sharing-policy"),
-      (may_with_places, "fittings positions places sharing-policy"),
-    )
-    expect run_command(command).exit_code == 0
-    expect Peers.asked.join(" ") == asked
-  })
-}
-
-test "nothing is written if the places can't be had" with Peers = Walkers {} {
-  with_services(() => {
-    response = each<scenarios.PeerResponse>(:status(404), :status(204), :stall, :drop)
-    set_peer_behavior("board", Behavior { path: "/places", response })
-    run = run_command(may_with_places)
-    expect run.exit_code == 3 and run.stderr.contains("can't get the board's places")
-    expect nothing_was_written()
-    expect run_command(may).exit_code == 0
-  })
-}
-
-test "nothing is written if a place breaks a rule" with Peers = Walkers {} {
-  with_services(() => {
-    (listed, reason) = each<(List<Text>, Str)>(
-      ([camp(), camp()], "two places are named Camp"),
-      ([camp().replace("spot", "line")], "the line Camp must have two or more points"),
-      ([camp().replace(`"kind"`, `"public": true, "kind"`)], "isn't allowed here"),
-    )
-    Peers.places = listed
-    run = run_command(may_with_places)
-    expect run.exit_code == 3 and run.stderr.contains(reason)
-    expect nothing_was_written()
-  })
-}
-
-// ## Places reached
-
-fn ford(near_km: Int = 3) -> Text { place_json("Ford", "spot", near_km, [(64.1, -96.25)]) }
-
-fn river() -> Text {
-  place_json("River", "line", 0, [(64.1, -120.0), (64.1, -70.0)])
-}
-
-fn calving(first_lat: F64 = 67.7) -> Text {
-  place_json("Calving", "area", 0, [(first_lat, -97.0), (67.7, -95.0), (69.5, -96.0)])
-}
-
-fn places_reached() -> List<Text> {
-  expect run_command(may_with_places).exit_code == 0
-  rows_of("Places reached")
-}
-
-test "the places reached follow the herds, and only with --places"
-    with Peers = Walkers { places: [camp()] } {
-  with_services(() => {
-    expect places_reached()
-      == ["Camp | Beverly | 3 of 3 | 2026-05-10 | 2026-05-12 | 2026-05-16 | 9.7%"]
-    expect section("Places reached")
-      .replace("</th><th>", " | ")
-      .contains("<th>Place | Herd | Animals | First | Half by | Last | Time there</th>")
-    headings = saved_report().split_text("<h2>").map(rest => copy rest.cut('<').0)
-    expect headings[2..5].join(", ") == "Herds, Places reached, Collars lying still"
-
-    expect run_command(may).exit_code == 0
-    expect not saved_report().contains("Places reached")
-  })
-}
-
-test "a place that's passed between two noons is reached"
-    with Peers = Walkers { places: [river(), ford()] } {
-  with_services(() => {
-    row = "Beverly | 3 of 3 | 2026-05-12 | 2026-05-14 | 2026-05-16 | 3.2%"
-    expect places_reached() == ["Ford | {row}", "River | {row}"]
-    Peers.places = [river(), ford(near_km: 2)]
-    expect places_reached() == ["River | {row}"]
-  })
-}
-
-test "an area includes its inside" with Peers = Walkers { places: [calving()] } {
-  with_services(() => {
-    expect places_reached() == ["Calving | Beverly | 1 of 3 | 2026-05-30 | – | 2026-05-31 | 2.2%"]
-    Peers.places = [calving(first_lat: 69.5)]
-    expect places_reached().is_empty() and section("Places reached").contains("<p>None.</p>")
-  })
-}
-
-test "a step counts for up to 72 hours" with Peers = Walkers { places: [river()] } {
-  with_services(() => {
-    (first_missed, row) = each(
-      (13, "3 of 3 | 2026-05-12 | 2026-05-15 | 2026-05-16 | 3.3%"),
-      (12, "2 of 3 | 2026-05-12 | 2026-05-16 | 2026-05-16 | 2.2%"),
-    )
-    walk = walk_north(61.6, 24)
-    Peers.walks["B"] = walk[..first_missed - 1] + walk[14..]
-    expect places_reached() == ["River | Beverly | {row}"]
-  })
-}
-
-test "a collar reaches no place after lying still" with Peers = Walkers { places: [camp()] } {
-  with_services(() => {
-    Peers.walks["C"] = readings_from(in_2026("05-01 12:00"), 24, hours => {
-      -2.8 + 0.2 * F64(min(hours / 24, 2) + max(hours / 24 - 6, 0))
-    })
-
-    expect places_reached()
-      == ["Camp | Beverly | 2 of 3 | 2026-05-10 | 2026-05-12 | 2026-05-14 | 6.5%"]
-  })
-}
-
-test "nor does it by a jump or a ride, or outside the season" with Peers = Walkers {} {
-  with_services(() => {
-    var wild = walk_north(61.6, 24)
-    wild[5].lat = 69.0
-    in_june = readings_from(in_2026("05-01 12:00"), 24, hours => 5.0 * F64(hours) / F64(31 * 24))
-    Peers.walks = Map.of_pairs([("A", each(wild, fast_day(), in_june))])
-    Peers.places = [place_json("North", "spot", 10, [(69.0, -96.2)])]
-    expect places_reached().is_empty()
-  })
-}
-
-test "without a policy, the report still has its places" with Peers = Walkers { places: [camp()] } {
-  with_services(() => {
-    Peers.policy = policy_body.replace("2027-05-01", "2027-01-01")
-    expect run_command(may_with_places).exit_code == 4
-    expect section("Places reached").contains("Camp | Beverly | 3 of 3 |")
-    expect read_file("map.svg") is none
-  })
-}
-
-test "each herd's table ends with the nearest spot" with Peers = Walkers {} {
-  with_services(() => {
-    (listed, first_week, season) =
-      each<(Text, Str, Str)>((camp(), "200 km S of Camp", "67 km N of Camp"), (calving(), "–", "–"))
-    Peers.places = [listed]
-    expect run_command(may_with_places).exit_code == 0
-    expect section("Herds").contains("<th>Nearest spot</th></tr>")
-    expect section("Herds")
-      .contains("Week of 2026-05-01 | 3 | 62.2°N 96.2°W | 22.2 | 22.2 N | {first_week}</td></tr>")
-    expect section("Herds")
-      .contains("Whole season | 3 | 64.6°N 96.2°W | 22.2 | 22.2 N | {season}</td></tr>")
-
-    expect run_command(may).exit_code == 0
-    expect not saved_report().contains("Nearest spot") and not section("Herds").contains("22.2 N |")
-  })
-}

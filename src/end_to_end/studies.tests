@@ -1,6 +1,8 @@
 // The entries, walks and places that the tests of several subjects give to the fake services.
 import ../samples { hour }
-import ./fake_services { Place, Policy, ProtectedArea, Reading, Services, entry, reading, spot }
+import ./fake_services {
+  Place, Policy, ProtectedArea, Reading, Services, entry, moment, reading, spot,
+}
 
 // Its squares are twice as high and as wide as usual, and the one at 64.5°N 97°W is protected.
 pub fn coarse_policy(min_animals: Int = 1) -> Policy {
@@ -49,4 +51,30 @@ pub fn calving(first_lat: F64 = 67.7) -> Place {
     kind: "area",
     points: [(first_lat, -97.0), (67.7, -95.0), (69.5, -96.0)],
   }
+}
+
+// ## One collar that stops or is carried
+
+pub fn in_2026(day_and_minute: Str) -> Moment {
+  (day, some(minute)) = day_and_minute.cut(' ') else panic("that's a day and a minute")
+  moment("2026-{day}T{minute}:00Z")
+}
+
+// Collar C1 reports every `step` hours until July 2026. `north` takes the hours since `start`, and
+// gives the degrees north of 64°N.
+pub fn readings_from(start: Moment, step: Int, north: fn(Int) -> F64) -> List<Reading> {
+  hours = (in_2026("07-01 00:00") - start).seconds() / 3600
+  List.filled_by(hours.ceil_div(step), at => {
+    reading("C1", start + 1h * (at * step), 64.0 + north(at * step))
+  })
+}
+
+// Hourly from May 1. Each pace is in degrees north an hour, and `during` is for the 24 hours from
+// May 10 at 12:00.
+pub fn fast_day(before: F64 = 0.004, during: F64 = 0.17, after: F64 = 0.004) -> List<Reading> {
+  readings_from(in_2026("05-01 00:00"), 1, hours => {
+    before * F64(min(hours, 228))
+      + during * F64((hours - 228).clamp(0, 24))
+      + after * F64(max(hours - 252, 0))
+  })
 }
