@@ -1,11 +1,51 @@
 // Tests what the services are asked, and what happens when they fail.
 import server/scenarios { Behavior, Peers, run_command, set_peer_behavior }
-import ./command { may, may_with_places, nothing_was_written, with_services }
-import ./fake_services { Place, Services }
-import ./studies { camp, three_walkers }
+import ./command {
+  february, may, may_with_places, nothing_was_written, saved_report, with_services,
+}
+import ./fake_services { Place, Reading, Services, moment }
+import ./studies { camp, in_2026, readings_from, still_in_march, three_walkers, wears_c1 }
 
 with scenarios
 with Peers = Services {}
+
+// ## The register and the positions
+
+test "the collar service learns one time, and old failed fixes aren't counted" {
+  with_services(() => {
+    Peers.entries = [
+      wears_c1("Z", moment("2019-03-01T00:00:00Z"), moment("2020-03-01T00:00:00Z")),
+      wears_c1("A", in_2026("03-01 00:00")),
+    ]
+    Peers.readings = still_in_march() + ["03-15 01:00", "04-28 01:00"].map(at => Reading {
+      collar: "C1",
+      time: in_2026(at),
+      coordinates: :left_out,
+    })
+
+    expect run_command(may).exit_code == 0
+    expect saved_report().contains("in or around the season: 1.")
+    expect Peers.queries
+      == [Map.of_pairs([("from", "2026-03-01T00:00:00.000Z"), ("to", "2026-06-08T00:00:00.000Z")])]
+  })
+}
+
+test "no positions are asked for beyond now" {
+  with_services(() => {
+    expect run_command(february).exit_code == 0
+    expect Peers.queries[0]["to"].starts_with("2027-03-01T09:00")
+  })
+}
+
+test "nothing is written if a page of old positions can't be had"
+    with Peers = Services { good_pages: 1 } {
+  with_services(() => {
+    Peers.entries = [wears_c1("A", in_2026("01-01 00:00"))]
+    Peers.readings = readings_from(in_2026("01-01 00:00"), 2, hours => 0.001 * F64(hours))
+    expect run_command(may).exit_code == 3
+    expect nothing_was_written()
+  })
+}
 
 // ## The places
 

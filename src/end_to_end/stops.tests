@@ -1,10 +1,59 @@
 // Tests collars that lie still.
-import server/scenarios { Peers }
+import time
+import server/scenarios { Peers, run_command }
 import ./command { counts_from, may, rows_of, section, square_count, with_services }
 import ./fake_services { Reading, Services, days_of_may, each_noon, steady_lat, steady_walk }
+import ./studies { in_2026, readings_from, still_in_march, wears_c1 }
 
 with scenarios
 with Peers = Services {}
+
+// ## Stops outside the season
+
+test "a collar that lay still in March doesn't count in May" {
+  with_services(() => {
+    Peers.entries = [wears_c1("A", in_2026("03-01 00:00"))]
+    Peers.readings = still_in_march()
+    expect run_command(may).exit_code == 0
+    expect section("Animals").contains("A | Beverly | C1 | 0 | 0 | 93 |")
+    expect section("Collars lying still").contains("A | C1 | 2026-03-01 00:00 | 64°N 96.2°W |")
+    expect square_count() == 0
+  })
+}
+
+type DaysAgo = Int where 3 <= it <= 900
+type WalkingDays = Int where 0 <= it <= 30
+
+test "a stop of any age is listed, and nothing since counts" (
+  days_ago: DaysAgo,
+  walking_days: WalkingDays,
+) {
+  with_services(() => {
+    stopped = in_2026("05-01 00:00") - 24h * days_ago
+    fitted = stopped - 24h * walking_days
+    Peers.entries = [wears_c1("A", fitted)]
+    Peers.readings = readings_from(fitted, 24, hours => {
+      since_stop = hours - 24 * walking_days
+      0.0001 * F64(min(since_stop, 0) + max(since_stop - 72, 0))
+    })
+
+    expect run_command(may).exit_code == 0
+    expect section("Animals").contains("A | Beverly | C1 | 0 | 0 | 31 |")
+    expect section("Collars lying still").contains("{time.date(stopped)} 00:00 | 64°N 96.2°W |")
+    expect square_count() == 0
+  })
+}
+
+test "a stop costs the collar's next fitting nothing" {
+  with_services(() => {
+    (next, refitted) = (each("A", "B"), in_2026("04-10 00:00"))
+    Peers.entries = [wears_c1("A", in_2026("03-01 00:00"), refitted), wears_c1(next, refitted)]
+    Peers.readings = still_in_march()
+    expect run_command(may).exit_code == 0
+    expect section("Animals").contains("{next} | Beverly | C1 | 93 | 0 | 0 |")
+    expect section("Collars lying still").contains("None.")
+  })
+}
 
 // ## Wild first positions
 

@@ -1,7 +1,7 @@
 // The entries, walks and places that the tests of several subjects give to the fake services.
 import ../samples { hour }
 import ./fake_services {
-  Place, Policy, ProtectedArea, Reading, Services, entry, moment, reading, spot,
+  Entry, Place, Policy, ProtectedArea, Reading, Services, entry, moment, reading, spot,
 }
 
 // Its squares are twice as high and as wide as usual, and the one at 64.5°N 97°W is protected.
@@ -77,4 +77,13 @@ pub fn fast_day(before: F64 = 0.004, during: F64 = 0.17, after: F64 = 0.004) -> 
       + during * F64((hours - 228).clamp(0, 24))
       + after * F64(max(hours - 252, 0))
   })
+}
+
+// It lies still from March 1, and is carried north from April 10.
+pub fn still_in_march() -> List<Reading> {
+  readings_from(in_2026("03-01 00:00"), 8, hours => 0.001 * F64(max(hours - 40 * 24, 0)))
+}
+
+pub fn wears_c1(animal: Str, fitted: Moment, removed: Moment? = none) -> Entry {
+  Entry { collar: "C1", animal, fitted: :at(fitted), removed: removed.map(end => :at(end)) }
 }
