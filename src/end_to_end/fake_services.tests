@@ -57,7 +57,9 @@ const cursor_prefix = "more&from "
 
 // One page of the readings from the times that were asked for.
 fn Services.page(self, query: Map<Text, Text>) -> Text {
-  (from, to) = (moment(query["from"]), moment(query["to"]))
+  // A week before the earliest season, the year is negative, and `time.parse` can't read that.
+  from = moment(if query["from"].starts_with("-") { "0000-01-01T00:00:00Z" } else { query["from"] })
+  to = moment(query["to"])
   start = query.get("cursor").map(cursor => page_start(cursor)) else 0
   wanted = @readings.filter(each => from <= each.time < to)
   end = min(start + @page_size, wanted.size)

@@ -1,15 +1,26 @@
 // Tests what the services are asked, and what happens when they fail.
-import server/scenarios { Behavior, Peers, run_command, set_peer_behavior }
+import server/scenarios { Behavior, Peers, run_command, set_peer, set_peer_behavior }
 import ./command {
   february, may, may_with_places, nothing_was_written, saved_report, with_services,
 }
 import ./fake_services { Place, Reading, Services, moment }
-import ./studies { camp, in_2026, readings_from, still_in_march, three_walkers, wears_c1 }
+import ./studies {
+  camp, february_pair, in_2026, readings_from, still_in_march, three_walkers, wears_c1,
+}
 
 with scenarios
 with Peers = Services {}
 
 // ## The register and the positions
+
+test "nothing is written without both the register and the positions" with Peers = february_pair() {
+  with_services(() => {
+    set_peer(each("board", "collars"), each(:down, :stall, :status(401), :status(503)))
+    run = run_command(february)
+    expect run.exit_code == 3 and run.stderr.contains("caribou: can't get")
+    expect nothing_was_written()
+  })
+}
 
 test "the collar service learns one time, and old failed fixes aren't counted" {
   with_services(() => {

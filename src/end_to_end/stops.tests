@@ -1,14 +1,36 @@
 // Tests collars that lie still.
 import time
 import server/scenarios { Peers, run_command }
-import ./command { counts_from, may, rows_of, section, square_count, with_services }
+import ./command {
+  counts_from, may, outputs, rows_of, saved_report, section, square_count, with_services,
+}
 import ./fake_services { Reading, Services, days_of_may, each_noon, steady_lat, steady_walk }
-import ./studies { in_2026, readings_from, still_in_march, wears_c1 }
+import ./studies { february_pair, february_walks, in_2026, readings_from, still_in_march, wears_c1 }
 
 with scenarios
 with Peers = Services {}
 
 // ## Stops outside the season
+
+test "a stop at either edge of the season is found from the days beyond it"
+    with Peers = february_pair() {
+  with_services(() => {
+    (walking_days, row) = each(((9, 28), "| 0 | 0 | 11 |"), ((0, 19), "| 10 | 0 | 1 |"))
+    Peers.readings = february_walks(walking_days)
+    expect run_command("--from 2027-02-10 --to 2027-02-20 {outputs}").exit_code == 0
+    expect saved_report().contains("BV-1 | Beverly | C1 {row}")
+  })
+}
+
+test "a stop is seen whether or not it's in the week before the season"
+    with Peers = february_pair() {
+  with_services(() => {
+    Peers.readings = february_walks(walking_days: (9, 28))
+    (first, row) = each(("2027-02-14", "| 0 | 0 | 15 |"), ("2027-02-15", "| 0 | 0 | 14 |"))
+    expect run_command("--from {first} --to 2027-02-28 {outputs}").exit_code == 0
+    expect saved_report().contains("BV-1 | Beverly | C1 {row}")
+  })
+}
 
 test "a collar that lay still in March doesn't count in May" {
   with_services(() => {

@@ -1,5 +1,5 @@
 // The entries, walks and places that the tests of several subjects give to the fake services.
-import ../samples { hour }
+import ../samples { date, hour }
 import ./fake_services {
   Entry, Place, Policy, ProtectedArea, Reading, Services, entry, moment, reading, spot,
 }
@@ -86,4 +86,34 @@ pub fn still_in_march() -> List<Reading> {
 
 pub fn wears_c1(animal: Str, fitted: Moment, removed: Moment? = none) -> Entry {
   Entry { collar: "C1", animal, fitted: :at(fitted), removed: removed.map(end => :at(end)) }
+}
+
+// ## Two animals in February 2027
+
+// Collars C1 and C2 go north by 0.1° a day from 64.05°N, except outside `walking_days`.
+pub fn february_walks(walking_days: (Int, Int) = (0, 28)) -> List<Reading> {
+  ["C1", "C2"].flat_map(collar => List.filled_by(28, day => {
+    lat = 64.05 + 0.1 * F64(day.clamp(walking_days.0, walking_days.1))
+    reading(collar, moment("2027-02-01T12:00:00Z") + 24h * day, lat, lon: -96.1)
+  }))
+}
+
+// Collar C1 has been reused, its positions fill the first page, and the policy needs both animals.
+pub fn february_pair() -> Services {
+  fitted = date("2026-04-01")
+  Services {
+    entries: [
+      Entry {
+        collar: "C1",
+        animal: "BV-0",
+        fitted: :on(date("2024-04-01")),
+        removed: :on(date("2026-03-01")),
+      },
+      Entry { collar: "C1", animal: "BV-1", fitted: :on(fitted) },
+      Entry { collar: "C2", animal: "BV-2", fitted: :on(fitted) },
+    ],
+    readings: february_walks(),
+    page_size: 28,
+    policy: coarse_policy(min_animals: 2),
+  }
 }
