@@ -3,7 +3,8 @@
 import file_details
 import tasks
 import server/scenarios { CommandResult, Peers, read_file, run_command, write_file }
-import ./end_to_end/command { february, outputs, saved_map, saved_report, with_services }
+import ./end_to_end/command { february, may, outputs, saved_map, saved_report, with_services }
+import ./end_to_end/fake_services { Services }
 import ./end_to_end/studies { february_pair }
 
 with scenarios
@@ -79,6 +80,14 @@ test "links to two new files work" {
     expect run_command(february).exit_code == 0
     expect read_file("public") is some(map) and map.starts_with("<svg")
     expect read_file("private") is some(page) and page.contains("BV-1")
+  })
+}
+
+test "a report that can't be saved is reported, and no map is written" with Peers = Services {} {
+  with_services(() => {
+    run = run_command(may.replace("report.html", "missing/report.html"))
+    expect run.exit_code == 5 and run.stderr.contains("can't save the report")
+    expect read_file("map.svg") is none
   })
 }
 

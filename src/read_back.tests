@@ -55,6 +55,11 @@ pub fn route_lines(svg: Str) -> List<Int> {
   after_each(svg, "<polyline").map(tag => Int(attribute(tag, "points").words().count()))
 }
 
+// The words beside each color in the public map's legend.
+pub fn legend_on(svg: Str) -> List<Text> {
+  after_each(svg, `width="18" height="18"`).map(rest => name_in(after_each(rest, "<text")[0]))
+}
+
 fn name_tags(svg: Str) -> List<Text> {
   group = svg.cut_text(`class="names"`).1 else return []
   after_each(group.cut_text("</g>").0, "<text")

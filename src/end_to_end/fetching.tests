@@ -1,9 +1,9 @@
 // Tests what the services are asked, and what happens when they fail.
 import server/scenarios { Behavior, Peers, run_command, set_peer, set_peer_behavior }
 import ./command {
-  february, may, may_with_places, nothing_was_written, saved_report, with_services,
+  counts_from, february, may, may_with_places, nothing_was_written, saved_report, with_services,
 }
-import ./fake_services { Place, Reading, Services, moment }
+import ./fake_services { Place, Reading, Services, moment, steady_walk }
 import ./studies {
   camp, february_pair, in_2026, readings_from, still_in_march, three_walkers, wears_c1,
 }
@@ -55,6 +55,15 @@ test "nothing is written if a page of old positions can't be had"
     Peers.readings = readings_from(in_2026("01-01 00:00"), 2, hours => 0.001 * F64(hours))
     expect run_command(may).exit_code == 3
     expect nothing_was_written()
+  })
+}
+
+test "a position that's sent again counts once, but a failed fix counts each time" {
+  with_services(() => {
+    failed = Reading { collar: "A", time: in_2026("05-10 13:00"), coordinates: :null }
+    Peers.readings = steady_walk() + steady_walk() + List.filled(3, failed)
+    expect counts_from(may) == ["31, 0, 0"]
+    expect saved_report().contains("no usable coordinates, in or around the season: 3.")
   })
 }
 

@@ -23,6 +23,17 @@ test "an entry with an unknown field is refused, and the field is named" {
   })
 }
 
+test "of several unknown fields, the first is named" {
+  with_services(() => {
+    Peers.entries += [
+      Entry { ..entry("Beverly", "B", "B"), extra: [("sex", `"F"`), ("age", "4")] },
+      Entry { ..entry("Beverly", "C", "C"), extra: [("notes", `"limps"`)] },
+    ]
+    run = run_command(may)
+    expect run.exit_code == 3 and run.stderr.ends_with("entry 2 has the unknown field sex\n")
+  })
+}
+
 const to_correct = "Register entries to correct"
 
 test "an entry that was removed before it was fitted is listed" {

@@ -1,9 +1,9 @@
 // Tests --herd.
 import server/scenarios { CommandResult, Peers, run_command }
-import ../read_back { all_of, cells_in, route_lines }
+import ../read_back { after_each, all_of, cells_in, route_lines }
 import ./command {
-  ahiak, beverly, map_from, may, nothing_was_written, paces_from, rows_of, saved_map, saved_report,
-  section, with_services,
+  ahiak, beverly, map_from, may, may_with_places, nothing_was_written, paces_from, rows_of,
+  saved_map, saved_report, section, with_services,
 }
 import ./fake_services {
   Entry, Reading, Services, days_of_may, each_noon, entry, moment, noon, reading, spot,
@@ -38,6 +38,10 @@ fn shade_counts(map: Str) -> List<Int> {
 // Each row of "Animals", as far as "Positions used".
 fn positions_used() -> List<Text> {
   cells_in(section("Animals")).map(row => row[..4].join(" | "))
+}
+
+fn herds_shown() -> List<Text> {
+  after_each(section("Herds"), "<h3>").map(rest => copy rest.cut('<').0)
 }
 
 // ## What a herd's files have
@@ -87,19 +91,6 @@ test "a collar that goes to another herd is unfitted only in between" with Peers
     expect run_command(command).exit_code == 0
     expect positions_used() == used
     expect rows_of("Positions given to no animal") == ["A | 5 | 0"]
-  })
-}
-
-test "an animal that changed herds counts in each for its time there" with Peers = two_herds() {
-  with_services(() => {
-    Peers.entries[2] = entry("Beverly", "C", "C", until: 21)
-    Peers.entries.push(entry("Ahiak", "C", "C", from: 21))
-    expect shade_counts(map_from(beverly)) == [4, 13, 12]
-    expect positions_used()[2..] == ["C | Beverly | C | 20"]
-    expect section("Herds").contains("Whole season | 3 |") and not saved_report().contains("Ahiak")
-
-    expect shade_counts(map_from(ahiak)) == [1, 0, 9]
-    expect positions_used() == ["C | Ahiak | C | 11", "D | Ahiak | D | 31"]
   })
 }
 
@@ -170,7 +161,20 @@ test "a herd with no entry in the season has no animals or squares" with Peers =
   })
 }
 
-// ## An animal that leaves and comes back
+// ## An animal that changes herds
+
+test "an animal that changed herds counts in each for its time there" with Peers = two_herds() {
+  with_services(() => {
+    Peers.entries[2] = entry("Beverly", "C", "C", until: 21)
+    Peers.entries.push(entry("Ahiak", "C", "C", from: 21))
+    expect shade_counts(map_from(beverly)) == [4, 13, 12]
+    expect positions_used()[2..] == ["C | Beverly | C | 20"]
+    expect section("Herds").contains("Whole season | 3 |") and not saved_report().contains("Ahiak")
+
+    expect shade_counts(map_from(ahiak)) == [1, 0, 9]
+    expect positions_used() == ["C | Ahiak | C | 11", "D | Ahiak | D | 31"]
+  })
+}
 
 fn in_ahiak_from_may_11(until: Int) -> List<Entry> {
   [
@@ -212,5 +216,28 @@ test "a place that's passed in another herd is reached only by that one"
     expect run_command("{ahiak} --places").exit_code == 0
     expect rows_of("Places reached")
       == ["Camp | Ahiak | 1 of 1 | 2026-05-11 | 2026-05-11 | 2026-05-11 | 50.0%"]
+  })
+}
+
+test "the route map's caption explains gaps and places only when it has them"
+    with Peers = Services { entries: in_ahiak_from_may_11(until: 21) } {
+  with_services(() => {
+    Peers.places = [spot("Camp", 5, 63.0, -96.2)]
+    (command, ending) = each<(Str, Str)>(
+      (beverly, " A gap in a line is time in another herd."),
+      (may_with_places, " Marks and lines with names are places."),
+      (may, ""),
+    )
+    expect run_command(command).exit_code == 0
+    expect section("Herds").contains("Point at it to see which.{ending}</figcaption>")
+  })
+}
+
+test "without --herd, an animal is in its latest entry's herd, even if that has no positions" {
+  with_services(() => {
+    Peers.entries = [entry("Beverly", "A", "A", until: 31), entry("Ahiak", "A", "B", from: 31)]
+    expect paces_from(may).last() == "5.6, 5.6 N" and herds_shown() == ["Ahiak"]
+    expect positions_used() == ["A | Beverly | A | 30", "A | Ahiak | B | 0"]
+    expect paces_from(beverly).last() == "5.6, 5.6 N" and herds_shown() == ["Beverly"]
   })
 }

@@ -1,7 +1,8 @@
 // Tests that the public map follows the sharing policy.
 import server/scenarios { Behavior, Peers, read_file, run_command, set_peer_behavior, wait }
-import ./command { february, saved_map, saved_report, square_count, with_services }
-import ./fake_services { ProtectedArea }
+import ../read_back { all_of, legend_on }
+import ./command { february, map_from, may, saved_map, saved_report, square_count, with_services }
+import ./fake_services { ProtectedArea, Services }
 import ./studies { february_pair }
 
 with scenarios
@@ -44,6 +45,15 @@ test "a protected area is withheld wherever it comes in the policy's list" {
     expect run_command(february).exit_code == 0
     expect square_count() == 1
     expect saved_report().contains("withholds 2 for protected ground")
+  })
+}
+
+test "a policy of presence gives one color and one line of legend" with Peers = Services {} {
+  with_services(() => {
+    Peers.policy.detail = "presence"
+    map = map_from(may)
+    expect all_of(map, "square", "fill") == List.filled(7, "#3d8a8f")
+    expect legend_on(map) == ["Caribou were here"]
   })
 }
 

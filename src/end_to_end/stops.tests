@@ -4,7 +4,9 @@ import server/scenarios { Peers, run_command }
 import ./command {
   counts_from, may, outputs, rows_of, saved_report, section, square_count, with_services,
 }
-import ./fake_services { Reading, Services, days_of_may, each_noon, steady_lat, steady_walk }
+import ./fake_services {
+  Reading, Services, days_of_may, each_noon, reading, steady_lat, steady_walk,
+}
 import ./studies { february_pair, february_walks, in_2026, readings_from, still_in_march, wears_c1 }
 
 with scenarios
@@ -110,5 +112,17 @@ test "a still collar that was flown away was last heard where it landed" {
     expect counts_from(may) == ["9, 3, 11"]
     expect rows_of("Collars lying still")
       == ["A | A | 2026-05-10 12:00 | 62.45°N 96.2°W | 2026-05-23 12:00 | 505.9"]
+  })
+}
+
+test "it was last heard at the northernmost of the last positions that are fetched" {
+  with_services(() => {
+    (june_7, june_8) = (in_2026("06-07 12:00"), in_2026("06-08 12:00"))
+    pair = each([63.45, 64.45], [64.45, 63.45]).map(lat => reading("A", june_7, lat))
+    in_may = each_noon(days_of_may[..20], day => steady_lat(min(day, 10)))
+    Peers.readings = in_may + pair + [reading("A", june_8, 65.45)]
+    expect counts_from(may) == ["9, 0, 11"]
+    expect rows_of("Collars lying still")
+      == ["A | A | 2026-05-10 12:00 | 62.45°N 96.2°W | 2026-06-07 12:00 | 222.4"]
   })
 }

@@ -1,7 +1,8 @@
 // Tests the travel and net movement of animals and herds.
 import server/scenarios { Peers }
+import ../read_back { cells_in }
 import ./command { may, paces_from, section, with_services }
-import ./fake_services { Reading, Services, days_of_may, each_noon }
+import ./fake_services { Reading, Services, days_of_may, each_noon, entry, noon, reading }
 
 with scenarios
 with Peers = Services {}
@@ -26,5 +27,21 @@ test "a step across a silent week is left to the season" {
     Peers.readings = long_day_to_may_8(days_of_may.filter(day => not (8 <= day <= 14)))
     expect paces_from(may) == [stroll, stroll, stroll, stroll, "4.4, 4.4 N"]
     expect not section("Herds").contains("Week of 2026-05-08")
+  })
+}
+
+test "long trips east and west leave a little net movement that's northward" {
+  with_services(() => {
+    Peers.entries.push(entry("Beverly", "B", "B"))
+    Peers.readings = days_of_may.flat_map(day => {
+      walked = 0.4 * F64(day - 1)
+      [
+        reading("A", noon(day), 65.0, -106.0 + walked),
+        reading("B", noon(day), 65.0, -94.0 - walked),
+      ]
+    })
+
+    expect paces_from(may).last() == "18.8, 1.8 N"
+    expect cells_in(section("Animals")).map(row => row[8]) == ["18.8 E", "18.8 W"]
   })
 }
