@@ -4,6 +4,7 @@ import time { Date }
 import ./geo { Fix, Point }
 import ./season { Season }
 import ./tracks { Animal }
+import ./timeline { daily }
 
 // In kilometres a day, over the time of a route's stretches. `travel` follows each stretch, and the
 // others add up the straight lines from each one's start to its end.
@@ -16,40 +17,6 @@ pub fn Pace.heading(self) -> Text { geo.compass_point(@east.atan2(@north)) }
 pub data Movement { animal_count: Int, center: Point, pace: Pace? }
 pub data Week { start: Date, movement: Movement }
 pub data Herd { name: Text, whole_season: Movement, weeks: List<Week> }
-
-// Keeps the fix nearest to noon UTC on each day. A route through every fix would look longer for a
-// collar that reports more often.
-pub fn daily(fixes: [Fix]) -> List<Fix> {
-  claim every fix in result { fixes.has(fix) }
-  claim if tracks.is_in_order(fixes) { tracks.is_in_order(result) }
-
-  proof days_keep_order(fixes)
-  fixes.chunks_by(fix => time.date(fix.time)).filter_map(day => {
-    day.min_by(fix => (fix.time - fix.time.round_down(24h) - 12h).micros().abs())
-  })
-}
-
-proof fn days_keep_order(fixes: [Fix]) {
-  decreases fixes.size
-  claim if tracks.is_in_order(fixes) {
-    days = fixes.chunks_by(fix => time.date(fix.time))
-    every later in 0..days.size {
-      every earlier in 0..later {
-        every a in days[earlier] {
-          every b in days[later] { a.time <= b.time }
-        }
-      }
-    }
-  }
-
-  claim every day in fixes.chunks_by(fix => time.date(fix.time)) {
-    every fix in day { fixes.has(fix) }
-  }
-
-  if fixes.chunks_by(fix => time.date(fix.time)).first() is some(day) {
-    days_keep_order(fixes[day.size..])
-  }
-}
 
 // An animal's fix for each day, and the times at which it came back from another herd.
 pub data Route { days: List<Fix>, rejoined: List<Moment> }

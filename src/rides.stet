@@ -1,7 +1,7 @@
 // Recognizes a collar that was carried, in steps too short to be jumps.
 import ./geo { Fix }
 import ./jumps { is_possible }
-import ./movement { daily }
+import ./timeline { daily }
 
 // No step from one day's position to the next that breaks the speed limit began before this fix.
 pub spec fn none_before(fix: Fix, route: [Fix]) -> Bool {

@@ -5,6 +5,7 @@ import ./register { Fitting, says_worn }
 import ./rides
 import ./season { Season, margin }
 import ./stillness { never_lies_still, stops_at }
+import ./timeline { distinct_in_order, is_in_order }
 
 // The fixes of each collar, in any order and perhaps repeated. Those outside the season are never
 // counted, but help to find jumps, stops and rides.
@@ -20,23 +21,6 @@ pub data Track {
   still_count: Int,
   stop: Stop?,
   carried_after: Fix?,
-}
-
-pub spec fn is_in_order(fixes: [Fix]) -> Bool {
-  every later in 0..fixes.size {
-    every earlier in 0..later { fixes[earlier].time <= fixes[later].time }
-  }
-}
-
-// The order doesn't depend on how the fixes arrived, so neither does any result.
-fn distinct_in_order(fixes: [Fix]) -> List<Fix> {
-  claim every fix in result { fixes.has(fix) }
-  claim every fix in fixes { result.has(fix) }
-  claim is_in_order(result)
-
-  var sorted = fixes.sorted_by(fix => (fix.time, fix.point.lat, fix.point.lon))
-  sorted.dedup()
-  sorted
 }
 
 // Whether a stop that counts begins at `worn[at]`, among the fixes as they were sent. Before the
