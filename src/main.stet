@@ -9,6 +9,7 @@ import markup
 import time
 import ./board { Board, Current }
 import ./collars { Collars }
+import ./entries { needed_from }
 import ./places { Place }
 import ./public_map { PublicMap }
 import ./register { Fitting }
@@ -16,7 +17,6 @@ import ./report
 import ./season { Season, margin }
 import ./sharing
 import ./summary { Summary }
-import ./tracks
 import ./visits
 
 // The summary comes from the register and the positions that this run fetched. Those go back to the
@@ -157,7 +157,7 @@ fn fetch_summary(
   if herd is some(name) { check_herd(name, fittings) }
 
   download = collar_service.download(
-    tracks.needed_from(fittings, season),
+    needed_from(fittings, season),
     min(season.end() + margin, now),
   ) catch e {
     fail Failure { problem: :no_data, message: "can't get positions from the collar service: {e}" }

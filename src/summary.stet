@@ -1,5 +1,6 @@
 // All that's known of a season, for one herd or for all. Only the board may see it.
 import ./collars { Download }
+import ./entries { entries_to_correct }
 import ./jumps { has_no_jump }
 import ./register { Fitting }
 import ./season { Season }
@@ -72,7 +73,7 @@ pub fn Summary.new(
     herd,
     tracks: assembled,
     animals,
-    to_correct: tracks.entries_to_correct(fittings, season).filter(entry => entry.counts_for(herd)),
+    to_correct: entries_to_correct(fittings, season).filter(entry => entry.counts_for(herd)),
     unassigned: tracks.unassigned(fittings, download.positions, season),
     failed_fixes: download.failed_at.count(time => season.is_near(time)),
   }

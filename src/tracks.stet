@@ -1,9 +1,10 @@
 // Turns what the collars sent into the tracks of live animals, and counts what was set aside.
+import ./entries { gets_track, trusted_entries }
 import ./geo { Fix }
 import ./jumps { has_no_jump }
 import ./register { Fitting, says_worn }
 import ./rides
-import ./season { Season, margin }
+import ./season { Season }
 import ./stillness { never_lies_still, stops_at }
 import ./timeline { distinct_in_order, is_in_order }
 
@@ -181,35 +182,6 @@ fn sent_while_worn(fitting: Fitting, fittings: [Fitting], positions: Positions) 
   distinct_in_order(worn)
 }
 
-fn reaches_into(season: Season, fitting: Fitting) -> Bool {
-  fitting.fitted.latest() < season.end()
-    and not (fitting.removed is some(end) and end.earliest() <= season.start())
-}
-
-fn gets_track(fitting: Fitting, fittings: [Fitting], season: Season) -> Bool {
-  reaches_into(season, fitting) and not register.is_disputed(fittings, fitting)
-}
-
-// When the positions have to begin, for each track to have all that was sent under its fitting.
-pub fn needed_from(fittings: [Fitting], season: Season) -> Moment {
-  claim result <= season.start() - 24h * 7
-  claim every fitting in fittings {
-    if gets_track(fitting, fittings, season) { result <= fitting.fitted.latest() }
-  }
-
-  // The collar service is told this time, so it mustn't come from any other entry.
-  claim result == season.start() - 24h * 7 or any fitting in fittings {
-    gets_track(fitting, fittings, season) and result == fitting.fitted.latest()
-  }
-
-  var start = season.start() - margin
-  for fitting in fittings {
-    if gets_track(fitting, fittings, season) { start = min(start, fitting.fitted.latest()) }
-  }
-
-  start
-}
-
 // The track is for an undisputed entry of the register. It has only its wearer's fixes, and those
 // that count as movement are from the season and before the collar stopped or was carried.
 pub spec fn Track.is_from(self, fittings: [Fitting], positions: Positions, season: Season) -> Bool {
@@ -249,21 +221,6 @@ fn track_of(fitting: Fitting, fittings: [Fitting], positions: Positions, season:
   clean(fitting, sent_while_worn(fitting, fittings, positions), season)
 }
 
-// Each entry once, by animal and then by date.
-fn distinct_entries(fittings: [Fitting]) -> List<Fitting> {
-  Set.of(fittings).keys().sorted_by(fitting => (fitting.animal[..], fitting.fitted.latest()))
-}
-
-fn entries_for(season: Season, fittings: [Fitting]) -> List<Fitting> {
-  claim every fitting in result { fittings.has(fitting) and reaches_into(season, fitting) }
-
-  distinct_entries(fittings.filter(fitting => reaches_into(season, fitting)))
-}
-
-fn trusted_entries(fittings: [Fitting], season: Season) -> List<Fitting> {
-  entries_for(season, fittings).filter(fitting => not register.is_disputed(fittings, fitting))
-}
-
 // Returns a track for each of the herd's undisputed entries, even if its collar was silent.
 // `fittings` has to be the whole register, since another herd's entry can dispute one.
 pub fn assemble(
@@ -289,14 +246,6 @@ pub fn assemble(
   trusted_entries(fittings, season)
     .filter(fitting => fitting.counts_for(herd))
     .map(fitting => track_of(fitting, fittings, positions, season))
-}
-
-// Backward dates don't say which season was meant, so such an entry is listed in all of them.
-pub fn entries_to_correct(fittings: [Fitting], season: Season) -> List<Fitting> {
-  distinct_entries(fittings.filter(fitting => {
-    fitting.is_backward()
-      or (reaches_into(season, fitting) and register.is_disputed(fittings, fitting))
-  }))
 }
 
 // The entries whose animal last wore that collar under another herd's entry, in the season.

@@ -1,3 +1,4 @@
+import ./entries { entries_to_correct }
 import ./samples { fitting, fix, hour, may }
 
 fn sent_by_c1(fixes: [Fix]) -> Positions { Map.of_pairs([("C1", copy fixes)]) }
@@ -150,15 +151,4 @@ test "a ride that begins on the season's last day is found from the days after i
 test "a collar that stopped at the very start of a ride is only still" {
   track = only_track([fix(12, 0.0), fix(24, 74.0), fix(36, 148.0), fix(72, 0.0), fix(84, 0.0)])
   expect track.stop?.since == fix(12, 0.0) and track.carried_after is none
-}
-
-test "positions are needed from the season's earliest undisputed fitting, or else a week before" {
-  disputed = [fitting("C1", "A", -9000), fitting("C1", "B", -8000)]
-  others = disputed[..] + [fitting("C2", "C", -7000, 0), fitting("C2", "D", 5)]
-  expect needed_from(each([], others), may()) == hour(-168)
-  expect needed_from(others + [fitting("C3", "E", -200), fitting("C4", "F", -300, 1)], may())
-    == hour(-300)
-
-  dated = Fitting { ..fitting("C1", "A", 0), fitted: :on(samples.date("2026-04-01")) }
-  expect needed_from([dated], may()) == hour(-30 * 24 + 36)
 }
