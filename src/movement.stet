@@ -1,9 +1,9 @@
 // Summarizes how herds moved. Every figure is worked out for each animal first, from one fix a day,
 // and then averaged over the animals, so a collar gains no weight by reporting more often.
 import time { Date }
+import ./animals { Animal }
 import ./geo { Fix, Point }
 import ./season { Season }
-import ./tracks { Animal }
 import ./timeline { daily }
 
 // In kilometres a day, over the time of a route's stretches. `travel` follows each stretch, and the

@@ -1,6 +1,7 @@
 // The board's detailed report: one HTML page that loads nothing from elsewhere.
 import markup
 import time
+import ./animals { Animal }
 import ./geo { Fix, Point }
 import ./movement { Herd, Movement, Pace }
 import ./places { Place, nearest_spot }
@@ -9,7 +10,7 @@ import ./register { Fitting, When }
 import ./route_map
 import ./sharing { Decision }
 import ./summary { Summary }
-import ./tracks { Animal, Stop, Track }
+import ./tracks { Stop, Track }
 import ./visits { Visit }
 
 const style: Html = embed "report_style.html"

@@ -1,12 +1,12 @@
 // Draws one herd's routes for the board's report.
 import markup
+import ./animals { Animal }
 import ./chart { Chart }
 import ./geo { Fix }
 import ./grid { Area }
 import ./movement { Route }
 import ./place_layers
 import ./places { Place }
-import ./tracks { Animal }
 
 const colors: [Str; 6] = ["#1f6f8b", "#b4531a", "#4c7d3a", "#7a4c9a", "#a83258", "#6b5d3a"]
 

@@ -1,12 +1,12 @@
 // Builds the values that several tests use.
 import time
+import ./animals { Animal }
 import ./geo { Fix, Point }
 import ./grid { Area }
 import ./places { Kind, NearKm, Place }
 import ./policy { Policy }
 import ./register { Fitting, When }
 import ./season { Season }
-import ./tracks { Animal }
 
 pub fn date(text: Str) -> time.Date { time.Date.parse(text) else panic("that's a date") }
 

@@ -1,10 +1,10 @@
 // Decides which squares and places the public may see.
 import time
+import ./animals { Animal }
 import ./geo { Fix }
 import ./grid { Area, Grid }
 import ./places { Place }
 import ./policy { Policy }
-import ./tracks { Animal }
 import ./weights { sightings }
 
 // Divides one animal's weight of 1 equally among its days, and each day's among that day's fixes.

@@ -1,11 +1,12 @@
 // All that's known of a season, for one herd or for all. Only the board may see it.
+import ./animals { Animal, after_other_herds, by_animal, trimmed }
 import ./collars { Download }
 import ./entries { entries_to_correct }
 import ./jumps { has_no_jump }
 import ./register { Fitting }
 import ./season { Season }
 import ./stillness
-import ./tracks { Animal, Positions, Track, Unassigned }
+import ./tracks { Positions, Track, Unassigned }
 
 pub type Summary {
   pub readonly season: Season,
@@ -48,16 +49,15 @@ pub fn Summary.new(
   claim result.season == season and result.is_from(fittings, download.positions)
   claim result.herd == herd
   claim tracks.assemble(fittings, download.positions, season, herd) returns _
-  claim result.animals == tracks.by_animal(
+  claim result.animals == by_animal(
     tracks.assemble(fittings, download.positions, season, herd),
-    tracks.after_other_herds(fittings, season, herd),
+    after_other_herds(fittings, season, herd),
     fittings.filter(entry => not entry.counts_for(herd)),
   )
 
   var assembled = tracks.assemble(fittings, download.positions, season, herd)
   other_herds = fittings.filter(entry => not entry.counts_for(herd))
-  animals =
-    tracks.by_animal(assembled, tracks.after_other_herds(fittings, season, herd), other_herds)
+  animals = by_animal(assembled, after_other_herds(fittings, season, herd), other_herds)
   for edit track in assembled {
     invariant every animal in animals {
       every fix in animal.fixes {
@@ -65,7 +65,7 @@ pub fn Summary.new(
       }
     }
 
-    track = track.trimmed_to(animals)
+    track = trimmed(track, animals)
   }
 
   Summary {

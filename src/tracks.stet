@@ -1,4 +1,4 @@
-// Turns what the collars sent into the tracks of live animals, and counts what was set aside.
+// Turns what a collar sent under each fitting into a track, and counts what was set aside.
 import ./entries { gets_track, trusted_entries }
 import ./geo { Fix }
 import ./jumps { has_no_jump }
@@ -248,18 +248,6 @@ pub fn assemble(
     .map(fitting => track_of(fitting, fittings, positions, season))
 }
 
-// The entries whose animal last wore that collar under another herd's entry, in the season.
-pub fn after_other_herds(fittings: [Fitting], season: Season, herd: Text?) -> List<Fitting> {
-  var found = List<Fitting>(), was_away = Map<(Text, Text), Bool>()
-  for entry in trusted_entries(fittings, season) {
-    wearing = (entry.animal, entry.collar)
-    if was_away.get(wearing) == true { found.push(entry) }
-    was_away[wearing] = not entry.counts_for(herd)
-  }
-
-  found
-}
-
 // How many of a collar's fixes in the season went to no animal.
 pub data Unassigned { collar: Text, unworn: Int, disputed: Int }
 
@@ -274,138 +262,4 @@ pub fn unassigned(fittings: [Fitting], positions: Positions, season: Season) -> 
   }
 
   found.sorted_by(entry => entry.collar[..])
-}
-
-pub data Animal {
-  id: Text,
-  herd: Text,
-  fixes: List<Fix>,
-  rejoined: List<Moment> = [],  // when it came back from a herd that's left out, in order
-}
-
-// The start of each of one animal's tracks that follows time in another herd. Only the register
-// decides that, since the collar may have been silent there.
-fn rejoin_times(tracks: [Track], other_herds: [Fitting]) -> List<Moment> {
-  heard = tracks.filter_map(track => if track.moving.is_empty() { none } else { track.fitting })
-  var times = List<Moment>()
-  for at in 1..heard.size {
-    (earlier, later) = (heard[at - 1], heard[at])
-    if other_herds.any(
-      away => away.animal == later.animal and away.may_lie_between(earlier, later)
-    ) {
-      times.push(later.fitted.latest())
-    }
-  }
-
-  times
-}
-
-// Joins the tracks of an animal that changed collars, so that it counts once. They have to be in
-// order of date, as `assemble` leaves them, and the last one says which herd it's in.
-pub fn by_animal(
-  tracks: [Track],
-  returning: [Fitting] = [],
-  other_herds: [Fitting] = [],
-) -> List<Animal> {
-  proved require every track in tracks { has_no_jump(track.moving) }
-  claim every i in 0..result.size {
-    every j in 0..i { result[i].id != result[j].id }
-  }
-
-  claim every animal in result {
-    every fix in animal.fixes {
-      any track in tracks { track.fitting.animal == animal.id and track.moving.has(fix) }
-    }
-  }
-
-  claim every animal in result { has_no_jump(animal.fixes) }
-
-  // `group_by` would hold a copy of every track at once.
-  Set.of(tracks.map(track => track.fitting.animal)).keys().map(id => {
-    own = tracks.filter(track => track.fitting.animal == id)
-    Animal {
-      id,
-      herd: own[own.size - 1].fitting.herd,
-      fixes: join(own, returning),
-      rejoined: rejoin_times(own, other_herds),
-    }
-  })
-}
-
-// Whether this track's collar lay still or was carried the last time that the animal wore it.
-// That's assumed for the entries `returning` from another herd, since its fixes mustn't decide
-// anything.
-fn is_restored(tracks: [Track], at: Int, returning: [Fitting]) -> Bool {
-  if returning.has(tracks[at].fitting) { return true }
-  collar = tracks[at].fitting.collar
-  previous = tracks[..at].last_where(track => track.fitting.collar == collar) else return false
-  previous.stop is not none or previous.carried_after is not none
-}
-
-// The step from one track's last fix to the next one's first can be a jump too. Before a restored
-// track, the gap that a stop or a ride left may be the cause, so only earlier fixes are dropped.
-fn join(tracks: [Track], returning: [Fitting]) -> List<Fix> {
-  proved require every track in tracks { has_no_jump(track.moving) }
-  claim has_no_jump(result)
-  claim every fix in result {
-    any track in tracks { track.moving.has(fix) }
-  }
-
-  claim if tracks.last() is some(latest) and is_restored(tracks, tracks.size - 1, returning) {
-    every fix in latest.moving { result.has(fix) }
-  }
-
-  var route = List<Fix>(), end = tracks.size
-  for start in reverse 0..tracks.size {
-    invariant if start == tracks.size { route.is_empty() and end == start }
-    invariant if start < tracks.size and is_restored(tracks, tracks.size - 1, returning) {
-      every fix in tracks[tracks.size - 1].moving { route.has(fix) }
-    }
-
-    if start == 0 or is_restored(tracks, start, returning) {
-      route = jumps.lead_into(fullest_route(tracks[start..end]), route)
-      end = start
-    }
-  }
-
-  route
-}
-
-fn fullest_route(tracks: [Track]) -> List<Fix> {
-  proved require every track in tracks { has_no_jump(track.moving) }
-  claim has_no_jump(result)
-  claim every fix in result {
-    any track in tracks { track.moving.has(fix) }
-  }
-
-  claim if tracks is [only] { result == only.moving }
-
-  if tracks is [only] { return only.moving }
-  jumps.without_jumps(tracks.flat_map(track => track.moving))
-}
-
-// Counts as jumps the fixes that `by_animal` left out. Those are at the track's ends, since a route
-// loses nothing by keeping all that's between them.
-pub fn Track.trimmed_to(self, animals: [Animal]) -> Track {
-  claim result.fitting == @fitting and result.stop == @stop
-  claim result.carried_after == @carried_after
-  claim every fix in result.moving { @moving.has(fix) }
-  claim every fix in @moving {
-    if @is_kept(fix, animals) { result.moving.has(fix) }
-  }
-
-  claim if has_no_jump(@moving) { has_no_jump(result.moving) }
-  claim if never_lies_still(@moving) { never_lies_still(result.moving) }
-
-  start = @moving.find_where(fix => @is_kept(fix, animals)) else @moving.size
-  end = @moving.find_last_where(fix => @is_kept(fix, animals)).map(at => at + 1) else start
-  Track {
-    ..self,
-    moving: @moving[start..end],
-    jump_count: @jump_count + @moving.size - (end - start),
-  }
-}
-
-fn Track.is_kept(self, fix: Fix, animals: [Animal]) -> Bool {
-  animals.any(animal => animal.id == @fitting.animal and animal.fixes.has(fix))
 }

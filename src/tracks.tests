@@ -66,14 +66,6 @@ test "a silent collar has one empty track, and entries of other seasons have non
   ]
 }
 
-test "an animal that changed collars is still one animal" {
-  fittings = [Fitting { ..fitting("C2", "A", 5), herd: "Ahiak" }, fitting("C1", "A", 0, 5)]
-  var positions = sent_by_c1([fix(1, 0.0)])
-  positions["C2"] = [fix(6, 1.0)]
-  expect by_animal(assemble(fittings, positions, may()))
-    == [Animal { id: "A", herd: "Ahiak", fixes: [fix(1, 0.0), fix(6, 1.0)] }]
-}
-
 test "a collar that lay still and was then flown far away doesn't count as moving again" {
   walk = List.filled_by(240, hours => fix(hours, 0.4 * F64(hours)))
   lying = List.filled_by(100, hours => fix(240 + hours, 96.0))

@@ -1,10 +1,10 @@
 // Works out when each herd was at each place. As for travel, an animal has one fix a day, so a
 // collar gains no weight by reporting more often.
 import time { Date }
+import ./animals { Animal }
 import ./geo { Fix }
 import ./movement { Route }
 import ./places { Place }
-import ./tracks { Animal }
 import ./vicinity { Vicinity }
 
 // After a longer silence, nobody knows which way the animal went.

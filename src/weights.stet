@@ -1,8 +1,8 @@
 // Says, for claims, how much a square was used. sharing.stet is proved to agree with it.
 import time { Date }
+import ./animals { Animal }
 import ./geo { Fix }
 import ./grid { Area, Grid }
-import ./tracks { Animal }
 
 // All that a square's weight takes from a fix. So it can't depend on where else the animal was.
 pub data Sighting { day: Date, is_inside: Bool }
