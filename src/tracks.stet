@@ -48,9 +48,8 @@ spec fn is_before_any_stop(fix: Fix, worn: [Fix]) -> Bool {
     }
 }
 
-// Wild fixes can hide a stop, but so can removing them: if a collar is flown home from where it
-// lay, the days on the ground may be what's dropped. So this looks both before and after, in `worn`
-// and in `route`.
+// Where the collar first lay still. A stop that begins before the route has to be complete by then,
+// so those early fixes are searched by themselves.
 fn first_stop(worn: [Fix], route: [Fix]) -> Fix? {
   proved require is_in_order(worn) and is_in_order(route)
   claim if result is some(since) {
@@ -66,11 +65,24 @@ fn first_stop(worn: [Fix], route: [Fix]) -> Fix? {
     if stops_as_sent(worn, at, route) { result is some(since) and since.time <= worn[at].time }
   }
 
-  early_count = worn.find_where(fix => route.is_empty() or route[0].time <= fix.time) else worn.size
-  if stillness.find_stop(worn[..early_count]) is some(at) { return worn[at] }
+  early = before_route(worn, route)
+  stop_among(early) else stop_from(early.size, worn, route)
+}
 
-  on_route = stillness.find_stop(route).map(at => route[at])
-  for at in early_count..worn.size {
+// The fixes from before the first that isn't a jump.
+fn before_route(worn: [Fix], route: [Fix]) -> [Fix] {
+  first = route.first() else return []
+  worn[..worn.find_where(fix => first.time <= fix.time) else worn.size]
+}
+
+fn stop_among(fixes: [Fix]) -> Fix? { stillness.find_stop(fixes).map(at => fixes[at]) }
+
+// Wild fixes can hide a stop, but so can removing them: if a collar is flown home from where it
+// lay, the days on the ground may be what's dropped. So this looks both in `route` and in `worn`,
+// from `start` on, and returns the earlier stop.
+fn stop_from(start: Size, worn: [Fix], route: [Fix]) -> Fix? {
+  on_route = stop_among(route)
+  for at in start..worn.size {
     fix = worn[at]
     if on_route is some(since) and since.time <= fix.time { break }
     if stillness.is_start_of_stop(worn, at) and jumps.leads_to(route, fix) { return fix }
@@ -107,25 +119,25 @@ fn clean(fitting: Fitting, worn: [Fix], season: Season) -> Track {
 
   claim if result.carried_after is some(start) { worn.has(start) }
 
-  possible = jumps.without_jumps(worn)
-  stopped = first_stop(worn, possible)
-  carried_after = ride_before(stopped, possible)
+  route = jumps.without_jumps(worn)
+  stopped = first_stop(worn, route)
+  carried_after = ride_before(stopped, route)
   still_from =
-    possible.find_where(fix => stopped is some(since) and since.time <= fix.time) else possible.size
-  moving_count = possible[..still_from].find_where(
+    route.find_where(fix => stopped is some(since) and since.time <= fix.time) else route.size
+  moving_count = route[..still_from].find_where(
     fix => carried_after is some(start) and start.time < fix.time
   ) else still_from
-  prove never_lies_still(possible[..moving_count]) by {
-    stillness.lying_still_is_a_stop(possible, moving_count)
+  prove never_lies_still(route[..moving_count]) by {
+    stillness.lying_still_is_a_stop(route, moving_count)
   }
 
   Track {
     fitting,
-    moving: part_in(season, possible[..moving_count]),
+    moving: part_in(season, route[..moving_count]),
     jump_count: count_in(season, worn)
-      - count_in(season, possible)
-      + count_in(season, possible[moving_count..still_from]),
-    still_count: count_in(season, possible[still_from..]),
+      - count_in(season, route)
+      + count_in(season, route[moving_count..still_from]),
+    still_count: count_in(season, route[still_from..]),
     stop: stopped.map(since => Stop { since, last_heard: worn[worn.size - 1] }),
     carried_after,
   }
