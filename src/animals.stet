@@ -1,9 +1,8 @@
 // Joins each animal's tracks into one route, so that it counts once however many collars it wore.
-import ./entries { trusted_entries }
 import ./geo { Fix }
 import ./jumps { has_no_jump }
+import ./other_herds { OtherHerds }
 import ./register { Fitting }
-import ./season { Season }
 import ./stillness { never_lies_still }
 import ./tracks { Track }
 
@@ -11,33 +10,15 @@ pub data Animal {
   id: Text,
   herd: Text,
   fixes: List<Fix>,
-  rejoined: List<Moment> = [],  // when it came back from a herd that's left out, in order
+  cuts: List<Moment> = [],  // in order; a step across one spans time in a herd that's left out
 }
 
-// The entries whose animal last wore that collar under another herd's entry, in the season.
-pub fn after_other_herds(fittings: [Fitting], season: Season, herd: Text?) -> List<Fitting> {
-  var found = List<Fitting>(), was_away = Map<(Text, Text), Bool>()
-  for entry in trusted_entries(fittings, season) {
-    wearing = (entry.animal, entry.collar)
-    if was_away.get(wearing) == true { found.push(entry) }
-    was_away[wearing] = not entry.counts_for(herd)
-  }
-
-  found
-}
-
-// The start of each of one animal's tracks that follows time in another herd. Only the register
-// decides that, since the collar may have been silent there.
-fn rejoin_times(tracks: [Track], other_herds: [Fitting]) -> List<Moment> {
+// Where one animal's route is cut: at the start of each track that follows time in another herd.
+fn cut_times(tracks: [Track], other_herds: OtherHerds) -> List<Moment> {
   heard = tracks.filter_map(track => if track.moving.is_empty() { none } else { track.fitting })
   var times = List<Moment>()
   for at in 1..heard.size {
-    (earlier, later) = (heard[at - 1], heard[at])
-    if other_herds.any(
-      away => away.animal == later.animal and away.may_lie_between(earlier, later)
-    ) {
-      times.push(later.fitted.latest())
-    }
+    if other_herds.cuts_step(heard[at - 1], heard[at]) { times.push(heard[at].fitted.latest()) }
   }
 
   times
@@ -45,11 +26,7 @@ fn rejoin_times(tracks: [Track], other_herds: [Fitting]) -> List<Moment> {
 
 // Joins the tracks of an animal that changed collars, so that it counts once. They have to be in
 // order of date, as `assemble` leaves them, and the last one says which herd it's in.
-pub fn by_animal(
-  tracks: [Track],
-  returning: [Fitting] = [],
-  other_herds: [Fitting] = [],
-) -> List<Animal> {
+pub fn by_animal(tracks: [Track], other_herds: OtherHerds) -> List<Animal> {
   proved require every track in tracks { has_no_jump(track.moving) }
   claim every i in 0..result.size {
     every j in 0..i { result[i].id != result[j].id }
@@ -69,43 +46,43 @@ pub fn by_animal(
     Animal {
       id,
       herd: own[own.size - 1].fitting.herd,
-      fixes: join(own, returning),
-      rejoined: rejoin_times(own, other_herds),
+      fixes: join(own, other_herds),
+      cuts: cut_times(own, other_herds),
     }
   })
 }
 
-// Whether this track's collar lay still or was carried the last time that the animal wore it.
-// That's assumed for the entries `returning` from another herd, since its fixes mustn't decide
-// anything.
-fn is_restored(tracks: [Track], at: Int, returning: [Fitting]) -> Bool {
-  if returning.has(tracks[at].fitting) { return true }
+// Whether a jump into this track has to come off the earlier ones. That's so if its collar lay
+// still or was carried the last time that the animal wore it, since the gap which that left may be
+// the cause. Time in another herd can shield it too.
+fn is_shielded(tracks: [Track], at: Int, other_herds: OtherHerds) -> Bool {
+  if other_herds.shields_from_jump(tracks[at].fitting) { return true }
   collar = tracks[at].fitting.collar
   previous = tracks[..at].last_where(track => track.fitting.collar == collar) else return false
   previous.stop is not none or previous.carried_after is not none
 }
 
-// The step from one track's last fix to the next one's first can be a jump too. Before a restored
-// track, the gap that a stop or a ride left may be the cause, so only earlier fixes are dropped.
-fn join(tracks: [Track], returning: [Fitting]) -> List<Fix> {
+// The step from one track's last fix to the next one's first can be a jump too. As few fixes as
+// possible are dropped, from either side, unless the later track is shielded.
+fn join(tracks: [Track], other_herds: OtherHerds) -> List<Fix> {
   proved require every track in tracks { has_no_jump(track.moving) }
   claim has_no_jump(result)
   claim every fix in result {
     any track in tracks { track.moving.has(fix) }
   }
 
-  claim if tracks.last() is some(latest) and is_restored(tracks, tracks.size - 1, returning) {
+  claim if tracks.last() is some(latest) and is_shielded(tracks, tracks.size - 1, other_herds) {
     every fix in latest.moving { result.has(fix) }
   }
 
   var route = List<Fix>(), end = tracks.size
   for start in reverse 0..tracks.size {
     invariant if start == tracks.size { route.is_empty() and end == start }
-    invariant if start < tracks.size and is_restored(tracks, tracks.size - 1, returning) {
+    invariant if start < tracks.size and is_shielded(tracks, tracks.size - 1, other_herds) {
       every fix in tracks[tracks.size - 1].moving { route.has(fix) }
     }
 
-    if start == 0 or is_restored(tracks, start, returning) {
+    if start == 0 or is_shielded(tracks, start, other_herds) {
       route = jumps.lead_into(fullest_route(tracks[start..end]), route)
       end = start
     }

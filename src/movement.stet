@@ -19,15 +19,13 @@ pub data Week { start: Date, movement: Movement }
 pub data Herd { name: Text, whole_season: Movement, weeks: List<Week> }
 
 // An animal's fix for each day, and the times at which it came back from another herd.
-pub data Route { days: List<Fix>, rejoined: List<Moment> }
+pub data Route { days: List<Fix>, cuts: List<Moment> }
 
-pub fn Route.new(animal: Animal) -> Route {
-  Route { days: daily(animal.fixes), rejoined: animal.rejoined }
-}
+pub fn Route.new(animal: Animal) -> Route { Route { days: daily(animal.fixes), cuts: animal.cuts } }
 
 // Cuts these days at each step that spans time in another herd.
 fn Route.stretches_in(self, start: Int, end: Int) -> List<[Fix]> {
-  @days[start..end].chunks_by(fix => @rejoined.partition_point(time => time <= fix.time))
+  @days[start..end].chunks_by(fix => @cuts.partition_point(time => time <= fix.time))
 }
 
 // Only a step within a stretch may be measured, drawn or taken to reach a place.
@@ -117,7 +115,7 @@ fn contributions_along(route: Route, season: Season) -> Contributions {
 
 // However many other fixes an animal has, only each day's one counts.
 pub proof fn other_fixes_add_nothing(few: Animal, many: Animal, season: Season) {
-  require daily(few.fixes) == daily(many.fixes) and few.rejoined == many.rejoined
+  require daily(few.fixes) == daily(many.fixes) and few.cuts == many.cuts
   claim if contributions(few, season) returns a {
     if contributions(many, season) returns b { identical(a, b) }
   }

@@ -106,7 +106,7 @@ test "a sprint across midnight isn't a daily pace" {
 test "a pace needs 24 hours in the herd, which may be in several stretches" {
   (last_hour, pace) = each((102, "10.0, net 2.0 N"), (101, "unknown"))
   fixes = [fix(18, 0.0), fix(30, 6.0), fix(90, 200.0), fix(last_hour, 196.0)]
-  animal = Animal { ..caribou("A", fixes), rejoined: [samples.hour(90)] }
+  animal = Animal { ..caribou("A", fixes), cuts: [samples.hour(90)] }
   expect describe(herds([animal], may())[0].whole_season.pace) == pace
 }
 

@@ -34,7 +34,7 @@ pub fn draw(animals: [Animal], places: [Place]) -> Html {
     List.filled_by(animals.size, at => route_svg(frame, animals[at], colors[at % colors.size]))
   layers = place_layers.draw(frame, places)
   key = if layers.over.text().is_empty() { "" } else { " Marks and lines with names are places." }
-  has_gap = animals.any(animal => not animal.rejoined.is_empty())
+  has_gap = animals.any(animal => not animal.cuts.is_empty())
   gaps = if has_gap { " A gap in a line is time in another herd." } else { "" }
   """
     <figure><svg viewBox="0 0 {chart.width} {chart.height}">{frame.background()}{layers.under}{routes}{layers.over}</svg>

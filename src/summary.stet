@@ -1,8 +1,9 @@
 // All that's known of a season, for one herd or for all. Only the board may see it.
-import ./animals { Animal, after_other_herds, by_animal, trimmed }
+import ./animals { Animal, by_animal, trimmed }
 import ./collars { Download }
 import ./entries { entries_to_correct }
 import ./jumps { has_no_jump }
+import ./other_herds { OtherHerds }
 import ./register { Fitting }
 import ./season { Season }
 import ./stillness
@@ -51,13 +52,11 @@ pub fn Summary.new(
   claim tracks.assemble(fittings, download.positions, season, herd) returns _
   claim result.animals == by_animal(
     tracks.assemble(fittings, download.positions, season, herd),
-    after_other_herds(fittings, season, herd),
-    fittings.filter(entry => not entry.counts_for(herd)),
+    OtherHerds(fittings, season, herd),
   )
 
   var assembled = tracks.assemble(fittings, download.positions, season, herd)
-  other_herds = fittings.filter(entry => not entry.counts_for(herd))
-  animals = by_animal(assembled, after_other_herds(fittings, season, herd), other_herds)
+  animals = by_animal(assembled, OtherHerds(fittings, season, herd))
   for edit track in assembled {
     invariant every animal in animals {
       every fix in animal.fixes {

@@ -345,10 +345,10 @@ test "a return on a new collar is joined like any change of collars" {
 fn on_may(day: Int) -> When { :on(samples.date("2026-05-{day.zero_pad(2)}")) }
 
 // A has Beverly's entries until May 11 at 06:00, and from 18:00 that day.
-fn rejoined_with(others: [Fitting], herd: Text? = "Beverly") -> List<Moment> {
+fn cuts_with(others: [Fitting], herd: Text? = "Beverly") -> List<Moment> {
   fittings = others + [fitting("C1", "A", 0, 246), fitting("C1", "A", 258)]
   sent = List.filled_by(744, hour => fix(hour, F64(hour)))
-  summarize(fittings, [("C1", sent)], herd).animals[0].rejoined
+  summarize(fittings, [("C1", sent)], herd).animals[0].cuts
 }
 
 test "an animal was away even under an entry that's disputed, or has only dates" {
@@ -358,7 +358,7 @@ test "an animal was away even under an entry that's disputed, or has only dates"
     [away, fitting("C2", "B", 0)],
     [Fitting { ..away, fitted: on_may(11), removed: on_may(11) }],
   )
-  expect rejoined_with(others) == [samples.hour(258)] and rejoined_with(others, none).is_empty()
+  expect cuts_with(others) == [samples.hour(258)] and cuts_with(others, none).is_empty()
 }
 
 test "it wasn't under an entry that has no time, or is for another time, animal or this herd" {
@@ -370,7 +370,7 @@ test "it wasn't under an entry that has no time, or is for another time, animal 
     in_ahiak(fitting("C1", "B", 250, 251)),
     fitting("C2", "A", 250, 251),
   )
-  expect rejoined_with([other]).is_empty()
+  expect cuts_with([other]).is_empty()
 }
 
 // One animal's entries, which follow each other. What's sent under each has its own start.
