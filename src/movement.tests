@@ -1,3 +1,4 @@
+import ./pace { describe }
 import ./samples { caribou, date, fix, may }
 
 // Walks north from noon on the first day, for ten days.
@@ -5,11 +6,6 @@ fn walker(id: Str, km_a_day: F64, report_hours: Int) -> Animal {
   caribou(id, List.filled_by(240 / report_hours + 1, at => {
     fix(12 + at * report_hours, km_a_day * F64(at * report_hours) / 24.0)
   }))
-}
-
-fn describe(pace: Pace?) -> Text {
-  known = pace else return "unknown"
-  "{known.travel.to_fixed(1)}, net {known.net().to_fixed(1)} {known.heading()}"
 }
 
 test "an hourly collar counts no more than a daily one" {
@@ -92,15 +88,6 @@ test "extra fixes on days that have a noon fix change nothing" (extras: List<(Ho
   other = walker("B", -10.0, 24)
   expect herds([caribou("A", more.sorted_by(each => each.time)), other], may())
     == herds([plain, other], may())
-}
-
-test "travel follows the route, and net movement doesn't" {
-  expect describe(pace_of([fix(12, 0.0), fix(36, 10.0), fix(60, -4.0)])) == "12.0, net 2.0 S"
-}
-
-test "a sprint across midnight isn't a daily pace" {
-  expect pace_of([fix(23, 0.0), fix(24, 15.0)]) is none
-  expect pace_of([]) is none
 }
 
 test "a pace needs 24 hours in the herd, which may be in several stretches" {

@@ -3,7 +3,8 @@ import markup
 import time
 import ./animals { Animal }
 import ./geo { Fix, Point }
-import ./movement { Herd, Movement, Pace }
+import ./movement { Herd, Movement }
+import ./pace { Pace, track_pace }
 import ./places { Place, nearest_spot }
 import ./policy { Policy }
 import ./register { Fitting, When }
@@ -203,7 +204,7 @@ fn track_row(track: Track) -> Row {
     "{track.still_count}",
     last else "none",
   ]
-  row + pace_cells(movement.pace_of(track.moving))
+  row + pace_cells(track_pace(track.moving))
 }
 
 fn animals_section(tracks: [Track]) -> Html {

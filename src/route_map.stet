@@ -2,9 +2,9 @@
 import markup
 import ./animals { Animal }
 import ./chart { Chart }
+import ./daily_route { DailyRoute }
 import ./geo { Fix }
 import ./grid { Area }
-import ./movement { Route }
 import ./place_layers
 import ./places { Place }
 
@@ -18,7 +18,7 @@ fn stretch_svg(frame: Chart, stretch: [Fix], color: Str) -> Html {
 }
 
 fn route_svg(frame: Chart, animal: Animal, color: Str) -> Html {
-  route = Route(animal)
+  route = DailyRoute(animal)
   end = route.days.last()?.point else return ""
   """
     <g class="route"><title>{animal.id}</title>
@@ -28,7 +28,7 @@ fn route_svg(frame: Chart, animal: Animal, color: Str) -> Html {
 }
 
 pub fn draw(animals: [Animal], places: [Place]) -> Html {
-  visited = animals.flat_map(animal => Route(animal).days).map(fix => Area.at(fix.point))
+  visited = animals.flat_map(animal => DailyRoute(animal).days).map(fix => Area.at(fix.point))
   frame = place_layers.chart_around(visited, places) else return ""
   routes =
     List.filled_by(animals.size, at => route_svg(frame, animals[at], colors[at % colors.size]))

@@ -2,8 +2,8 @@
 // collar gains no weight by reporting more often.
 import time { Date }
 import ./animals { Animal }
+import ./daily_route { DailyRoute }
 import ./geo { Fix }
-import ./movement { Route }
 import ./places { Place }
 import ./vicinity { Vicinity }
 
@@ -61,7 +61,7 @@ pub data Visit {
 // An animal that reached the place. Its share is of its days with a position.
 data Visitor { first: Date, last: Date, time_share: F64 }
 
-fn visitor(route: Route, near: Vicinity) -> Visitor? {
+fn visitor(route: DailyRoute, near: Vicinity) -> Visitor? {
   days = route.stretches().flat_map(stretch => days_at(stretch, near))
   Visitor {
     first: try days.first(),
@@ -70,7 +70,7 @@ fn visitor(route: Route, near: Vicinity) -> Visitor? {
   }
 }
 
-fn visit(place: Str, near: Vicinity, herd: Str, routes: [Route]) -> Visit? {
+fn visit(place: Str, near: Vicinity, herd: Str, routes: [DailyRoute]) -> Visit? {
   visitors = routes.filter_map(route => visitor(route, near))
   arrivals = visitors.map(each => each.first).sorted()
   Visit {
@@ -88,9 +88,11 @@ fn visit(place: Str, near: Vicinity, herd: Str, routes: [Route]) -> Visit? {
 // Returns a visit for each place and each herd that reached it, in the places' order and then by
 // herd. Animals with no fixes aren't counted.
 pub fn find(animals: [Animal], places: [Place]) -> List<Visit> {
-  var herds = Map<Text, List<Route>>()
+  var herds = Map<Text, List<DailyRoute>>()
   for animal in animals.sorted_by(animal => animal.herd[..]) {
-    if not animal.fixes.is_empty() { herds.get_or_insert(animal.herd, []).push(Route(animal)) }
+    if not animal.fixes.is_empty() {
+      herds.get_or_insert(animal.herd, []).push(DailyRoute(animal))
+    }
   }
 
   places.flat_map(place => {
