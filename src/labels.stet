@@ -36,25 +36,6 @@ fn width_in_ems(char: Char) -> F64 {
   }
 }
 
-data Placement { x: F64, y: F64, position: Position, covers: Rectangle, was_pushed: Bool }
-
-// Pushes the name into the frame, if it would stick out.
-fn placement(pixel: Pixel, position: Position, width: F64) -> Placement {
-  wanted = (
-    pixel.x + position.right - position.before * width,
-    pixel.y + position.down - line_height / 2.0,
-  )
-  left = max(min(wanted.0, plot.right - margin - width), plot.left + margin)
-  top = wanted.1.clamp(plot.top + margin, plot.bottom - margin - line_height)
-  Placement {
-    x: left + position.before * width,
-    y: top + font_size,
-    position,
-    covers: Rectangle { left, top, right: left + width, bottom: top + line_height },
-    was_pushed: (left, top) != wanted,
-  }
-}
-
 // A name, at a font size that fits it in the frame.
 data Lettering { name: Str, size: F64, width: F64 }
 
@@ -63,35 +44,66 @@ fn Lettering.new(name: Str) -> Lettering {
   Lettering { name, size: min(font_size, max_width / ems), width: min(ems * font_size, max_width) }
 }
 
-fn Lettering.svg(self, at: Placement) -> Html {
+// A name, and where it goes.
+data Placement {
+  lettering: Lettering,
+  x: F64,
+  y: F64,
+  position: Position,
+  covers: Rectangle,
+  was_pushed: Bool,
+}
+
+// Pushes the name into the frame, if it would stick out.
+fn Lettering.placed_at(self, pixel: Pixel, position: Position) -> Placement {
+  wanted = (
+    pixel.x + position.right - position.before * @width,
+    pixel.y + position.down - line_height / 2.0,
+  )
+  left = max(min(wanted.0, plot.right - margin - @width), plot.left + margin)
+  top = wanted.1.clamp(plot.top + margin, plot.bottom - margin - line_height)
+  Placement {
+    lettering: self,
+    x: left + position.before * @width,
+    y: top + font_size,
+    position,
+    covers: Rectangle { left, top, right: left + @width, bottom: top + line_height },
+    was_pushed: (left, top) != wanted,
+  }
+}
+
+fn Placement.svg(self) -> Html {
   """
-    <text x="{rounded(at.x)}" y="{rounded(at.y)}" text-anchor="{at.position.anchor}" font-size="{@size}">{@name}</text>
+    <text x="{rounded(@x)}" y="{rounded(@y)}" text-anchor="{@position.anchor}" font-size="{@lettering.size}">{@lettering.name}</text>
 
     """
 }
 
-// What's been written so far. Only so many names can be clear, so that list stays short however
-// many places there are.
+// The room that's been reserved so far. A `crowded` name found none that was free. Only so many can
+// be `clear`, so that list stays short however many places there are.
 data Taken { clear: List<Rectangle>, crowded: List<Rectangle> = [] }
 
-fn Label.svg(self, edit taken: Taken) -> Html {
-  lettering = Lettering(@name)
-  all = @choices
-    .map(((pixel, position)) => placement(pixel, position, lettering.width))
+// Reserves the label's best choice that covers no clear name, or else its best of all.
+fn Taken.reserve_beside(edit self, label: Label) -> Placement {
+  lettering = Lettering(label.name)
+  all = label.choices
+    .map(((pixel, position)) => lettering.placed_at(pixel, position))
     .sorted_by(each => each.was_pushed)
-  clear = all.find_where(each => not taken.clear.any(other => other.overlaps(each.covers)))
-  chosen = all[clear else 0]
-  if clear is none { taken.crowded.push(chosen.covers) } else { taken.clear.push(chosen.covers) }
-  lettering.svg(chosen)
+  free = all.find_where(each => not @clear.any(other => other.overlaps(each.covers)))
+  chosen = all[free else 0]
+  if free is none { @crowded.push(chosen.covers) } else { @clear.push(chosen.covers) }
+  chosen
 }
 
 const middle = Pixel { x: (plot.left + plot.right) / 2.0, y: (plot.top + plot.bottom) / 2.0 }
 
 // The left and right ends of each free part of the line of text that's centered on `y`.
-fn gaps_in_line(y: F64, covered: [Rectangle]) -> List<(F64, F64)> {
+fn Taken.gaps_in_line(self, y: F64) -> List<(F64, F64)> {
   line = Rectangle { ..plot, top: y - line_height / 2.0, bottom: y + line_height / 2.0 }
+  in_line =
+    @clear.filter(each => each.overlaps(line)) + @crowded.filter(each => each.overlaps(line))
   var gaps = List<(F64, F64)>(), left = plot.left + margin
-  for other in covered.filter(each => each.overlaps(line)).sorted_by(each => each.left) {
+  for other in in_line.sorted_by(each => each.left) {
     if left < other.left { gaps.push((left, other.left)) }
     left = max(left, other.right)
   }
@@ -100,10 +112,10 @@ fn gaps_in_line(y: F64, covered: [Rectangle]) -> List<(F64, F64)> {
 }
 
 // The pixel nearest the frame's middle on which a name can be centered without covering another.
-fn nearest_room(width: F64, covered: [Rectangle]) -> Pixel? {
+fn Taken.nearest_room(self, width: F64) -> Pixel? {
   var found = List<Pixel>(), y = plot.top + margin + line_height / 2.0
   while y <= plot.bottom - margin - line_height / 2.0 {
-    for (left, right) in gaps_in_line(y, covered) {
+    for (left, right) in @gaps_in_line(y) {
       if right - left < width { continue }
       found.push(Pixel { x: max(min(middle.x, right - width / 2.0), left + width / 2.0), y })
     }
@@ -114,11 +126,15 @@ fn nearest_room(width: F64, covered: [Rectangle]) -> Pixel? {
   found.min_by(pixel => pixel.distance_to(middle))
 }
 
-fn svg_anywhere(name: Str, edit covered: List<Rectangle>) -> Html {
+// Reserves the free room that's nearest the frame's middle, or else the middle itself.
+fn Taken.reserve_anywhere(edit self, name: Str) -> Placement {
   lettering = Lettering(name)
-  chosen = placement(nearest_room(lettering.width, covered) else middle, :centered, lettering.width)
-  covered.push_unique(chosen.covers)
-  lettering.svg(chosen)
+  free = @nearest_room(lettering.width)
+  chosen = lettering.placed_at(free else middle, :centered)
+
+  // Names of one width pile up in the middle, and each repeat would slow the next search.
+  if free is none { @crowded.push_unique(chosen.covers) } else { @clear.push(chosen.covers) }
+  chosen
 }
 
 // Earlier labels choose first, and the names that may go `anywhere` take what's left. A white halo
@@ -126,9 +142,8 @@ fn svg_anywhere(name: Str, edit covered: List<Rectangle>) -> Html {
 pub fn draw(labels: [Label], anywhere: [Text] = []) -> Html {
   if labels.is_empty() and anywhere.is_empty() { return "" }
   var taken = Taken { clear: [chart.scale_bar_room] }
-  var names = labels.map(label => label.svg(edit taken))
-  var covered = taken.clear + taken.crowded
-  names += anywhere.map(name => svg_anywhere(name, edit covered))
+  var names = labels.map(label => taken.reserve_beside(label).svg())
+  names += anywhere.map(name => taken.reserve_anywhere(name).svg())
   """
     <g class="names" fill="#1d2b36" stroke="white" stroke-width="5" stroke-linejoin="round" paint-order="stroke">{names}</g>
     """
