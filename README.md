@@ -1,22 +1,48 @@
 # Caribou Season Summary
 
-A command for an Inuit wildlife board. It fetches collar positions and the board's register of
-fittings, sets aside impossible jumps and collars that lay still or were carried, and writes two files:
+This command gives an Inuit wildlife board regular news of where its caribou went, while the board
+keeps control of sensitive locations. It fetches positions from a collar service, and asks the board's
+server which animal wore each collar. It sets aside the positions that aren't caribou movement, and
+then writes two files:
 
-- **The board's report** (HTML, readable only by the account that ran the command) has each herd's
-  routes and weekly movement, each animal's figures, and what was set aside or withheld.
-- **The public map** (SVG) has only the delayed grid squares that the board's sharing policy allows.
+- **The board's report** is an HTML page that only the account which ran the command can read. It has
+  each herd's routes and weekly movement, each animal's figures, and what was set aside or withheld.
+- **The public map** is an SVG picture. It has only the delayed grid squares that the board allows.
+
+A few words come up throughout:
+
+- A **fitting** is one period in which one animal wore one collar. Collars are reused, so the board
+  keeps a **register** with an **entry** for each fitting, which also gives the animal's herd.
+- The **season** is the range of days that you ask about.
+- The board's **sharing policy** says how old positions must be before the public sees them, how large
+  the squares are, how many animals each needs, and which ground is protected.
+- A **jump** is a step that's too fast for a caribou, often to a **wild position**, where the collar
+  never was. A **stop** is a collar lying still, and a **ride** is one being carried.
+- An animal's positions in the season are **used** unless they're set aside for one of those three.
 
 ## Running it
 
-Try it on an invented herd, with stand-ins for both services:
+You can try it on an invented herd. Run these commands in the project's folder. The second starts
+stand-ins for both services, and runs the program against them.
 
     stet build
     python3 demo/services.py tmp/main --from 2026-04-01 --to 2026-06-30 \
       --report tmp/report.html --map tmp/map.svg --places
 
-For real data, set `BOARD_URL`, `BOARD_TOKEN`, `COLLARS_URL` and `COLLARS_TOKEN`, and run `tmp/main`
-by itself with the same options. Days are in UTC, and the season includes both dates.
+The second command prints:
+
+    Wrote the board's report.
+    Wrote the public map, with 82 squares.
+
+Open tmp/report.html and tmp/map.svg in a browser. The herd's table in the report ends with this row:
+
+| Period | Animals | Center | Travel, km a day | Net movement, km a day | Nearest spot |
+|---|---|---|---|---|---|
+| Whole season | 25 | 63.05°N 99.25°W | 7.4 | 6.0 NE | 38 km W of Old Crossing |
+
+For real data, set the environment variables `BOARD_URL`, `BOARD_TOKEN`, `COLLARS_URL` and
+`COLLARS_TOKEN`, and run `tmp/main` by itself with the same options. Days are in UTC, and the season
+includes both dates. You can leave out [`--places`](#places), or add [`--herd NAME`](#one-herd-at-a-time).
 
 | Exit code | Meaning |
 |---|---|
@@ -138,6 +164,112 @@ whole frame goes where it covers no other, if the frame has room.
 - Where many places crowd together, their names can overlap. Names use the reader's fonts, so
   syllabics need a font that has them, and the room for each name is a generous estimate.
 
+## What's proved, and what's only tested
+
+Stet's compiler checks a proof for every possible input, while a test tries only some. The proofs here
+follow the data from the services' answers, once those are decoded, until it's handed over for drawing.
+They mostly say what can't get through. The numbers below are those of the rules in [NOTES.md](NOTES.md).
+
+### The public map
+
+**No square has protected ground (2).** It's proved that no public square shares even a point with a
+protected area that the board sent, to the nearest millionth of a degree.
+
+**Each square has enough animals (3).** It's proved that at least the board's minimum were inside it or
+on its edge, counting only positions that are old enough. Animals are told apart by their exact names,
+so one that's spelled two ways counts as two. Refusing a name with a space at either end is only tested.
+
+**Nothing is too new or too fine (4).** It's proved that only positions older than the board's delay
+count toward a square or its shade. Each square is a whole one of the board's grid, and is shaded only
+if the board allows it. Squares are listed in the grid's order, and not in the order of travel.
+
+It's also proved that a shade depends only on that square's use and on that of the busiest one shown,
+and never on where in the square an animal was. Where each shade begins, and that busier squares are
+darker, are only tested.
+
+Two things do reach the map from what it doesn't show. Newer positions help to find the jumps, stops
+and rides among older ones, and an animal's days in withheld squares take their part of its weight.
+
+**Without a policy, there's no map (5).** It's proved that a map is saved only after the same run has
+asked the board for its policy, and got one that was in force by the clock. It's only tested that the
+clock is read after the answer arrives. So is what happens when a service or the disk fails, or two
+runs overlap.
+
+**A private place leaves no trace (11).** It's proved that each place that's handed over for the map
+was fetched in this run, and is named in the board's `public_places`. It's only tested that the file is
+byte for byte the same without the private ones.
+
+### Which positions are used
+
+**A position belongs to the collar's wearer (1).** It's proved that each of an animal's positions came
+from a collar that the register had on that animal at the time. That fitting overlaps no other in the
+whole register, for the collar or for the animal. Overlaps in the hours that a bare date leaves out are
+only tested, and so is which herd an animal is in.
+
+**Jumps and still collars aren't movement (6).** It's proved that no step between an animal's used
+positions breaks the speed limit, even from one collar to the next. Nor do three or more used positions
+in a row, under one fitting, stay within 100 m of the first for 72 hours.
+
+**Nothing counts after a stop or a ride (8).** It's proved that the download is set to start no later
+than any fitting that's used. Nothing then counts under a fitting after the start of a stop or a ride
+that shows once the jumps are removed.
+
+The same is proved for a stop in the positions as they were sent, if its place was judged to be within
+the animal's reach. One that begins before the first position that isn't a jump has to be complete by
+then instead. The search finds no other kind of stop, and no position that's kept under a still collar's
+fitting is later than its "Last heard". Judging that reach is only tested, and so is where the download
+ends.
+
+**The next fitting loses nothing (9).** Just one step of this is proved. If an animal's last fitting in
+the season is found to follow a stop or a ride, joining it to the earlier ones removes none of its
+positions. Finding that it follows one is only tested. So are all other fittings, and that the positions
+then reach the report and the map.
+
+**The collar service learns one time (10).** It's proved that the download is set to start 7 days before
+the season, or at the start of an undisputed fitting that reaches into it. Which fittings reach into the
+season is only tested, as is that the requests have nothing else from the register.
+
+### Figures, places and herds
+
+**Animals count equally (7).** It's proved that what an animal adds to a herd's figures depends only on
+the positions picked for its days, and with `--herd` on when it came back from another. On the map, each
+animal has the same weight, which is split equally among its days, and then among each day's positions.
+The averaging over a herd and its weeks is only tested, as is that rounding changes no shade.
+
+**Every step counts in some week, unless it spans a silent one (15).** This is only tested, on generated
+routes.
+
+**Places change nothing else (12).** It's proved that the map's squares and shades are decided without
+looking at the places, and that places are fetched only with `--places`. All the other proofs hold with
+or without it. It's only tested that the report's other figures stay the same.
+
+**Only used positions reach a place (13).** It's proved that "Places reached" is worked out from the
+used positions, and that the check of one animal on one day follows the rule under "Places". Checking
+every day, and adding the days up into a row, are only tested.
+
+**A herd's map has no other herd (14).** With `--herd`, it's proved that only that herd's fittings give
+animals their positions, and that the squares and shades come from those. For a given register, which
+positions are used depends only on what was sent under the herd's own fittings. A herd that the register
+doesn't have gets no files. It's only tested that no herd is left out without `--herd`.
+
+**Travel in another herd doesn't count (16).** All that's proved is that no position from another herd's
+entry is used. Leaving the step across such an entry out of paces, places and the route map is only
+tested, on generated changes of herd.
+
+### What's only tested, for every rule
+
+- **Losing nothing is only tested.** The proofs don't show that every position in the answers is kept,
+  though a lost one could hide a stop or a ride. Nor do they show that no good position is set aside,
+  or that every allowed square and public place is shown.
+- **Asking and reading are only tested.** That covers the requests, the names of the JSON's fields, the
+  places as they were sent, dates, which hours a bare date leaves out, and that the season is the one
+  you asked for.
+- **Measuring is only tested.** That covers distances, the speed limit, an area's inside, and picking
+  one position for each day.
+- **Writing is mostly only tested.** That covers the report's figures and lists, both files' headings
+  and drawings, and that the two are different files. It is proved that the report is saved to
+  `--report`, and the map to `--map`.
+
 ## What the services send
 
 Each service gets its own bearer token, and answers in JSON. Times follow RFC 3339. One answer
@@ -177,43 +309,21 @@ allowed. Without that one, no place is public. A square's height must divide 90,
      "square_height_degrees": 0.25, "square_width_degrees": 0.5, "public_places": ["Baker Lake"],
      "protected_areas": [{"name": "Calving ground", "south": 64.3, "west": -96.4, "north": 65.4, "east": -93.6}]}
 
-## What's proved, and what's only tested
+## Working on the code
 
-The rules are numbered as in [NOTES.md](NOTES.md), which also has an open question and the exact rules
-for jumps, stops and rides. A fitting is one entry in the register.
+`stet prove` checks the proofs, and `stet test --scripts` runs all the tests. [NOTES.md](NOTES.md) has
+the rules that must always hold, and the finer ones that this page leaves out.
 
-The proofs follow the data from the services' answers, once those are decoded, until it's handed over
-for drawing. They also show that the report is saved to `--report`, and the map to `--map`, and that no
-position kept under a still collar's fitting is later than its "Last heard". For every rule,
-these jobs are only tested:
+A run begins in src/main.stet, and goes through these modules in src/:
 
-- **Losing nothing.** The proofs mostly say what can't get through. They don't show that every position
-  in the answers is kept, though a lost one could hide a stop or a ride. Nor do they show that no good
-  position is set aside, or that every allowed square and public place is shown.
-- **Asking and reading:** the requests, the names of the JSON's fields, the places as they were sent,
-  dates, which hours a bare date leaves out, and that the season is the one you asked for.
-- **Measuring:** distances, the speed limit, an area's inside, and picking one position for each day.
-- **Writing:** the report's figures and lists, both files' headings and drawings, and that the two are
-  different files.
+1. `board` and `collars` fetch from the two services.
+2. `summary` puts the season together. It has `entries` choose the fittings, `tracks` clean what was
+   sent under each, and `animals` join each animal's tracks. `other_herds` has the two rules for an
+   animal's time in another herd.
+3. `sharing` decides what the public may see, and `public_map` draws it.
+4. `report` writes the board's page, with figures from `movement`, `pace` and `visits`.
 
-| Rule | Proved | Also only tested |
-|---|---|---|
-| 1. A position belongs to its wearer | Each position that an animal has, in the report or for the map, came from a collar that the register had on that animal at the time. That fitting overlaps no other for the collar or the animal. The whole register is checked. | Overlaps in the hours that a bare date leaves out, and which herd an animal is in. |
-| 2. No protected ground | No public square shares even a point with any protected area that the board sent, to the nearest millionth of a degree. | |
-| 3. Enough animals | Each public square has at least the board's minimum of animals inside it or on its edge, counting only positions that are old enough. Animals are told apart by their exact names, so one that's spelled two ways counts as two. | That a name with a space at either end is refused. |
-| 4. Nothing too new or too fine | Only positions older than the board's delay count toward a square or its shade. Each square is a whole one of the board's grid, and is shaded only if the board allows it. A shade depends only on that square's use and on that of the busiest one shown, and never on where in the square an animal was. Squares are listed in the grid's order, and not in the order of travel. | That busier squares get darker shades, and where each shade begins. |
-| 5. No policy, no map | A map is saved only after the same run has asked the board for its policy, and got one that was in force by the clock. | That the clock is read after the answer arrives, and what happens when a service or the disk fails, or two runs overlap. |
-| 6. No jumps or still collars | No step between an animal's used positions breaks the speed limit, even from one collar to the next. Under one fitting, no three or more used positions in a row stay within 100 m of the first for 72 hours. | |
-| 7. Animals count equally | What an animal adds to a herd's figures depends only on the positions picked for its days, and with `--herd` on when it came back from another. On the map, each animal has the same weight, which is split equally among its days, and then among each day's positions. | The averaging over a herd and its weeks, and that rounding changes no shade. |
-| 8. Nothing after a stop or a ride | The download is set to start no later than any fitting that's used. Nothing counts under a fitting after the start of a stop or a ride that shows once the jumps are removed. That also goes for a stop in the positions as they were sent, if its place was judged to be within the animal's reach. One that begins before the first position that isn't a jump has to be complete before it instead. The search for a stop finds no other kind. | Judging that reach, and where the download ends. |
-| 9. The next fitting loses nothing | Only one step is proved. If an animal's last fitting in the season is found to follow a stop or a ride, joining it to the earlier ones removes none of its positions. | Finding that it follows one, all other fittings, and that the positions then reach the report and the map. |
-| 10. The collar service learns one time | The download is set to start 7 days before the season, or at the start of an undisputed fitting that reaches into it. | Which fittings reach into the season, and that the requests have nothing else from the register. |
-| 11. No trace of a private place | Each place that's handed over for the public map is one that this run fetched, and is named in the `public_places` that the board sent. | That the file is byte for byte the same without the private ones. |
-| 12. Places change nothing else | The map's squares and shades are decided without looking at the places. All that's proved here holds with or without `--places`, and places are fetched only with it. | That the report's other figures stay the same. |
-| 13. Only used positions reach a place | "Places reached" is worked out from the used positions, which rules 1, 6 and 8 cover. The check of whether an animal was at a place on one day follows the rule under "Places". | That every day is checked, leaving out steps in another herd, and adding the days up into a row. |
-| 14. No other herd on a herd's map | With `--herd`, only that herd's fittings give animals their positions, and the map's squares and shades come from those positions. For a given register, which ones are used depends only on what was sent under the herd's own fittings. A herd that the register doesn't have gets no files. | That nothing changes without `--herd`. |
-| 15. Every step is in a week | Nothing. | The whole rule, on generated routes. |
-| 16. No travel in another herd | Only that no position from another herd's entry is used, as for rule 14. | That a step across such an entry is left out of paces, places and the route map, on generated changes of herd. |
-
-Two things do reach the map from what it doesn't show. Newer positions help to find the jumps, stops
-and rides among older ones, and an animal's days in withheld squares take their part of its weight.
+A module's tests are beside it. The tests of whole runs are in src/main.tests and, by subject, in
+src/end_to_end/. In that folder, fake_services.tests plays both services, studies.tests has the data
+that several subjects share, and command.tests runs the program. Any test can build values with
+src/samples.tests, and read a report or a map with src/read_back.tests.
