@@ -25,7 +25,7 @@ These add to what SPEC.md and README.md say.
 - A date with no time leaves out that day in every time zone, so a fitting with one starts at noon UTC the next day. A position from the very moment that a collar changed animals is the new animal's.
 - Two dates are compared by the calendar, so a collar can change animals on one day. A date and a time overlap only if they would in every time zone. An exact repeat of an entry is no overlap.
 - Entries to correct are listed once each, by animal and date. A backward entry's positions count as "While not fitted", unless another entry covers them.
-- A blank name, a name with any kind of space at either end or a date that can't be read makes the whole register unusable. Of several unknown fields, the message names the first, and counts entries from 1. A field beside the list of entries is ignored.
+- All names are compared exactly. A blank name, a name with any kind of space at either end or a date that can't be read makes the whole register unusable. Of several unknown fields, the message names the first, and counts entries from 1. A field beside the list of entries is ignored.
 
 ### Positions, jumps, stops and rides
 - A repeated position counts once. One with missing or impossible coordinates, or at 0°, 0°, is a failed fix. Those are counted for the season and 7 days either side.
